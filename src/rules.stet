@@ -1,0 +1,23 @@
+// The rules that every change has to follow, whichever mutation makes it. A change that breaks one
+// saves nothing. Each `proved require` has `stet prove` show that no mutation ever tries to.
+part of state
+
+pub State is saved_state.Stored {
+  keeps_members = true
+  keeps_jobs = true
+  staff_role = Role.organizer.rank()  // The lowest rank for an export that takes `Staff`.
+
+  // Who may change what, and when.
+  fn rules(before: State, after: State, edit tx: saved_state.Tx) {
+    // A new table won't compile until it's listed here.
+    State { names, rooms } = after
+    is_organizer = tx.role >= Role.organizer.rank()
+
+    only_own_name = names.all_changes(before.names, (member_id, _, _) => member_id == tx.user_id)
+    tx.guard_rule("only an organizer can set someone else's name", only_own_name or is_organizer)
+
+    same_venue = rooms.all_changes(before.rooms, (_, _, _) => false)
+    kept_venue = tx.keeps_rule("only an organizer can change the venue", same_venue or is_organizer)
+    proved require kept_venue
+  }
+}
