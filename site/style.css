@@ -21,6 +21,15 @@ h2 { font-size: 1.3rem }
 .subnav a[aria-current] { color: var(--primary-text); box-shadow: inset 0 -2px var(--primary-text) }
 
 .form-card { max-width: 36rem }
+.top-aligned { align-items: start }
+.fields { display: grid; grid-template-columns: repeat(auto-fit, minmax(9.5rem, 1fr)); gap: 1rem }
+
+/* Slots */
+.day-chips { display: grid; gap: 0.5rem }
+.day-chips h3, .session-form h3 { font-family: var(--font-sans); font-size: 0.9rem }
+.chips { display: flex; flex-wrap: wrap; gap: 0.5rem; margin: 0; padding: 0; list-style: none }
+.slot-chip { display: flex; align-items: center; margin: 0; padding-inline-start: 0.75rem; border-radius: var(--radius); background: var(--secondary); font-variant-numeric: tabular-nums }
+.session-form { padding-top: 1rem; border-top: 1px solid var(--border) }
 
 /* Signing in */
 .sign-in { width: 100%; max-width: 24rem; margin-inline: auto }

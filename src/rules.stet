@@ -10,14 +10,40 @@ pub State is saved_state.Stored {
   // Who may change what, and when.
   fn rules(before: State, after: State, edit tx: saved_state.Tx) {
     // A new table won't compile until it's listed here.
-    State { names, rooms } = after
+    State { names, rooms, slots } = after
     is_organizer = tx.role >= Role.organizer.rank()
 
     only_own_name = names.all_changes(before.names, (member_id, _, _) => member_id == tx.user_id)
     tx.guard_rule("only an organizer can set someone else's name", only_own_name or is_organizer)
 
     same_venue = rooms.all_changes(before.rooms, (_, _, _) => false)
+      and slots.all_changes(before.slots, (_, _, _) => false)
     kept_venue = tx.keeps_rule("only an organizer can change the venue", same_venue or is_organizer)
     proved require kept_venue
+  }
+
+  // What's true of the rows at all times.
+  fn invariants(before: State, after: State, edit checks: saved_state.Checks) {
+    State { slots, .. } = after
+
+    are_apart = slots.all_changes(before.slots, (id, _, _) => after.is_slot_apart(id))
+
+    kept_apart = checks.keeps_rule("no two slots overlap", are_apart)
+    proved require kept_apart
+  }
+}
+
+// Whether no other slot overlaps this one.
+fn State.is_slot_apart(self, id: Str) -> Bool {
+  claim result == @has_own_time(id)
+
+  span = @slots.get(id) else return true
+  not @slots.all().to_map().any((other_id, other) => other_id != id and other.overlaps(span))
+}
+
+pub spec fn State.has_own_time(self, id: Str) -> Bool {
+  span = @slots.row(id) else return true
+  every other_id: Text {
+    if other_id != id and @slots.row(other_id) is some(other) { not other.overlaps(span) }
   }
 }

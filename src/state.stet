@@ -5,6 +5,7 @@ part rules
 import server/members
 import server/saved_state
 import server/store
+import ../share/span { Span }
 import ./roles { Role }
 
 // A form shows the message that follows each `where`.
@@ -20,6 +21,7 @@ pub type State {
 
   // By id. Ids sort in the order that they were made.
   pub rooms: store.Table<Text, RoomName> = store.Table(),
+  pub slots: store.Table<Text, Span> = store.Table(),
 }
 
 pub State is store.Tables

@@ -1,11 +1,18 @@
 // These tests break each rule in rules.stet on purpose. The mutations never do, so nothing else
 // would notice if a rule were weakened or removed.
+import time
 
 // Olga is the organizer.
 fn sample_state() -> State {
   var db = State {}
   for id in ["hall", "annex"] { db.rooms.insert(id, "A room") }
+  db.slots.insert("nine", hour_from(9 * 60))
+  db.slots.insert("ten", hour_from(10 * 60))
   db
+}
+
+fn hour_from(starts: Int) -> Span {
+  Span { day: time.date(Moment.epoch()), starts, ends: starts + 60 }
 }
 
 // Returns the name of the rule that stops this edit, if any does.
@@ -29,4 +36,11 @@ test "only an organizer can change the venue" {
   expect broken_by("olga", db => db.rooms.put("attic", "Attic")) is none
   expect broken_by("ann", db => db.rooms.put(each("attic", "annex"), "Attic")) == rule
   expect broken_by("ann", db => db.rooms.remove("annex")) == rule
+  expect broken_by("ann", db => db.slots.put("noon", hour_from(12 * 60))) == rule
+}
+
+test "no two slots overlap" {
+  expect broken_by("olga", db => db.slots.put("eleven", hour_from(11 * 60))) is none
+  expect broken_by("olga", db => db.slots.put("eleven", hour_from(11 * 60 - 1)))
+    == "no two slots overlap"
 }

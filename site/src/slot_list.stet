@@ -1,0 +1,62 @@
+// The organizer's list of time slots, and the form that adds them.
+import icons { Icon }
+import widgets/dialog
+import ../../src/slots { Slot }
+import ./days { by_day, day_name, slot_name }
+import ./layout { Field }
+
+pub view SlotList(all_slots: [Slot]) {
+  <section class="card stack wide">
+    <h2>"Time slots"</h2>
+    if all_slots.is_empty() {
+      <p class="empty">"A slot holds one talk in each room. Add them a session at a time."</p>
+    }
+    for day in by_day(all_slots) {
+      <div class="day-chips" tabindex="-1">
+        <h3>{day_name(day.date)}</h3>
+        <ul class="chips">
+          for slot in day.slots { <SlotChip slot={slot}/> }
+        </ul>
+      </div>
+    }
+    <SessionForm/>
+  </section>
+}
+
+view SlotChip(slot: Slot) {
+  live name = slot_name(slot.span)
+
+  fn remove() {
+    detail = "Any talks that are in it will be listed as unplaced."
+    if await dialog.confirm("Remove {@name}?", detail, accept: "Remove", is_destructive: true) {
+      await Server.slots.remove(slot.id)
+    }
+  }
+
+  <li class="slot-chip">
+    <span>{slot.span.hours()}</span>
+    <button class="ghost icon small" aria-label="Remove {@name}" on.click={await remove()}>
+      <Icon name={icons.x}/>
+    </button>
+  </li>
+}
+
+view SessionForm() {
+  <form
+    class="session-form"
+    on.submit={
+      await Server.slots.add(form)
+      form.reset()
+    }
+  >
+    <h3>"Add a session"</h3>
+    <div class="fields">
+      <Field label="Day" name="day" type="date" required/>
+      <Field label="First talk at" name="starts" type="time" value="09:00" required/>
+      <Field label="Slots" name="count" type="number" value="4" required/>
+      <Field label="Minutes each" name="minutes" type="number" value="25" required/>
+      <Field label="Minutes between" name="gap" type="number" value="5" required/>
+    </div>
+    <footer><button class="primary">"Add slots"</button></footer>
+  </form>
+}

@@ -1,0 +1,67 @@
+// The time slots, which organizers add and remove. Every room is open in every slot.
+import calls
+import time
+import server/backend { Staff, Tx }
+import ../share/span { Minute, Span }
+import ./state { State }
+
+pub data Slot { key id: Text, span: Span }
+
+pub type TalkMinutes = Int where 5 <= it <= 240, "Choose from 5 to 240 minutes."
+pub type GapMinutes = Int where 0 <= it <= 240, "Choose from 0 to 240 minutes."
+pub type SlotCount = Int where 1 <= it <= 20, "Choose from 1 to 20 slots."
+
+// A run of equal slots, such as a morning's.
+pub data Session {
+  day: time.Date,
+  starts: time.TimeOfDay,
+  count: SlotCount,
+  minutes: TalkMinutes,
+  gap: GapMinutes,
+}
+
+// This is enough for a full week, and keeps a build quick.
+const max_slots = 80
+
+// In order of time.
+pub fn all(db: State) -> List<Slot> {
+  listed = db.slots.all().map(row => Slot { id: row.key(), span: row.value() })
+  listed.sorted_by(slot => (slot.span.day.day_number(), slot.span.starts))
+}
+
+export query list(_: Staff, db: State) -> List<Slot> { all(db) }
+
+export mutation add(_: Staff, edit db: State, edit tx: Tx, session: Session) {
+  // The venue's time zone isn't known, so a day has only passed once it's over everywhere.
+  if session.day < time.date(tx.now - 12h) {
+    fail calls.invalid("That day has already passed.", field: "day")
+  }
+
+  if db.slots.size() + session.count > max_slots {
+    fail calls.invalid("A meeting can have {max_slots} slots.")
+  }
+
+  for number in 0..session.count {
+    invariant every id: Text { db.slots.row(id) == (old db).slots.row(id) or db.has_own_time(id) }
+
+    span = nth_span(session, number) else fail calls.invalid("Those slots would run past midnight.")
+    add_slot(edit db, tx.new_id(), span)
+  }
+}
+
+fn nth_span(session: Session, number: Int) -> Span? {
+  first_start = Int(session.starts.hour) * 60 + session.starts.minute
+  starts = try Minute.of(first_start + number * (session.minutes + session.gap))
+  Span { day: session.day, starts, ends: try Minute.of(starts + session.minutes) }
+}
+
+fn add_slot(edit db: State, id: Str, span: Span) {
+  if db.slots.all().values().first_where(other => other.overlaps(span)) is some(other) {
+    fail calls.invalid("{span.hours()} would overlap the slot at {other.hours()}.")
+  }
+
+  db.slots.insert(id, span)
+}
+
+// A slot's time is never edited, so its id is enough to say what the organizer saw.
+export mutation remove(_: Staff, edit db: State, id: Text) { db.slots.remove(id) }
