@@ -24,6 +24,44 @@ h2 { font-size: 1.3rem }
 .top-aligned { align-items: start }
 .fields { display: grid; grid-template-columns: repeat(auto-fit, minmax(9.5rem, 1fr)); gap: 1rem }
 
+/* A blackboard with a faint grid, which is the same in light and dark. */
+.blackboard {
+  display: grid;
+  gap: 0.75rem;
+  padding: clamp(1.25rem, 5vw, 3rem);
+  border-radius: calc(var(--radius) * 1.5);
+  background:
+    linear-gradient(#ffffff0d 1px, transparent 1px) 0 0 / 100% 2rem,
+    linear-gradient(90deg, #ffffff0d 1px, transparent 1px) 0 0 / 2rem 100%,
+    radial-gradient(circle at 85% 0, #2a6a57, #16392f 70%);
+  color: #f4f1e6;
+  overflow-wrap: anywhere;
+}
+.blackboard h1 { font-size: clamp(1.8rem, 5vw, 2.9rem); line-height: 1.1 }
+.blackboard .row { --gap: 0.25rem 1.5rem; color: #f0dc9c }
+.blackboard .row > span { display: flex; align-items: center; gap: 0.4rem }
+.blackboard .notice { max-width: 44rem; white-space: pre-line }
+
+.next-step { justify-items: start }
+.next-step .button { align-self: start }
+.promises { padding: 0.5rem; border: 0; color: var(--muted-foreground) }
+.promises p { display: flex; gap: 0.75rem }
+.promises svg { flex: none; margin-top: 0.2rem; color: var(--primary-text) }
+
+/* Stages */
+.steps { display: flex; gap: 0.75rem; padding: 0; list-style: none; color: var(--muted-foreground) }
+.steps li { display: flex; flex: auto; align-items: center; gap: 0.5rem; margin: 0; white-space: nowrap }
+.steps li:last-child { flex: none }
+.steps li:not(:last-child)::after { content: ""; flex: 1; height: 1px; background: var(--border) }
+.step-mark { display: grid; place-items: center; flex: none; width: 1.75rem; height: 1.75rem; border: 1px solid var(--border); border-radius: 50%; font-size: 0.85rem }
+.steps .done .step-mark { border-color: transparent; background: var(--selected); color: var(--primary-text) }
+.steps [aria-current] { color: var(--foreground); font-weight: 600 }
+.steps [aria-current] .step-mark { border-color: transparent; background: var(--primary); color: var(--primary-foreground) }
+@media (width < 48rem) {
+  .steps { gap: 0.25rem }
+  .steps li:not([aria-current]) .step-title { display: none }
+}
+
 /* Slots */
 .day-chips { display: grid; gap: 0.5rem }
 .day-chips h3, .session-form h3 { font-family: var(--font-sans); font-size: 0.9rem }

@@ -10,16 +10,19 @@ pub State is saved_state.Stored {
   // Who may change what, and when.
   fn rules(before: State, after: State, edit tx: saved_state.Tx) {
     // A new table won't compile until it's listed here.
-    State { names, rooms, slots } = after
+    State { meeting, stage, names, rooms, slots } = after
     is_organizer = tx.role >= Role.organizer.rank()
 
     only_own_name = names.all_changes(before.names, (member_id, _, _) => member_id == tx.user_id)
     tx.guard_rule("only an organizer can set someone else's name", only_own_name or is_organizer)
 
-    same_venue = rooms.all_changes(before.rooms, (_, _, _) => false)
+    same_setup = meeting == before.meeting
+      and stage == before.stage
+      and rooms.all_changes(before.rooms, (_, _, _) => false)
       and slots.all_changes(before.slots, (_, _, _) => false)
-    kept_venue = tx.keeps_rule("only an organizer can change the venue", same_venue or is_organizer)
-    proved require kept_venue
+    kept_setup =
+      tx.keeps_rule("only an organizer can set up the meeting", same_setup or is_organizer)
+    proved require kept_setup
   }
 
   // What's true of the rows at all times.

@@ -42,7 +42,9 @@ export mutation add(_: Staff, edit db: State, edit tx: Tx, session: Session) {
   }
 
   for number in 0..session.count {
-    invariant every id: Text { db.slots.row(id) == (old db).slots.row(id) or db.has_own_time(id) }
+    invariant every id: Text {
+      db.slots.row(id) == (old db).slots.row(id) or db.has_own_time(id)
+    }
 
     span = nth_span(session, number) else fail calls.invalid("Those slots would run past midnight.")
     add_slot(edit db, tx.new_id(), span)

@@ -6,6 +6,7 @@ import server/members
 import server/saved_state
 import server/store
 import ../share/span { Span }
+import ../share/stage { Stage }
 import ./roles { Role }
 
 // A form shows the message that follows each `where`.
@@ -15,7 +16,22 @@ pub type UserName = Text
 pub type RoomName = Text
   where not it.is_blank() and it.char_count() <= 40, "Enter a name of up to 40 characters."
 
+pub type MeetingName = Text
+  where not it.is_blank() and it.char_count() <= 100, "Enter a name of up to 100 characters."
+
+pub type Venue = Text where it.char_count() <= 200, "Keep the venue to 200 characters."
+pub type Notice = Text where it.char_count() <= 1_000, "Keep the notice to 1,000 characters."
+
+pub data Meeting {
+  name: MeetingName = "Mathematics meeting",
+  venue: Venue = "",
+  notice: Notice = "",
+}
+
 pub type State {
+  pub meeting: Meeting = Meeting {},
+  pub stage: Stage = :preparing,
+
   // By user id. Show these to others, and not email addresses.
   pub names: store.Table<Text, UserName> = store.Table(),
 

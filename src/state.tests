@@ -31,12 +31,14 @@ test "only an organizer can set someone else's name" {
     == "only an organizer can set someone else's name"
 }
 
-test "only an organizer can change the venue" {
-  rule = "only an organizer can change the venue"
+test "only an organizer can set up the meeting" {
+  rule = "only an organizer can set up the meeting"
   expect broken_by("olga", db => db.rooms.put("attic", "Attic")) is none
   expect broken_by("ann", db => db.rooms.put(each("attic", "annex"), "Attic")) == rule
   expect broken_by("ann", db => db.rooms.remove("annex")) == rule
   expect broken_by("ann", db => db.slots.put("noon", hour_from(12 * 60))) == rule
+  expect broken_by("ann", db => { db.stage = :published }) == rule
+  expect broken_by("ann", db => { db.meeting.venue = "Elsewhere" }) == rule
 }
 
 test "no two slots overlap" {

@@ -36,7 +36,7 @@ pub view Shell(children: view()) in Layout {
       <a class="brand" href="/"><Icon name={icons.sigma}/>"Talks Without Clashes"</a>
       <nav aria-label="Main">
         if @is_organizer {
-          <a href="/organize/venue" aria-current={if is_under("organize") { "page" }}>
+          <a href="/organize" aria-current={if is_under("organize") { "page" }}>
             <Icon name={icons.sliders_horizontal}/>"Organize"
           </a>
         }
@@ -56,6 +56,9 @@ pub view OrganizerLayout(children: view()) in Shell {
   live page = router.segments().get(1) else ""
 
   <nav class="subnav" aria-label="Organize">
+    <a href="/organize" aria-current={if @page == "" { "page" }}>
+      "Meeting"
+    </a>
     <a href="/organize/venue" aria-current={if @page == "venue" { "page" }}>
       "Rooms and slots"
     </a>

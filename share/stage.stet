@@ -1,0 +1,11 @@
+// A meeting goes through these stages in order. An organizer moves it on, or back.
+pub table Stage | title: Str {
+  preparing     | "Getting ready"
+  talks         | "Call for talks"
+  wishes        | "Wish lists"
+  planning      | "Planning"
+  published     | "Published"
+}
+
+pub fn Stage.next(self) -> Stage? { Stage.all.get(Int(self) + 1) }
+pub fn Stage.previous(self) -> Stage? { Stage.all.get(Int(self) - 1) }

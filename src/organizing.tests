@@ -1,0 +1,76 @@
+import test_tabs { css }
+import server/scenarios { TestClient, becomes_true, wait }
+import ./account { joined, signed_in }
+import ./main { play }
+import ./people { invited }
+import ./rooms
+import ./slots { session }
+
+with scenarios
+
+// Sets up a meeting on Monday, March 8, whose slots start at 09:00, 09:30 and so on, and opens its
+// call for talks. Returns the organizer.
+pub fn open_meeting(room_names: [Str] = ["Hall", "Annex"], slot_count: Int = 2) -> TestClient {
+  admin = signed_in("admin")
+  for name in room_names { admin.send(Server.rooms.add(name)) }
+  admin.send(Server.slots.add(session(8, 9, slot_count)))
+  go_to(admin, :talks)
+  admin
+}
+
+pub fn seen_progress(organizer: TestClient) -> Seen<Progress> {
+  Seen.of(organizer.send(Server.organizing.progress()))
+}
+
+pub fn go_to(organizer: TestClient, target: Stage) {
+  loop {
+    seen = seen_progress(organizer)
+    if seen.value.stage == target { return }
+    if Int(seen.value.stage) < Int(target) {
+      organizer.send(Server.organizing.move_on(seen))
+    } else {
+      organizer.send(Server.organizing.go_back(seen))
+    }
+  }
+}
+
+test "what the organizer writes, and the meeting's days, are on everyone's first screen"
+    with test_tabs {
+  play(() => {
+    (admin, home) = (signed_in("admin"), joined("ann").open_tab("/"))
+    expect home.is_visible("The meeting is being set up") and not home.is_visible("Organize")
+    tab = admin.open_tab("/organize")
+    tab.type("Name", "Spring Meeting")
+    tab.type("Venue", "Göttingen")
+    tab.click("Save")
+    for day in [10, 8, 9] { admin.send(Server.slots.add(session(day, 9, 1))) }
+    expect becomes_true(5s, () => home.is_visible("Mar 8, 2027 to Mar 10, 2027"))
+    expect home.texts(css("h1")) == ["Spring Meeting"] and home.is_visible("Göttingen")
+  })
+}
+
+test "the call for talks opens only once there's a room and a slot" with test_tabs {
+  play(() => {
+    admin = signed_in("admin")
+    admin.send(Server.rooms.add("Hall"))
+    tab = admin.open_tab("/organize")
+    tab.click("Open the call for talks")
+    expect tab.has_text(css("body"), "Add a room and a slot first")
+    admin.send(Server.slots.add(session(8, 9, 1)))
+    wait(2s)
+    tab.click("Open the call for talks")
+    expect tab.texts(css("[aria-current=step] .step-title")) == ["Call for talks"]
+  })
+}
+
+test "when two organizers move the meeting on together, it goes only one stage" {
+  play(() => {
+    (admin, (olga, _)) = (open_meeting(), invited("olga", :organizer))
+    seen = seen_progress(olga)
+    admin.send(Server.organizing.move_on(seen))
+    expect olga.send(Server.organizing.move_on(seen)) fails e and e.code == "changed_elsewhere"
+    expect seen_progress(olga).value.stage is :wishes
+    expect joined("ann").send(Server.organizing.go_back(seen_progress(olga))) fails e
+      and e.kind is :forbidden
+  })
+}
