@@ -69,6 +69,20 @@ h2 { font-size: 1.3rem }
 .slot-chip { display: flex; align-items: center; margin: 0; padding-inline-start: 0.75rem; border-radius: var(--radius); background: var(--secondary); font-variant-numeric: tabular-nums }
 .session-form { padding-top: 1rem; border-top: 1px solid var(--border) }
 
+/* Talks */
+.talk-list { display: grid; gap: 0.75rem; padding: 0; list-style: none }
+.talk-list:empty { display: none }
+.talk-list > li { display: flex; align-items: start; gap: 0.75rem 1.5rem; margin: 0 }
+.talk { display: grid; flex: 1; gap: 0.35rem; min-width: 0; overflow-wrap: anywhere }
+.talk h3 { font-family: var(--font-heading); font-size: 1.2rem; line-height: 1.25 }
+.talk details { padding: 0; border: 0 }
+.talk summary { width: fit-content; padding: 0; color: var(--primary-text); font-weight: 400 }
+.byline { display: flex; flex-wrap: wrap; align-items: center; gap: 0.25rem 0.75rem; color: var(--muted-foreground) }
+.abstract { max-width: 46rem; white-space: pre-line }
+.tools { --gap: 0; flex-wrap: nowrap }
+.talk-form { width: 38rem }
+.talk-form textarea { min-height: 8rem }
+
 /* Signing in */
 .sign-in { width: 100%; max-width: 24rem; margin-inline: auto }
 .signed-out { visibility: hidden }

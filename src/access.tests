@@ -3,16 +3,18 @@ import server/scenarios { anonymous }
 import server/two_worlds
 import ./account { joined, signed_in }
 import ./main { play }
+import ./organizing { open_meeting }
 import ./people { invited }
 
 // This fails if a user can see or change what's another's, or use what's only for organizers. It
 // finds each export by itself, and lists the ones that are meant to be shared.
 test "each route keeps users apart" with scenarios {
   set_time_limit(5m)
-  access_test.run(play, set_up_users, [
+  access_test.run(with_open_meeting, set_up_users, [
     :shared("/_calls/account/join"),
     :shared("/_calls/reset/*"),
     :shared("/_calls/meeting/overview"),
+    :shared("/_calls/talks/list"),
   ])
 }
 
@@ -37,6 +39,13 @@ const only_for_admins = """
   /_calls/people/* except /_calls/people/list /_calls/people/invite /_calls/people/withdraw
   /_calls/people/set_disabled
   """
+
+fn with_open_meeting(scene: fn()) {
+  play(() => {
+    _ = open_meeting()
+    scene()
+  })
+}
 
 // This is called for each of two users, on one server. If the test can't make an export work, it
 // prints a line to add here, and a release waits for that.

@@ -10,7 +10,7 @@ pub State is saved_state.Stored {
   // Who may change what, and when.
   fn rules(before: State, after: State, edit tx: saved_state.Tx) {
     // A new table won't compile until it's listed here.
-    State { meeting, stage, names, rooms, slots } = after
+    State { meeting, stage, names, rooms, slots, talks } = after
     is_organizer = tx.role >= Role.organizer.rank()
 
     only_own_name = names.all_changes(before.names, (member_id, _, _) => member_id == tx.user_id)
@@ -23,6 +23,21 @@ pub State is saved_state.Stored {
     kept_setup =
       tx.keeps_rule("only an organizer can set up the meeting", same_setup or is_organizer)
     proved require kept_setup
+
+    only_own_talks = talks.all_changes(before.talks, (_, old_talk, new_talk) => {
+      was_theirs = old_talk is none or old_talk?.speaker_id == tx.user_id
+      if new_talk is some(talk) {
+        was_theirs and talk.speaker_id == tx.user_id
+      } else {
+        was_theirs or is_organizer
+      }
+    })
+
+    kept_talks = tx.keeps_rule(
+      "only its speaker can write a talk, and only they or an organizer can withdraw it",
+      only_own_talks,
+    )
+    proved require kept_talks
   }
 
   // What's true of the rows at all times.

@@ -7,6 +7,7 @@ import server/saved_state
 import server/store
 import ../share/span { Span }
 import ../share/stage { Stage }
+import ../share/subject { Subject }
 import ./roles { Role }
 
 // A form shows the message that follows each `where`.
@@ -28,6 +29,27 @@ pub data Meeting {
   notice: Notice = "",
 }
 
+pub type Title = Text
+  where not it.is_blank() and it.char_count() <= 160, "Enter a title of up to 160 characters."
+
+pub type Byline = Text where it.char_count() <= 160, "Keep this to 160 characters."
+pub type Abstract = Text where it.char_count() <= 2_000, "Keep the abstract to 2,000 characters."
+
+pub data Talk {
+  speaker_id: Text,
+  title: Title,
+  subject: Subject,
+  affiliation: Byline = "",
+  coauthors: Byline = "",
+  abstract: Abstract = "",
+}
+
+pub data TalkIndexes { speaker: store.Index<Text> }
+
+pub TalkIndexes is store.Indexes<Text, Talk> {
+  fn add_keys(edit self, _id: Text, talk: Talk) { @speaker.add(talk.speaker_id) }
+}
+
 pub type State {
   pub meeting: Meeting = Meeting {},
   pub stage: Stage = :preparing,
@@ -38,6 +60,7 @@ pub type State {
   // By id. Ids sort in the order that they were made.
   pub rooms: store.Table<Text, RoomName> = store.Table(),
   pub slots: store.Table<Text, Span> = store.Table(),
+  pub talks: store.Table<Text, Talk, store.InMemory, TalkIndexes> = store.Table(),
 }
 
 pub State is store.Tables

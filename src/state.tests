@@ -8,8 +8,11 @@ fn sample_state() -> State {
   for id in ["hall", "annex"] { db.rooms.insert(id, "A room") }
   db.slots.insert("nine", hour_from(9 * 60))
   db.slots.insert("ten", hour_from(10 * 60))
+  db.talks.insert("primes", talk_by("ann"))
   db
 }
+
+fn talk_by(speaker_id: Str) -> Talk { Talk { speaker_id, title: "A talk", subject: :other } }
 
 fn hour_from(starts: Int) -> Span {
   Span { day: time.date(Moment.epoch()), starts, ends: starts + 60 }
@@ -45,4 +48,13 @@ test "no two slots overlap" {
   expect broken_by("olga", db => db.slots.put("eleven", hour_from(11 * 60))) is none
   expect broken_by("olga", db => db.slots.put("eleven", hour_from(11 * 60 - 1)))
     == "no two slots overlap"
+}
+
+test "only its speaker can write a talk, and only they or an organizer can withdraw it" {
+  rule = "only its speaker can write a talk, and only they or an organizer can withdraw it"
+  expect broken_by("bo", db => db.talks.put("new", talk_by("bo"))) is none
+  expect broken_by(each("bo", "olga"), db => db.talks.put("new", talk_by("ann"))) == rule
+  expect broken_by("olga", db => db.talks.put("primes", talk_by("olga"))) == rule
+  expect broken_by("bo", db => db.talks.remove("primes")) == rule
+  expect broken_by(each("ann", "olga"), db => db.talks.remove("primes")) is none
 }

@@ -8,6 +8,7 @@ import ./organize_screen
 import ./people_screen
 import ./reset_screens
 import ./sign_in { SignInForm }
+import ./speaking_screen
 import ./venue_screen
 
 const config = site.Config {}

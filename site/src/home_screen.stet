@@ -58,6 +58,7 @@ view NextStep(stage: Stage, is_organizer: Bool) {
     :talks => {
       <h2>"The call for talks is open"</h2>
       <p>"Enter your talk, and mark the times that you can't make. Wish lists open after that."</p>
+      <a class="button primary" href="/speaking">"Go to my talks"</a>
     }
     :wishes => {
       <h2>"Which talks do you want to hear?"</h2>

@@ -35,6 +35,9 @@ pub view Shell(children: view()) in Layout {
     <header>
       <a class="brand" href="/"><Icon name={icons.sigma}/>"Talks Without Clashes"</a>
       <nav aria-label="Main">
+        <a href="/speaking" aria-current={if is_under("speaking") { "page" }}>
+          <Icon name={icons.presentation}/>"My talks"
+        </a>
         if @is_organizer {
           <a href="/organize" aria-current={if is_under("organize") { "page" }}>
             <Icon name={icons.sliders_horizontal}/>"Organize"

@@ -1,0 +1,4 @@
+// The limits that both the server and the page go by.
+
+// So that one speaker can't fill the timetable.
+pub const max_talks_each = 3
