@@ -67,6 +67,11 @@ h2 { font-size: 1.3rem }
 .day-chips h3, .session-form h3 { font-family: var(--font-sans); font-size: 0.9rem }
 .chips { display: flex; flex-wrap: wrap; gap: 0.5rem; margin: 0; padding: 0; list-style: none }
 .slot-chip { display: flex; align-items: center; margin: 0; padding-inline-start: 0.75rem; border-radius: var(--radius); background: var(--secondary); font-variant-numeric: tabular-nums }
+.away-chip { font-variant-numeric: tabular-nums }
+.away-chip svg { color: var(--success) }
+.away-chip[aria-pressed=true] { border-color: transparent; background: var(--destructive-soft); color: var(--destructive) }
+.away-chip[aria-pressed=true] svg { color: inherit }
+.away-chip[aria-pressed=true] span { text-decoration: line-through }
 .session-form { padding-top: 1rem; border-top: 1px solid var(--border) }
 
 /* Talks */

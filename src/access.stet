@@ -3,7 +3,7 @@
 import calls
 import server/backend { User }
 import ./roles { Role }
-import ./state { State, Talk }
+import ./state { Speaker, State, Talk }
 
 pub fn is_organizer(user: User) -> Bool { user.role >= Role.organizer.rank() }
 
@@ -23,4 +23,8 @@ pub fn talk(db: State, user: User, id: Str, action: TalkAction) -> Talk {
   }
 
   saved
+}
+
+pub fn own_speaker_row(db: State, user: User) -> Speaker {
+  db.speakers.get(user.id) else fail calls.invalid("Enter a talk first.")
 }

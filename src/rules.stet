@@ -10,7 +10,7 @@ pub State is saved_state.Stored {
   // Who may change what, and when.
   fn rules(before: State, after: State, edit tx: saved_state.Tx) {
     // A new table won't compile until it's listed here.
-    State { meeting, stage, names, rooms, slots, talks } = after
+    State { meeting, stage, names, rooms, slots, talks, speakers } = after
     is_organizer = tx.role >= Role.organizer.rank()
 
     only_own_name = names.all_changes(before.names, (member_id, _, _) => member_id == tx.user_id)
@@ -38,6 +38,14 @@ pub State is saved_state.Stored {
       only_own_talks,
     )
     proved require kept_talks
+
+    only_own_times = speakers.all_changes(before.speakers, (id, _, speaker) => {
+      id == tx.user_id and speaker is not none
+    })
+
+    kept_times =
+      tx.keeps_rule("a speaker stays one, and only they can rule out their time", only_own_times)
+    proved require kept_times
   }
 
   // What's true of the rows at all times.

@@ -8,6 +8,7 @@ import server/store
 import ../share/span { Span }
 import ../share/stage { Stage }
 import ../share/subject { Subject }
+import ./away
 import ./roles { Role }
 
 // A form shows the message that follows each `where`.
@@ -50,6 +51,9 @@ pub TalkIndexes is store.Indexes<Text, Talk> {
   fn add_keys(edit self, _id: Text, talk: Talk) { @speaker.add(talk.speaker_id) }
 }
 
+// Someone who has entered a talk. They stay a speaker even if it's withdrawn.
+pub data Speaker { away: List<Span> = [] }
+
 pub type State {
   pub meeting: Meeting = Meeting {},
   pub stage: Stage = :preparing,
@@ -61,6 +65,8 @@ pub type State {
   pub rooms: store.Table<Text, RoomName> = store.Table(),
   pub slots: store.Table<Text, Span> = store.Table(),
   pub talks: store.Table<Text, Talk, store.InMemory, TalkIndexes> = store.Table(),
+
+  pub speakers: store.Table<Text, Speaker> = store.Table(),  // by user id
 }
 
 pub State is store.Tables
@@ -74,4 +80,11 @@ pub const store_options: saved_state.Options = saved_state.Options {
     names: :confirmed_emails,
     top_role: Role.admin.rank(),  // so that an admin who leaves can be removed by another
   },
+}
+
+// Whether a speaker has ruled out any part of a slot.
+pub fn State.is_away(self, speaker_id: Str, slot_id: Str) -> Bool {
+  speaker = @speakers.get(speaker_id) else return false
+  span = @slots.get(slot_id) else return false
+  away.rules_out(speaker.away, span)
 }

@@ -9,6 +9,7 @@ fn sample_state() -> State {
   db.slots.insert("nine", hour_from(9 * 60))
   db.slots.insert("ten", hour_from(10 * 60))
   db.talks.insert("primes", talk_by("ann"))
+  db.speakers.insert("ann", Speaker { away: [hour_from(10 * 60)] })
   db
 }
 
@@ -57,4 +58,11 @@ test "only its speaker can write a talk, and only they or an organizer can withd
   expect broken_by("olga", db => db.talks.put("primes", talk_by("olga"))) == rule
   expect broken_by("bo", db => db.talks.remove("primes")) == rule
   expect broken_by(each("ann", "olga"), db => db.talks.remove("primes")) is none
+}
+
+test "a speaker stays one, and only they can rule out their time" {
+  rule = "a speaker stays one, and only they can rule out their time"
+  expect broken_by("ann", db => db.speakers.put("ann", Speaker {})) is none
+  expect broken_by(each("bo", "olga"), db => db.speakers.put("ann", Speaker {})) == rule
+  expect broken_by("ann", db => db.speakers.remove("ann")) == rule
 }

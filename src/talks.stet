@@ -53,6 +53,7 @@ export mutation enter(user: User, edit db: State, edit tx: Tx, details: TalkDeta
 
   if db.talks.size() >= max_talks { fail calls.invalid("The meeting can't take any more talks.") }
   db.talks.insert(tx.new_id(), to_save(user.id, details))
+  if not db.speakers.has(user.id) { db.speakers.insert(user.id, state.Speaker {}) }
 }
 
 export mutation revise(

@@ -2,8 +2,10 @@
 import icons { Icon }
 import ../../share/limits { max_talks_each }
 import ../../share/stage { Stage }
+import ../../src/availability
 import ../../src/meeting
 import ../../src/talks { Talk }
+import ./away_picker { AwayPicker }
 import ./layout { Shell }
 import ./talk_forms { EditTalkDialog, NewTalkDialog }
 import ./talk_parts { TalkSummary, WithdrawButton }
@@ -11,6 +13,7 @@ import ./talk_parts { TalkSummary, WithdrawButton }
 view SpeakingScreen() at "/speaking" in Shell {
   live overview = await Server.meeting.overview()
   live all_talks = await Server.talks.list()
+  live times = await Server.availability.mine()
   live mine = @all_talks.filter(talk => talk.is_mine)
   var is_entering = false
 
@@ -33,6 +36,7 @@ view SpeakingScreen() at "/speaking" in Shell {
   <ul class="talk-list" tabindex="-1">
     for talk in @mine { <OwnTalk talk={talk}/> }
   </ul>
+  if not @mine.is_empty() { <AwayPicker times={@times} talk_count={@mine.size}/> }
 }
 
 table why_none(stage: Stage) -> Str {

@@ -1,0 +1,48 @@
+// Where a speaker marks the slots that they can't make.
+import icons { Icon }
+import ../../src/availability { Availability }
+import ../../src/slots { Slot }
+import ./days { by_day, day_name, slot_name }
+
+pub view AwayPicker(times: Availability, talk_count: Int) {
+  live free_count = times.all_slots.size - times.ruled_out.size
+
+  <section class="stack">
+    <hgroup>
+      <h2>"Times you can't make"</h2>
+      <p>"Press a slot to rule it out. Only you and the organizers see these."</p>
+    </hgroup>
+    for day in by_day(times.all_slots) {
+      <div class="day-chips" role="group" aria-label={day_name(day.date)}>
+        <h3>{day_name(day.date)}</h3>
+        <div class="chips">
+          for slot in day.slots {
+            <AwayChip slot={slot} is_saved={times.ruled_out.has(slot.id)}/>
+          }
+        </div>
+      </div>
+    }
+    if @free_count < talk_count {
+      <p class="alert warning" role="status">
+        "You're free in {@free_count.with_noun("slot", "slots")} and have "
+        "{talk_count.with_noun("talk", "talks")}, so "
+        "{talk_count - @free_count} will be listed as unplaced."
+      </p>
+    }
+  </section>
+}
+
+view AwayChip(slot: Slot, is_saved: Bool) {
+  // The chip shows what's being saved until the server replies, and goes back if it refuses.
+  live is_away = Server.availability.set_away.pending_for(slot.id)?.is_away else is_saved
+
+  <button
+    class="away-chip"
+    aria-label="Rule out {slot_name(slot.span)}"
+    aria-pressed={@is_away}
+    on.click={Server.availability.set_away(slot.id, not @is_away)}
+  >
+    <Icon name={if @is_away { icons.ban } else { icons.check }}/>
+    <span>{slot.span.hours()}</span>
+  </button>
+}

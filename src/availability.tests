@@ -1,0 +1,64 @@
+import test_tabs { css }
+import server/scenarios { TestClient }
+import ./account { joined }
+import ./main { play }
+import ./organizing { open_meeting }
+import ./slots { Session, session }
+import ./talks { enter_talk }
+
+with scenarios
+
+// The id of the slot at this position in time.
+pub fn slot_id(speaker: TestClient, position: Int) -> Text {
+  speaker.send(Server.availability.mine()).all_slots[position].id
+}
+
+pub fn rule_out(speaker: TestClient, position: Int) {
+  speaker.send(Server.availability.set_away(slot_id(speaker, position), true))
+}
+
+fn hours_ruled_out(speaker: TestClient) -> List<Text> {
+  times = speaker.send(Server.availability.mine())
+  times.all_slots.filter(slot => times.ruled_out.has(slot.id)).map(slot => slot.span.hours())
+}
+
+test "a speaker rules slots out and in, and is warned if too few are left" with test_tabs {
+  play(() => {
+    (_, ann) = (open_meeting(slot_count: 3), joined("ann"))
+    for title in ["One", "Two"] { _ = enter_talk(ann, title) }
+    tab = ann.open_tab("/speaking")
+    tab.click("Rule out Monday, Mar 8, 09:00–09:25")
+    expect tab.count(css(".alert")) == 0
+    tab.click("Rule out Monday, Mar 8, 10:00–10:25")
+    expect tab.is_visible(
+      "You're free in 1 slot and have 2 talks, so 1 will be listed as unplaced."
+    )
+    tab.click("Rule out Monday, Mar 8, 09:00–09:25")
+    tab.reload()
+    expect tab.texts(css(".away-chip[aria-pressed=true]")) == ["10:00–10:25"]
+  })
+}
+
+test "a time stays ruled out when the organizer replaces its slot" {
+  play(() => {
+    (admin, ann) = (open_meeting(slot_count: 1), joined("ann"))
+    _ = enter_talk(ann, "Primes")
+    rule_out(ann, 0)
+    old_id = slot_id(ann, 0)
+    admin.send(Server.slots.remove(old_id))
+    admin.send(Server.slots.add(Session { ..session(8, 9, 3), minutes: 15, gap: 0 }))
+    expect hours_ruled_out(ann) == ["09:00–09:15", "09:15–09:30"]
+    expect ann.send(Server.availability.set_away(old_id, false)) fails e
+      and e.message == "That slot has been removed."
+
+    ann.send(Server.availability.set_away(slot_id(ann, 0), false))
+    expect hours_ruled_out(ann) == ["09:15–09:30"]
+  })
+}
+
+test "someone who hasn't entered a talk has no times to rule out" {
+  play(() => {
+    _ = open_meeting()
+    expect rule_out(joined("ann"), 0) fails e and e.message == "Enter a talk first."
+  })
+}
