@@ -9,3 +9,6 @@ pub table Stage | title: Str {
 
 pub fn Stage.next(self) -> Stage? { Stage.all.get(Int(self) + 1) }
 pub fn Stage.previous(self) -> Stage? { Stage.all.get(Int(self) - 1) }
+
+// Once the timetable is out, a latecomer can still get a route by giving points.
+pub fn Stage.takes_wishes(self) -> Bool { self is :wishes | :published }

@@ -88,6 +88,22 @@ h2 { font-size: 1.3rem }
 .talk-form { width: 38rem }
 .talk-form textarea { min-height: 8rem }
 
+/* The wish list */
+.wish-bar { position: sticky; top: 3.25rem; z-index: 1; display: flex; flex-wrap: wrap; align-items: center; justify-content: space-between; gap: 0.5rem 2rem; padding-block: 0.75rem; background: var(--background) }
+.filters input[type=search], .filters select { width: 13rem }
+.budget { display: grid; flex: 0 1 16rem; gap: 0.25rem; color: var(--muted-foreground) }
+.budget strong { color: var(--foreground); font-size: 1.25rem; font-variant-numeric: tabular-nums }
+.budget progress { width: 100% }
+.wished { border-color: var(--ring); box-shadow: inset 4px 0 var(--ring) }
+.stepper { display: flex; flex: none; gap: 0.25rem }
+.stepper input { width: 3.5rem; font-weight: 600; text-align: center }
+@media (width < 40rem) {
+  .talk-list > li:has(.stepper) { flex-direction: column }
+  .filters { flex-wrap: nowrap; width: 100% }
+  .filters input[type=search], .filters select { flex: 1; width: 0 }
+  .budget { flex: 1 }
+}
+
 /* Signing in */
 .sign-in { width: 100%; max-width: 24rem; margin-inline: auto }
 .signed-out { visibility: hidden }

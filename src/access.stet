@@ -2,8 +2,9 @@
 // test the user themselves. An export that's only for organizers takes `Staff` instead.
 import calls
 import server/backend { User }
+import server/private_rows
 import ./roles { Role }
-import ./state { Speaker, State, Talk }
+import ./state { Speaker, State, Talk, WishList }
 
 pub fn is_organizer(user: User) -> Bool { user.role >= Role.organizer.rank() }
 
@@ -27,4 +28,12 @@ pub fn talk(db: State, user: User, id: Str, action: TalkAction) -> Talk {
 
 pub fn own_speaker_row(db: State, user: User) -> Speaker {
   db.speakers.get(user.id) else fail calls.invalid("Enter a talk first.")
+}
+
+// This is the only way for a query to look inside a wish list.
+pub fn own_wishes(db: State, user: User) -> WishList {
+  claim result.points.is_empty() or db.wish_lists.row(user.id)?.owner == user.id
+
+  stored = db.wish_lists.get(user.id) else return WishList {}
+  stored.read(private_rows.read_as(user.id)) else WishList {}
 }

@@ -12,6 +12,7 @@ import ./rooms
 import ./slots
 import ./state { database }
 import ./talks
+import ./wishes
 
 // To keep one user from filling the server, add `calls_per_tenant` (`stet doc OVERLOAD`).
 pub fn config() -> http.Config {
@@ -31,6 +32,7 @@ pub fn add(edit router: backend.Router) {
   rooms.add_routes(edit router)
   slots.add_routes(edit router)
   talks.add_routes(edit router)
+  wishes.add_routes(edit router)
   backend.add_sign_out(edit router, database)
   router.background(() => account_mail.send_codes(database))
   router.background(() => account_mail.send_links(database))

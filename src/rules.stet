@@ -10,7 +10,7 @@ pub State is saved_state.Stored {
   // Who may change what, and when.
   fn rules(before: State, after: State, edit tx: saved_state.Tx) {
     // A new table won't compile until it's listed here.
-    State { meeting, stage, names, rooms, slots, talks, speakers } = after
+    State { meeting, stage, names, rooms, slots, talks, speakers, wish_lists } = after
     is_organizer = tx.role >= Role.organizer.rank()
 
     only_own_name = names.all_changes(before.names, (member_id, _, _) => member_id == tx.user_id)
@@ -46,6 +46,21 @@ pub State is saved_state.Stored {
     kept_times =
       tx.keeps_rule("a speaker stays one, and only they can rule out their time", only_own_times)
     proved require kept_times
+
+    only_own_list = wish_lists.all_changes(before.wish_lists, (id, _, stored) => {
+      id == tx.user_id and stored?.owner == id
+    })
+
+    kept_lists = tx.keeps_rule("only its owner can change a wish list", only_own_list)
+    proved require kept_lists
+
+    only_for_others = wish_lists.all_changes(before.wish_lists, (id, _, stored) => {
+      list = stored?.read(private_rows.read_as(id)) else return true
+      list.points.all((talk_id, _) => after.may_be_wished_by(id, talk_id))
+    })
+
+    kept_for_others = tx.keeps_rule("points only go to other people's talks", only_for_others)
+    proved require kept_for_others
   }
 
   // What's true of the rows at all times.

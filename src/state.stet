@@ -3,8 +3,10 @@
 part rules
 
 import server/members
+import server/private_rows { Private }
 import server/saved_state
 import server/store
+import ../share/limits { point_budget }
 import ../share/span { Span }
 import ../share/stage { Stage }
 import ../share/subject { Subject }
@@ -54,6 +56,11 @@ pub TalkIndexes is store.Indexes<Text, Talk> {
 // Someone who has entered a talk. They stay a speaker even if it's withdrawn.
 pub data Speaker { away: List<Span> = [] }
 
+pub type Points = Int where 1 <= it <= point_budget
+
+// By talk id. It may still name talks that have been withdrawn, which count for nothing.
+pub data WishList { points: Map<Text, Points> = Map() } where points.values().sum() <= point_budget
+
 pub type State {
   pub meeting: Meeting = Meeting {},
   pub stage: Stage = :preparing,
@@ -66,7 +73,8 @@ pub type State {
   pub slots: store.Table<Text, Span> = store.Table(),
   pub talks: store.Table<Text, Talk, store.InMemory, TalkIndexes> = store.Table(),
 
-  pub speakers: store.Table<Text, Speaker> = store.Table(),  // by user id
+  pub speakers: store.Table<Text, Speaker> = store.Table(),              // by user id
+  pub wish_lists: store.Table<Text, Private<WishList>> = store.Table(),  // by user id
 }
 
 pub State is store.Tables
@@ -87,4 +95,8 @@ pub fn State.is_away(self, speaker_id: Str, slot_id: Str) -> Bool {
   speaker = @speakers.get(speaker_id) else return false
   span = @slots.get(slot_id) else return false
   away.rules_out(speaker.away, span)
+}
+
+pub fn State.may_be_wished_by(self, attendee_id: Str, talk_id: Str) -> Bool {
+  @talks.get(talk_id) is some(talk) and talk.speaker_id != attendee_id
 }

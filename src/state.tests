@@ -66,3 +66,21 @@ test "a speaker stays one, and only they can rule out their time" {
   expect broken_by(each("bo", "olga"), db => db.speakers.put("ann", Speaker {})) == rule
   expect broken_by("ann", db => db.speakers.remove("ann")) == rule
 }
+
+fn wish_for_primes(edit db: State, id: Str, owner: Str) {
+  var list = WishList {}
+  list.points["primes"] = 10
+  db.wish_lists.put(id, Private(owner, list))
+}
+
+test "only its owner can change a wish list" {
+  rule = "only its owner can change a wish list"
+  expect broken_by("bo", db => wish_for_primes(edit db, "bo", "bo")) is none
+  expect broken_by("olga", db => wish_for_primes(edit db, "bo", each("bo", "olga"))) == rule
+  expect broken_by("bo", db => wish_for_primes(edit db, "bo", "olga")) == rule
+}
+
+test "points only go to other people's talks" {
+  expect broken_by("ann", db => wish_for_primes(edit db, "ann", "ann"))
+    == "points only go to other people's talks"
+}

@@ -10,6 +10,7 @@ import ./reset_screens
 import ./sign_in { SignInForm }
 import ./speaking_screen
 import ./venue_screen
+import ./wish_screen
 
 const config = site.Config {}
 

@@ -63,6 +63,7 @@ view NextStep(stage: Stage, is_organizer: Bool) {
     :wishes => {
       <h2>"Which talks do you want to hear?"</h2>
       <p>"Spread your points over them, and the timetable will try to keep them apart."</p>
+      <a class="button primary" href="/wishes">"Go to my wish list"</a>
     }
     :planning => {
       <h2>"The timetable is being built"</h2>

@@ -38,6 +38,9 @@ pub view Shell(children: view()) in Layout {
         <a href="/speaking" aria-current={if is_under("speaking") { "page" }}>
           <Icon name={icons.presentation}/>"My talks"
         </a>
+        <a href="/wishes" aria-current={if is_under("wishes") { "page" }}>
+          <Icon name={icons.star}/>"Wish list"
+        </a>
         if @is_organizer {
           <a href="/organize" aria-current={if is_under("organize") { "page" }}>
             <Icon name={icons.sliders_horizontal}/>"Organize"

@@ -1,0 +1,61 @@
+// Each attendee's private wish list.
+import calls
+import server/backend { User }
+import server/private_rows { Private }
+import ../share/limits { point_budget }
+import ./access
+import ./state { State, WishList }
+
+pub data Wish { talk_id: Text, points: Int }
+
+export query mine(user: User, db: State) -> List<Wish> {
+  current(db, user).map((talk_id, points) => Wish { talk_id, points })
+}
+
+// Their points, by talk id. Those that they gave to a talk that's since been withdrawn are left
+// out, so they can be given again.
+pub fn current(db: State, user: User) -> Map<Text, state.Points> {
+  claim every talk_id, _ in result { db.may_be_wished_by(user.id, talk_id) }
+
+  var points = Map<Text, state.Points>()
+  for talk_id, given in access.own_wishes(db, user).points {
+    if db.may_be_wished_by(user.id, talk_id) { points[talk_id] = given }
+  }
+
+  points
+}
+
+// Giving a talk 0 takes it off the list.
+export mutation give(user: User, edit db: State, talk_id: Text, points: Int) {
+  if not db.stage.takes_wishes() { fail calls.invalid("Wish lists aren't open.") }
+  if not db.talks.has(talk_id) { fail calls.not_found("That talk has been withdrawn.") }
+  if not db.may_be_wished_by(user.id, talk_id) {
+    fail calls.forbidden("You can't give points to your own talk.")
+  }
+
+  list = with_points(current(db, user), talk_id, points)
+  prove every id, _ in list.points { db.may_be_wished_by(user.id, id) }
+  db.wish_lists.put(user.id, Private(user.id, list))
+}
+
+fn with_points(take given: Map<Text, state.Points>, talk_id: Str, points: Int) -> WishList {
+  // Any amount that's within the budget is accepted, and the other talks keep theirs.
+  spec elsewhere = (old given).values().sum() - ((old given).get(talk_id) else 0)
+  claim succeeds == (0 <= points and elsewhere + points <= point_budget)
+  claim if succeeds { (result.points.get(talk_id) else 0) == points }
+  claim if succeeds {
+    every id: Text {
+      id == talk_id or result.points.get(id) == (old given).get(id)
+    }
+  }
+
+  if points < 0 { fail calls.invalid("Points can't be negative.") }
+  _ = given.swap_remove(talk_id)
+  left = point_budget - given.values().sum()
+  if points > left {
+    fail calls.invalid("That's over your {point_budget} points. This talk can have up to {left}.")
+  }
+
+  if points > 0 { given[talk_id] = points }
+  WishList { points: given }
+}
