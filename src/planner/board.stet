@@ -1,0 +1,31 @@
+// What the planner works on. It knows talks, speakers and slots only by their numbers, and has no
+// rooms but a count of them.
+
+// `may_use` has an entry for each slot.
+pub data Request { speaker: Size, may_use: List<Bool> }
+
+// If the talks don't all fit, earlier ones have priority.
+pub data Problem { talks: List<Request>, slot_count: Size, room_count: Size }
+
+// Where the talks are so far, both by talk and by slot.
+pub type Board { pub readonly slot_of: List<Size?>, pub readonly talks_in: List<List<Size>> }
+
+pub fn Board.new(problem: Problem) -> Board {
+  Board {
+    slot_of: List.filled(problem.talks.size, none),
+    talks_in: List.filled(problem.slot_count, []),
+  }
+}
+
+// Places a talk, or moves it if it's already placed.
+pub fn Board.put(edit self, talk: Size, slot: Size) {
+  if @slot_of[talk] is some(old_slot) { @talks_in[old_slot].retain(other => other != talk) }
+  @slot_of[talk] = slot
+  @talks_in[slot].push(talk)
+}
+
+// The talk that this one's speaker is giving in a slot, if any.
+pub fn Board.same_speaker_in(self, problem: Problem, talk: Size, slot: Size) -> Size? {
+  speaker = problem.talks[talk].speaker
+  @talks_in[slot].first_where(other => problem.talks[other].speaker == speaker)
+}

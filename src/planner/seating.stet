@@ -1,0 +1,73 @@
+// Decides which talks are placed, and gives each a first slot. It's never told anyone's points, so
+// being left out says nothing about how popular a talk was.
+//
+// This is a maximum flow. Each talk in turn looks for a chain of placed talks that can shift along
+// to make space for it, so a talk is only left out if an earlier one would have to be instead.
+import ./board { Board, Problem }
+
+pub fn seat(problem: Problem) -> Board {
+  var board = Board(problem)
+  for talk in 0..problem.talks.size { seat_one(edit board, problem, talk) }
+  board
+}
+
+// Searches breadth first. Each talk that's reached could be pushed out of its slot by the one that
+// `pushed_by` gives, so it needs another.
+fn seat_one(edit board: Board, problem: Problem, newcomer: Size) {
+  var pushed_by = Map<Size, Size>(), waiting = Deque<Size>()
+  var is_searched = List.filled(problem.slot_count, false)
+  waiting.push_back(newcomer)
+  while waiting.pop_front() is some(talk) {
+    if emptiest_open_slot(board, problem, talk) is some(slot) {
+      return shift_along(edit board, pushed_by, talk, slot)
+    }
+
+    for other in in_the_way(board, problem, talk, edit is_searched) {
+      if pushed_by.has(other) { continue }
+      pushed_by[other] = talk
+      waiting.push_back(other)
+    }
+  }
+}
+
+fn emptiest_open_slot(board: Board, problem: Problem, talk: Size) -> Size? {
+  var open = List<Size>()
+  for slot in 0..problem.slot_count {
+    has_room = board.talks_in[slot].size < problem.room_count
+    if has_room
+        and problem.talks[talk].may_use[slot]
+        and board.same_speaker_in(problem, talk, slot) is none {
+      open.push(slot)
+    }
+  }
+
+  open.min_by(slot => board.talks_in[slot].size)
+}
+
+// The talks whose place this one could take. Where its speaker already has a talk, that's the only
+// one. A full slot's talks are listed just once in a search.
+fn in_the_way(board: Board, problem: Problem, talk: Size, edit is_searched: [Bool]) -> List<Size> {
+  var found = List<Size>()
+  for slot in 0..problem.slot_count {
+    if not problem.talks[talk].may_use[slot] { continue }
+    if board.same_speaker_in(problem, talk, slot) is some(own) {
+      found.push(own)
+    } else if not is_searched[slot] {
+      is_searched[slot] = true
+      found.extend(board.talks_in[slot])
+    }
+  }
+
+  found
+}
+
+// Moves the chain's last talk to the open slot, and each one before it to the slot that's freed.
+fn shift_along(edit board: Board, pushed_by: Map<Size, Size>, last: Size, open_slot: Size) {
+  var talk = last, slot = open_slot
+  loop {
+    freed = board.slot_of[talk]
+    board.put(talk, slot)
+    slot = freed else return
+    talk = pushed_by.get(talk) else panic("only the newcomer had no slot")
+  }
+}
