@@ -24,6 +24,19 @@ pub fn Board.put(edit self, talk: Size, slot: Size) {
   @talks_in[slot].push(talk)
 }
 
+// Moves a talk that's already placed.
+pub fn Board.shift(edit self, talk: Size, slot: Size) {
+  claim @places_same_talks(old self)
+
+  if @slot_of[talk] is none { panic("only a placed talk can be shifted") }
+  @put(talk, slot)
+}
+
+pub spec fn Board.places_same_talks(self, other: Board) -> Bool {
+  @slot_of.size == other.slot_of.size
+    and every talk in 0..@slot_of.size { (@slot_of[talk] is none) == (other.slot_of[talk] is none) }
+}
+
 // The talk that this one's speaker is giving in a slot, if any.
 pub fn Board.same_speaker_in(self, problem: Problem, talk: Size, slot: Size) -> Size? {
   speaker = problem.talks[talk].speaker

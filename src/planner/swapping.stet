@@ -1,0 +1,88 @@
+// Swaps talks between slots, so that fewer points are lost to clashes.
+//
+// It tries swaps at random. At first it also accepts some that make things a little worse, which
+// gets it out of dead ends, and it grows stricter until it accepts none. The seed is fixed, so the
+// same wishes always give the same timetable.
+import random
+import ./appeal { Appeal }
+import ./board { Board, Problem }
+import ./clashes { Attendee }
+
+// A talk goes to another slot, and trades places with `partner`, or else takes an empty room.
+data Swap { talk: Size, from: Size, to: Size, partner: Size? }
+
+// Each possible swap gets about this many tries, unless that would look up more points than the
+// limit. That keeps the largest build to a second or two.
+const tries_per_swap = 60
+const max_lookups = 600_000_000
+
+pub fn improve(problem: Problem, audience: [Attendee], start: Board) -> Board {
+  // Swapping never places a talk, and never leaves one out.
+  claim result.places_same_talks(start)
+
+  var board = copy start, rng = random.new(1)
+  if problem.talks.is_empty() { return board }
+  appeal = Appeal(audience, problem.talks.size)
+  tries = count_tries(problem, appeal)
+  for done in 0..tries {
+    invariant board.places_same_talks(start)
+
+    swap = draw_swap(problem, board, edit rng) else continue
+    gain = points_gained(appeal, board, swap)
+    if gain == 0 and crowds_a_slot(board, swap) { continue }
+    if gain >= -tolerance(appeal, done, tries, edit rng) { apply(edit board, swap) }
+  }
+
+  board
+}
+
+fn count_tries(problem: Problem, appeal: Appeal) -> Int {
+  swaps = problem.talks.size * problem.slot_count * problem.room_count
+  lookups_per_try = 4 * (appeal.average_fans() + 1) * (problem.room_count + 1)
+  min(swaps * tries_per_swap, max_lookups / lookups_per_try)
+}
+
+// How many points a swap may lose. It's 0 for the last fifth of the tries.
+fn tolerance(appeal: Appeal, done: Int, tries: Int, edit rng: random.Rng) -> Int {
+  heat = max(0, tries * 4 / 5 - done)
+  rng.below(1 + (10 + appeal.average_fans()) * heat / (tries + 1))
+}
+
+// Gives none if what's drawn would break a rule.
+fn draw_swap(problem: Problem, board: Board, edit rng: random.Rng) -> Swap? {
+  talk = rng.below(problem.talks.size)
+  from = try board.slot_of[talk]
+  to = rng.below(problem.slot_count)
+  partner = board.talks_in[to].get(rng.below(problem.room_count))
+  if to == from or not may_enter(problem, board, talk, to, leaving: partner) { return none }
+  if partner is some(other) and not may_enter(problem, board, other, from, leaving: talk) {
+    return none
+  }
+
+  Swap { talk, from, to, partner }
+}
+
+fn may_enter(problem: Problem, board: Board, talk: Size, slot: Size, leaving: Size?) -> Bool {
+  own = board.same_speaker_in(problem, talk, slot)
+  problem.talks[talk].may_use[slot] and (own is none or own == leaving)
+}
+
+fn points_gained(appeal: Appeal, board: Board, swap: Swap) -> Int {
+  (here, there) = (board.talks_in[swap.from][..], board.talks_in[swap.to][..])
+  gain = appeal.added_by(swap.talk, there, leaving: swap.partner)
+    - appeal.added_by(swap.talk, here, leaving: swap.talk)
+  partner = swap.partner else return gain
+  gain
+    + appeal.added_by(partner, here, leaving: swap.talk)
+    - appeal.added_by(partner, there, leaving: partner)
+}
+
+// Where points don't decide, the slots are kept evenly filled.
+fn crowds_a_slot(board: Board, swap: Swap) -> Bool {
+  swap.partner is none and board.talks_in[swap.to].size >= board.talks_in[swap.from].size
+}
+
+fn apply(edit board: Board, swap: Swap) {
+  board.shift(swap.talk, swap.to)
+  if swap.partner is some(partner) { board.shift(partner, swap.from) }
+}
