@@ -3,6 +3,7 @@ import calls
 import server/backend { User }
 import ./access
 import ./away
+import ./placing
 import ./slots
 import ./slots { Slot }
 import ./state { State }
@@ -15,6 +16,10 @@ export query mine(user: User, db: State) -> Availability {
 
 // The ids of the slots that someone has ruled out.
 pub fn ruled_out(db: State, speaker_id: Str) -> List<Text> {
+  claim every slot_id: Text {
+    if db.is_away(speaker_id, slot_id) { result.has(slot_id) }
+  }
+
   db.slots.all().keys().filter(slot_id => db.is_away(speaker_id, slot_id))
 }
 
@@ -24,4 +29,11 @@ export mutation set_away(user: User, edit db: State, slot_id: Text, is_away: Boo
   speaker.away = away.without(speaker.away, span)
   if is_away { speaker.away.push(span) }
   db.speakers.put(user.id, speaker)
+
+  // Their word outweighs the timetable, even one that's been published.
+  missed = ruled_out(db, user.id)
+  placing.unplace_where(
+    edit db,
+    placed => placed.speaker_id == user.id and missed.has(placed.slot_id),
+  )
 }

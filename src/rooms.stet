@@ -2,6 +2,7 @@
 import calls { Edit, Seen }
 import unicode
 import server/backend { Staff, Tx }
+import ./placing
 import ./state { State }
 
 pub type RoomName = state.RoomName
@@ -35,6 +36,7 @@ export mutation remove(_: Staff, edit db: State, seen: Seen<Room>) {
   id = seen.value.id
   name = db.rooms.get(id) else return
   seen.check_unchanged(Room { id, name })
+  placing.unplace_where(edit db, placement => placement.room_id == id)
   db.rooms.remove(id)
 }
 

@@ -10,7 +10,7 @@ pub State is saved_state.Stored {
   // Who may change what, and when.
   fn rules(before: State, after: State, edit tx: saved_state.Tx) {
     // A new table won't compile until it's listed here.
-    State { meeting, stage, names, rooms, slots, talks, speakers, wish_lists } = after
+    State { meeting, stage, names, rooms, slots, talks, speakers, wish_lists, placements } = after
     is_organizer = tx.role >= Role.organizer.rank()
 
     only_own_name = names.all_changes(before.names, (member_id, _, _) => member_id == tx.user_id)
@@ -61,30 +61,48 @@ pub State is saved_state.Stored {
 
     kept_for_others = tx.keeps_rule("points only go to other people's talks", only_for_others)
     proved require kept_for_others
+
+    // A speaker unplaces their own talk by withdrawing it, or by ruling out its slot.
+    only_unplaces_own = placements.all_changes(before.placements, (id, old_place, new_place) => {
+      new_place is none and (old_place?.speaker_id == tx.user_id or not talks.has(id))
+    })
+
+    kept_arranging =
+      tx.keeps_rule("only an organizer can arrange talks", only_unplaces_own or is_organizer)
+    proved require kept_arranging
   }
 
-  // What's true of the rows at all times.
+  // What's true of the timetable at all times.
   fn invariants(before: State, after: State, edit checks: saved_state.Checks) {
-    State { slots, .. } = after
-
-    are_apart = slots.all_changes(before.slots, (id, _, _) => after.is_slot_apart(id))
-
-    kept_apart = checks.keeps_rule("no two slots overlap", are_apart)
+    kept_apart = checks.keeps_rule("no two slots overlap", slots_are_apart(before, after))
     proved require kept_apart
-  }
-}
 
-// Whether no other slot overlaps this one.
-fn State.is_slot_apart(self, id: Str) -> Bool {
-  claim result == @has_own_time(id)
+    kept_speakers = checks.keeps_rule(
+      "no speaker is in two rooms at once",
+      speakers_are_booked_once(before, after),
+    )
+    proved require kept_speakers
 
-  span = @slots.get(id) else return true
-  not @slots.all().to_map().any((other_id, other) => other_id != id and other.overlaps(span))
-}
+    kept_rooms =
+      checks.keeps_rule("no room has two talks at once", rooms_are_booked_once(before, after))
+    proved require kept_rooms
 
-pub spec fn State.has_own_time(self, id: Str) -> Bool {
-  span = @slots.row(id) else return true
-  every other_id: Text {
-    if other_id != id and @slots.row(other_id) is some(other) { not other.overlaps(span) }
+    kept_away = checks.keeps_rule(
+      "no speaker is in a slot that they ruled out",
+      speakers_can_come(before, after),
+    )
+    proved require kept_away
+
+    kept_real = checks.keeps_rule(
+      "a placement's talk, speaker, room and slot are real",
+      placements_are_real(before, after),
+    )
+    proved require kept_real
+
+    kept_whole = checks.keeps_rule(
+      "a placement's talk, room and slot aren't removed",
+      none_are_stranded(before, after),
+    )
+    proved require kept_whole
   }
 }

@@ -3,6 +3,7 @@ import calls
 import time
 import server/backend { Staff, Tx }
 import ../share/span { Minute, Span }
+import ./placing
 import ./state { State }
 
 pub data Slot { key id: Text, span: Span }
@@ -43,7 +44,8 @@ export mutation add(_: Staff, edit db: State, edit tx: Tx, session: Session) {
 
   for number in 0..session.count {
     invariant every id: Text {
-      db.slots.row(id) == (old db).slots.row(id) or db.has_own_time(id)
+      was = (old db).slots.row(id)
+      db.slots.row(id) == was or (was is none and db.has_own_time(id))
     }
 
     span = nth_span(session, number) else fail calls.invalid("Those slots would run past midnight.")
@@ -66,4 +68,7 @@ fn add_slot(edit db: State, id: Str, span: Span) {
 }
 
 // A slot's time is never edited, so its id is enough to say what the organizer saw.
-export mutation remove(_: Staff, edit db: State, id: Text) { db.slots.remove(id) }
+export mutation remove(_: Staff, edit db: State, id: Text) {
+  placing.unplace_where(edit db, placement => placement.slot_id == id)
+  db.slots.remove(id)
+}

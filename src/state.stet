@@ -1,5 +1,6 @@
 // What the server saves. Rows are held in memory, and each change is synced to a log on disk before
 // the reply is sent. rules.stet says how they may change, and access.stet who may see them.
+part invariants
 part rules
 
 import server/members
@@ -61,6 +62,21 @@ pub type Points = Int where 1 <= it <= point_budget
 // By talk id. It may still name talks that have been withdrawn, which count for nothing.
 pub data WishList { points: Map<Text, Points> = Map() } where points.values().sum() <= point_budget
 
+// Where a talk is given. One that's pinned stays there when the timetable is rebuilt.
+pub data Placement { speaker_id: Text, slot_id: Text, room_id: Text, is_pinned: Bool = false }
+
+pub data PlacementIndexes {
+  speaker_in_slot: store.Index<(Text, Text)>,
+  room_in_slot: store.Index<(Text, Text)>,
+}
+
+pub PlacementIndexes is store.Indexes<Text, Placement> {
+  fn add_keys(edit self, _talk_id: Text, placement: Placement) {
+    @speaker_in_slot.add((placement.speaker_id, placement.slot_id))
+    @room_in_slot.add((placement.room_id, placement.slot_id))
+  }
+}
+
 pub type State {
   pub meeting: Meeting = Meeting {},
   pub stage: Stage = :preparing,
@@ -75,6 +91,9 @@ pub type State {
 
   pub speakers: store.Table<Text, Speaker> = store.Table(),              // by user id
   pub wish_lists: store.Table<Text, Private<WishList>> = store.Table(),  // by user id
+
+  // By talk id, so a talk can't be placed twice. One that has no row here is unplaced.
+  pub placements: store.Table<Text, Placement, store.InMemory, PlacementIndexes> = store.Table(),
 }
 
 pub State is store.Tables

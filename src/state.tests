@@ -1,8 +1,9 @@
-// These tests break each rule in rules.stet on purpose. The mutations never do, so nothing else
+// These tests break each rule and invariant on purpose. The mutations never do, so nothing else
 // would notice if a rule were weakened or removed.
 import time
 
-// Olga is the organizer.
+// Olga is the organizer. Ann speaks on primes at nine in the hall, has an unplaced talk on knots,
+// and can't make ten. Bo's talk on waves is unplaced.
 fn sample_state() -> State {
   var db = State {}
   for id in ["hall", "annex"] { db.rooms.insert(id, "A room") }
@@ -10,7 +11,15 @@ fn sample_state() -> State {
   db.slots.insert("ten", hour_from(10 * 60))
   db.talks.insert("primes", talk_by("ann"))
   db.speakers.insert("ann", Speaker { away: [hour_from(10 * 60)] })
+  db.talks.insert("knots", talk_by("ann"))
+  db.talks.insert("waves", talk_by("bo"))
+  put_talk(edit db, "primes", "nine", "hall")
   db
+}
+
+fn put_talk(edit db: State, id: Str, slot_id: Str, room_id: Str) {
+  speaker_id = db.talks.get(id)?.speaker_id else "nobody"
+  db.placements.put(id, Placement { speaker_id, slot_id, room_id })
 }
 
 fn talk_by(speaker_id: Str) -> Talk { Talk { speaker_id, title: "A talk", subject: :other } }
@@ -56,8 +65,8 @@ test "only its speaker can write a talk, and only they or an organizer can withd
   expect broken_by("bo", db => db.talks.put("new", talk_by("bo"))) is none
   expect broken_by(each("bo", "olga"), db => db.talks.put("new", talk_by("ann"))) == rule
   expect broken_by("olga", db => db.talks.put("primes", talk_by("olga"))) == rule
-  expect broken_by("bo", db => db.talks.remove("primes")) == rule
-  expect broken_by(each("ann", "olga"), db => db.talks.remove("primes")) is none
+  expect broken_by("bo", db => db.talks.remove("knots")) == rule
+  expect broken_by(each("ann", "olga"), db => db.talks.remove("knots")) is none
 }
 
 test "a speaker stays one, and only they can rule out their time" {
@@ -83,4 +92,47 @@ test "only its owner can change a wish list" {
 test "points only go to other people's talks" {
   expect broken_by("ann", db => wish_for_primes(edit db, "ann", "ann"))
     == "points only go to other people's talks"
+}
+
+test "only an organizer can arrange talks" {
+  rule = "only an organizer can arrange talks"
+  expect broken_by("olga", db => put_talk(edit db, "waves", "nine", "annex")) is none
+  expect broken_by("bo", db => put_talk(edit db, "waves", "nine", "annex")) == rule
+  expect broken_by("bo", db => db.placements.remove("primes")) == rule
+  expect broken_by("ann", db => db.placements.remove("primes")) is none
+}
+
+test "neither a speaker nor a room is booked twice in a slot" {
+  expect broken_by("olga", db => put_talk(edit db, "knots", "nine", "annex"))
+    == "no speaker is in two rooms at once"
+  expect broken_by("olga", db => put_talk(edit db, "waves", "nine", "hall"))
+    == "no room has two talks at once"
+}
+
+test "no speaker is in a slot that they ruled out" {
+  rule = "no speaker is in a slot that they ruled out"
+  expect broken_by("olga", db => put_talk(edit db, each("knots", "primes"), "ten", "hall")) == rule
+  expect broken_by("ann", db => db.speakers.put("ann", Speaker { away: [hour_from(9 * 60 + 59)] }))
+    == rule
+  expect broken_by("olga", db => {
+    db.slots.remove("ten")
+    db.slots.put("nine", hour_from(10 * 60))
+  }) == rule
+}
+
+test "a placement's talk, speaker, room and slot are real" {
+  rule = "a placement's talk, speaker, room and slot are real"
+  expect broken_by("olga", db => put_talk(edit db, "ghost", "ten", "hall")) == rule
+  expect broken_by("olga", db => put_talk(edit db, "waves", "noon", "hall")) == rule
+  expect broken_by("olga", db => put_talk(edit db, "waves", "ten", "attic")) == rule
+
+  in_another_name = Placement { speaker_id: "bo", slot_id: "ten", room_id: "hall" }
+  expect broken_by("olga", db => db.placements.put("knots", in_another_name)) == rule
+}
+
+test "a placement's talk, room and slot aren't removed" {
+  rule = "a placement's talk, room and slot aren't removed"
+  expect broken_by("olga", db => db.talks.remove("primes")) == rule
+  expect broken_by("olga", db => db.rooms.remove("hall")) == rule
+  expect broken_by("olga", db => db.slots.remove("nine")) == rule
 }

@@ -5,6 +5,7 @@ import ../share/limits { max_talks_each }
 import ../share/subject { Subject }
 import ./access
 import ./account
+import ./placing
 import ./state { Abstract, Byline, State, Title }
 
 // What a speaker writes.
@@ -70,5 +71,6 @@ export mutation revise(
 export mutation withdraw(user: User, edit db: State, seen: Seen<Talk>) {
   id = seen.value.id
   seen.check_unchanged(shown(db, user.id, id, access.talk(db, user, id, :withdraw)))
+  placing.unplace(edit db, id)
   db.talks.remove(id)
 }
