@@ -37,3 +37,6 @@ pub fn own_wishes(db: State, user: User) -> WishList {
   stored = db.wish_lists.get(user.id) else return WishList {}
   stored.read(private_rows.read_as(user.id)) else WishList {}
 }
+
+// Organizers can see it sooner, as a draft.
+pub fn may_see_timetable(db: State) -> Bool { db.stage is :published }

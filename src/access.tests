@@ -15,6 +15,7 @@ test "each route keeps users apart" with scenarios {
     :shared("/_calls/reset/*"),
     :shared("/_calls/meeting/overview"),
     :shared("/_calls/talks/list"),
+    :shared("/_calls/timetable/published"),
   ])
 }
 
@@ -57,7 +58,10 @@ fn set_up_users(name: Str) -> Customer {
   Customer {
     people: [user],
     staff: [copy admin, copy clerk],  // They may see every user's data.
-    staff_only: ["/_calls/people/*", "/_calls/organizing/*", "/_calls/rooms/*", "/_calls/slots/*"],
+    staff_only: [
+      "/_calls/people/*", "/_calls/building/*", "/_calls/organizing/*", "/_calls/rooms/*",
+      "/_calls/slots/*",
+    ],
     refused: [(signed_out, "/_calls/account/my_name"), (clerk, only_for_admins)],
     leavers: [(leaver, admin.new_call(Server.people.set_disabled(leaver_id, true)))],
   }

@@ -13,12 +13,17 @@ import server/http
 import server/private_rows
 import server/saved_state
 import ./access
+import ./building
 import ./people
 import ./routes
 import ./state { database }
 
 // Only these functions can look inside a wish list.
-claim never uses private_rows.read_as except [access.own_wishes, state.State.rules]
+claim never uses private_rows.read_as except [
+  access.own_wishes,
+  building.rebuild,
+  state.State.rules,
+]
 
 fn main() {
   system.private_file_modes()  // so that this machine's other users can't read what it saves

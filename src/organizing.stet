@@ -7,11 +7,18 @@ import ./meeting { Details }
 import ./state { Meeting, State }
 
 // What an organizer goes by when they change the stage.
-pub data Progress { stage: Stage }
+pub data Progress { stage: Stage, placed: List<PlacedTalk> }
+pub data PlacedTalk { talk_id: Text, slot_id: Text, room_id: Text }
 
 export query progress(_: Staff, db: State) -> Progress { progress_of(db) }
 
-pub fn progress_of(db: State) -> Progress { Progress { stage: db.stage } }
+pub fn progress_of(db: State) -> Progress {
+  placed = db.placements.all().to_list().map(((talk_id, at)) => {
+    PlacedTalk { talk_id, slot_id: at.slot_id, room_id: at.room_id }
+  })
+
+  Progress { stage: db.stage, placed }
+}
 
 export mutation describe(_: Staff, edit db: State, change: Edit<Details>) -> Details {
   details = change.over(meeting.details(db))
@@ -24,6 +31,10 @@ export mutation move_on(_: Staff, edit db: State, seen: Seen<Progress>) {
   next = db.stage.next() else fail calls.invalid("The timetable is already published.")
   if next is :talks and (db.rooms.size() == 0 or db.slots.size() == 0) {
     fail calls.invalid("Add a room and a slot first, so that speakers can say when they're away.")
+  }
+
+  if next is :published and db.placements.size() == 0 {
+    fail calls.invalid("Build the timetable first.")
   }
 
   db.stage = next

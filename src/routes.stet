@@ -4,6 +4,7 @@ import server/http
 import ./account
 import ./account_mail
 import ./availability
+import ./building
 import ./meeting
 import ./organizing
 import ./people
@@ -12,6 +13,7 @@ import ./rooms
 import ./slots
 import ./state { database }
 import ./talks
+import ./timetable
 import ./wishes
 
 // To keep one user from filling the server, add `calls_per_tenant` (`stet doc OVERLOAD`).
@@ -25,6 +27,7 @@ pub fn config() -> http.Config {
 pub fn add(edit router: backend.Router) {
   account.add_routes(edit router)
   availability.add_routes(edit router)
+  building.add_routes(edit router)
   meeting.add_routes(edit router)
   organizing.add_routes(edit router)
   people.add_routes(edit router)
@@ -32,6 +35,7 @@ pub fn add(edit router: backend.Router) {
   rooms.add_routes(edit router)
   slots.add_routes(edit router)
   talks.add_routes(edit router)
+  timetable.add_routes(edit router)
   wishes.add_routes(edit router)
   backend.add_sign_out(edit router, database)
   router.background(() => account_mail.send_codes(database))

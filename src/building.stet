@@ -1,0 +1,112 @@
+// Builds the timetable. This numbers the talks, slots and people for the planner, and saves what
+// it chooses.
+import calls
+import server/backend { Staff, Tx }
+import server/private_rows
+import ./placing
+import ./placing { Place }
+import ./planner/board { Problem, Request }
+import ./planner/clashes { Attendee, Interest }
+import ./planner/planner
+import ./slots
+import ./state { State }
+
+// A talk that's to be placed. `turn` is how many talks its speaker entered before it.
+data Candidate { id: Text, speaker_id: Text, subject: Int, turn: Int, pin: Place? }
+
+// Pinned talks stay where they are, and the rest are placed afresh.
+export mutation build(_: Staff, edit db: State, edit tx: Tx) {
+  if db.stage is :published {
+    fail calls.invalid("Unpublish the timetable before rebuilding it.")
+  }
+
+  if db.stage is not :planning { fail calls.invalid("Close the wish lists first.") }
+  rebuild(edit db, tx)
+}
+
+// This reads everyone's wish list, so it returns nothing.
+pub fn rebuild(edit db: State, tx: Tx) {
+  candidates = in_order_of_priority(db)
+  slot_ids = slots.all(db).map(slot => slot.id)
+  plan = planner.plan(problem_for(db, candidates, slot_ids), audience_for(db, tx, candidates))
+
+  placing.unplace_where(edit db, placement => not placement.is_pinned)
+  for slot, slot_id in slot_ids {
+    var chosen = List<Candidate>()
+    for talk, candidate in candidates {
+      if plan.slot_of[talk] == slot and candidate.pin is none { chosen.push(candidate) }
+    }
+
+    give_rooms(edit db, slot_id, chosen)
+  }
+}
+
+// Pinned talks come first. Then everyone's first talk comes before anyone's second, and otherwise
+// it's first come, first served.
+fn in_order_of_priority(db: State) -> List<Candidate> {
+  var candidates = List<Candidate>()
+  for id, talk in db.talks.all().to_map() {
+    is_pinned = db.placements.get(id)?.is_pinned == true
+    candidates.push(Candidate {
+      id,
+      speaker_id: talk.speaker_id,
+      subject: Int(talk.subject),
+      turn: candidates.count(earlier => earlier.speaker_id == talk.speaker_id),
+      pin: if is_pinned { placing.place_of(db, id) } else { none },
+    })
+  }
+
+  candidates.sorted_by(candidate => (candidate.pin is none, candidate.turn))
+}
+
+fn problem_for(db: State, candidates: [Candidate], slot_ids: [Text]) -> Problem {
+  var speakers = Map<Text, Size>(), talks = List<Request>()
+  for candidate in candidates {
+    if not speakers.has(candidate.speaker_id) { speakers[candidate.speaker_id] = speakers.size }
+    talks.push(Request {
+      speaker: speakers[candidate.speaker_id],
+      may_use: slot_ids.map(slot_id => match candidate.pin {
+        some(pin) => pin.slot_id == slot_id
+        none => not db.is_away(candidate.speaker_id, slot_id)
+      }),
+    })
+  }
+
+  Problem { talks, slot_count: slot_ids.size, room_count: db.rooms.size() }
+}
+
+// An account that has been disabled has no say.
+fn audience_for(db: State, tx: Tx, candidates: [Candidate]) -> List<Attendee> {
+  var audience = List<Attendee>()
+  for id, stored in db.wish_lists.all().to_map() {
+    if tx.members.get(id)?.disabled != false { continue }
+    list = stored.read(private_rows.read_as(id)) else panic("a list is kept under its owner's id")
+    var attendee = Attendee { interests: [] }
+    for talk, candidate in candidates {
+      if candidate.speaker_id == id {
+        attendee.own_talks.push(talk)
+      } else if list.points.get(candidate.id) is some(points) {
+        attendee.interests.push(Interest { talk, points })
+      }
+    }
+
+    if not attendee.interests.is_empty() { audience.push(attendee) }
+  }
+
+  audience
+}
+
+// Rooms go by subject, so that a subject tends to stay in one. If they went by points, a small room
+// would tell a speaker that few people wanted their talk.
+fn give_rooms(edit db: State, slot_id: Str, chosen: [Candidate]) {
+  free_rooms =
+    db.rooms.all().keys().filter(room_id => placing.talk_at(db, slot_id, room_id) is none)
+  for i, candidate in chosen.sorted_by(candidate => candidate.subject) {
+    placing.place(
+      edit db,
+      candidate.id,
+      Place { slot_id, room_id: free_rooms[i] },
+      is_pinned: false,
+    )
+  }
+}

@@ -1,0 +1,146 @@
+import calls { Seen }
+import server/scenarios { TestClient }
+import ./account { joined }
+import ./availability { rule_out }
+import ./main { play }
+import ./organizing { go_to, open_meeting }
+import ./people { invited }
+import ./talks { enter_talk, find_talk }
+import ./timetable
+import ./wishes { wish_for }
+import ./rooms
+
+with scenarios
+
+pub data Cast { admin: TestClient, ann: TestClient, bo: TestClient, cy: TestClient }
+
+// There are two slots and two rooms. Ann speaks on primes, Bo on waves, Cy on graphs and the
+// organizer on knots. With no wishes, primes and graphs would be at 09:00. Wish lists are open.
+pub fn four_talks() -> Cast {
+  cast = Cast { admin: open_meeting(), ann: joined("ann"), bo: joined("bo"), cy: joined("cy") }
+  _ = enter_talk(cast.ann, "Primes")
+  _ = enter_talk(cast.bo, "Waves")
+  _ = enter_talk(cast.cy, "Graphs")
+  _ = enter_talk(cast.admin, "Knots")
+  go_to(cast.admin, :wishes)
+  cast
+}
+
+pub fn build_and_publish(admin: TestClient) {
+  go_to(admin, :planning)
+  admin.send(Server.building.build())
+  go_to(admin, :published)
+}
+
+// Each published talk, in the order of entry, as in "Primes 09:00–09:25 Hall".
+pub fn listing(reader: TestClient) -> List<Text> {
+  shown = reader.send(Server.timetable.published()) else panic("it isn't published")
+  shown.entries.map(entry => {
+    place = entry.place else return "{entry.talk.details.title} unplaced"
+    slot = shown.all_slots.first_where(it => it.id == place.slot_id) else panic("no such slot")
+    room = shown.all_rooms.first_where(it => it.id == place.room_id) else panic("no such room")
+    "{entry.talk.details.title} {slot.span.hours()} {room.name}"
+  })
+}
+
+test "talks that one person wants are kept apart, and out of slots that were ruled out" {
+  play(() => {
+    (Cast { admin, ann, .. }, di) = (four_talks(), joined("di"))
+    rule_out(ann, 0)
+    for title in ["Primes", "Graphs"] { wish_for(di, title, 50) }
+    wish_for(ann, "Waves", 10)
+    build_and_publish(admin)
+    expect listing(di) == [
+      "Primes 09:30–09:55 Hall",
+      "Waves 09:00–09:25 Hall",
+      "Graphs 09:00–09:25 Annex",
+      "Knots 09:30–09:55 Annex",
+    ]
+  })
+}
+
+test "with too many talks, second talks and then late ones are left out, however wanted" {
+  play(() => {
+    admin = open_meeting(["Hall"])
+    (ann, bo, cy) = (joined("ann"), joined("bo"), joined("cy"))
+    for title in ["First", "Second"] { _ = enter_talk(ann, title) }
+    _ = enter_talk(bo, "Prompt")
+    _ = enter_talk(cy, "Late")
+    go_to(admin, :wishes)
+    for title in ["Second", "Late"] { wish_for(bo, title, 50) }
+    build_and_publish(admin)
+    expect listing(bo).filter(line => line.ends_with("unplaced"))
+      == ["Second unplaced", "Late unplaced"]
+  })
+}
+
+test "a disabled account's wishes don't count" {
+  play(() => {
+    (Cast { admin, bo, cy, .. }, (mal, mal_id)) = (four_talks(), invited("mal"))
+    rule_out(admin, 0)
+
+    // Primes is the best talk to run beside Knots, unless Mal counts.
+    for speaker in [copy bo, cy] { wish_for(speaker, "Knots", 1) }
+    for title in ["Knots", "Primes"] { wish_for(mal, title, 50) }
+    is_disabled = each(true, false)
+    admin.send(Server.people.set_disabled(mal_id, is_disabled))
+    build_and_publish(admin)
+    expect listing(bo)[0].starts_with("Primes 09:30") == is_disabled
+  })
+}
+
+test "a talk is unplaced when its slot is ruled out or removed, or its room is" {
+  play(() => {
+    Cast { admin, ann, bo, cy } = four_talks()
+    rule_out(ann, 1)
+    rule_out(cy, 1)
+    build_and_publish(admin)
+    rule_out(bo, 0)
+    rule_out(ann, 0)
+    expect listing(bo)[..3]
+      == ["Primes unplaced", "Waves 09:30–09:55 Hall", "Graphs 09:00–09:25 Annex"]
+
+    admin.send(Server.rooms.remove(Seen.of(admin.send(Server.rooms.list())[0])))
+    admin.send(Server.slots.remove(admin.send(Server.slots.list())[0].id))
+    expect listing(bo)
+      == ["Primes unplaced", "Waves unplaced", "Graphs unplaced", "Knots 09:30–09:55 Annex"]
+
+    admin.send(Server.talks.withdraw(Seen.of(find_talk(admin, "Knots"))))
+    expect listing(bo).size == 3
+  })
+}
+
+test "only an organizer builds, only while planning, and nobody else sees the draft" {
+  play(() => {
+    Cast { admin, ann, .. } = four_talks()
+    expect admin.send(Server.building.build()) fails e
+      and e.message == "Close the wish lists first."
+    go_to(admin, :planning)
+    expect go_to(admin, :published) fails e and e.message == "Build the timetable first."
+    expect ann.send(Server.building.build()) fails e and e.kind is :forbidden
+    admin.send(Server.building.build())
+    expect ann.send(Server.timetable.published()) is none
+    go_to(admin, :published)
+    expect admin.send(Server.building.build()) fails e and e.message.starts_with("Unpublish")
+  })
+}
+
+test "a timetable isn't published if it has changed since the organizer saw it" {
+  play(() => {
+    Cast { admin, ann, .. } = four_talks()
+    go_to(admin, :planning)
+    admin.send(Server.building.build())
+    seen = Seen.of(admin.send(Server.organizing.progress()))
+    for position in [0, 1] { rule_out(ann, position) }
+    expect admin.send(Server.organizing.move_on(seen)) fails e and e.code == "changed_elsewhere"
+  })
+}
+
+test "a build is saved whole or not at all, even if the server crashes" {
+  play(() => {
+    Cast { admin, .. } = four_talks()
+    go_to(admin, :planning)
+    _ = simulate(() => admin.post_call(Server.building.build()))
+    expect admin.send(Server.organizing.progress()).placed.size is 0 | 4
+  })
+}
