@@ -104,6 +104,36 @@ h2 { font-size: 1.3rem }
   .budget { flex: 1 }
 }
 
+/* The timetable */
+main > .day { display: grid; gap: 0.5rem; margin-top: 0.5rem; padding: 0; border: 0 }
+.timetable .hours { color: var(--muted-foreground); font-variant-numeric: tabular-nums; white-space: nowrap }
+@media (width >= 48rem) {
+  .timetable thead th { width: 12rem }
+  .timetable thead th:first-child { width: 1px }
+  .timetable table { table-layout: auto; width: 100% }
+  .timetable td.wrap { height: 1px; padding: 0.25rem }
+}
+.tiles { display: grid; grid-template-columns: repeat(auto-fill, minmax(14rem, 1fr)); gap: 0.5rem }
+.tile { display: flex; flex-direction: column; justify-content: space-between; gap: 0.35rem; width: 100%; min-width: 10rem; height: 100%; padding: 0.5rem 0.65rem; border-radius: 6px; background: var(--tile, var(--secondary)); box-shadow: inset 3px 0 var(--tile-ink, var(--input)); text-align: start; white-space: normal; overflow-wrap: anywhere; print-color-adjust: exact }
+.tile:hover { filter: saturate(1.6) }
+.tile-title { color: var(--foreground); font-family: var(--font-heading); font-size: 1.02rem; font-weight: 600; line-height: 1.2 }
+.tile-foot { display: flex; align-items: center; justify-content: space-between; gap: 0.5rem; width: 100%; color: var(--tile-ink, var(--muted-foreground)); font-size: 0.82rem }
+.mark { display: flex; flex: none; align-items: center; gap: 0.2rem; font-weight: 700 }
+.mark svg { width: 0.85rem; height: 0.85rem }
+.subject-1 { --tile: var(--tint-1); --tile-ink: var(--ink-1) }
+.subject-2 { --tile: var(--tint-2); --tile-ink: var(--ink-2) }
+.subject-3 { --tile: var(--tint-3); --tile-ink: var(--ink-3) }
+.subject-4 { --tile: var(--tint-4); --tile-ink: var(--ink-4) }
+.subject-5 { --tile: var(--tint-5); --tile-ink: var(--ink-5) }
+.subject-6 { --tile: var(--tint-6); --tile-ink: var(--ink-6) }
+.whereabouts { display: flex; align-items: center; gap: 0.35rem; color: var(--primary-text); font-weight: 500 }
+.talk-dialog { width: 36rem; overflow-wrap: anywhere }
+
+/* A printout may end up on a door, so it leaves out the reader's points. */
+@media print {
+  .own-points, main > header > button, .account { display: none }
+}
+
 /* Signing in */
 .sign-in { width: 100%; max-width: 24rem; margin-inline: auto }
 .signed-out { visibility: hidden }

@@ -9,6 +9,7 @@ import ./people_screen
 import ./reset_screens
 import ./sign_in { SignInForm }
 import ./speaking_screen
+import ./timetable_screen
 import ./venue_screen
 import ./wish_screen
 

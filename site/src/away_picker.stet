@@ -1,10 +1,12 @@
 // Where a speaker marks the slots that they can't make.
 import icons { Icon }
+import widgets/dialog
 import ../../src/availability { Availability }
 import ../../src/slots { Slot }
 import ./days { by_day, day_name, slot_name }
 
-pub view AwayPicker(times: Availability, talk_count: Int) {
+// `booked` has the ids of the slots that their talks have been published in.
+pub view AwayPicker(times: Availability, talk_count: Int, booked: List<Text>) {
   live free_count = times.all_slots.size - times.ruled_out.size
 
   <section class="stack">
@@ -17,7 +19,11 @@ pub view AwayPicker(times: Availability, talk_count: Int) {
         <h3>{day_name(day.date)}</h3>
         <div class="chips">
           for slot in day.slots {
-            <AwayChip slot={slot} is_saved={times.ruled_out.has(slot.id)}/>
+            <AwayChip
+              slot={slot}
+              is_saved={times.ruled_out.has(slot.id)}
+              is_booked={booked.has(slot.id)}
+            />
           }
         </div>
       </div>
@@ -32,15 +38,26 @@ pub view AwayPicker(times: Availability, talk_count: Int) {
   </section>
 }
 
-view AwayChip(slot: Slot, is_saved: Bool) {
+view AwayChip(slot: Slot, is_saved: Bool, is_booked: Bool) {
   // The chip shows what's being saved until the server replies, and goes back if it refuses.
   live is_away = Server.availability.set_away.pending_for(slot.id)?.is_away else is_saved
+
+  fn toggle() {
+    if is_booked and not @is_away {
+      detail = "Your talk will be listed as unplaced until an organizer finds it another."
+      if not await dialog.confirm("You're speaking in that slot", detail, accept: "Rule it out") {
+        return
+      }
+    }
+
+    Server.availability.set_away(slot.id, not @is_away)
+  }
 
   <button
     class="away-chip"
     aria-label="Rule out {slot_name(slot.span)}"
     aria-pressed={@is_away}
-    on.click={Server.availability.set_away(slot.id, not @is_away)}
+    on.click={await toggle()}
   >
     <Icon name={if @is_away { icons.ban } else { icons.check }}/>
     <span>{slot.span.hours()}</span>

@@ -41,6 +41,9 @@ pub view Shell(children: view()) in Layout {
         <a href="/wishes" aria-current={if is_under("wishes") { "page" }}>
           <Icon name={icons.star}/>"Wish list"
         </a>
+        <a href="/timetable" aria-current={if is_under("timetable") { "page" }}>
+          <Icon name={icons.calendar_days}/>"Timetable"
+        </a>
         if @is_organizer {
           <a href="/organize" aria-current={if is_under("organize") { "page" }}>
             <Icon name={icons.sliders_horizontal}/>"Organize"

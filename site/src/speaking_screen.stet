@@ -5,7 +5,9 @@ import ../../share/stage { Stage }
 import ../../src/availability
 import ../../src/meeting
 import ../../src/talks { Talk }
+import ../../src/timetable { Timetable }
 import ./away_picker { AwayPicker }
+import ./days { place_name }
 import ./layout { Shell }
 import ./talk_forms { EditTalkDialog, NewTalkDialog }
 import ./talk_parts { TalkSummary, WithdrawButton }
@@ -14,7 +16,10 @@ view SpeakingScreen() at "/speaking" in Shell {
   live overview = await Server.meeting.overview()
   live all_talks = await Server.talks.list()
   live times = await Server.availability.mine()
+  live published = await Server.timetable.published()
   live mine = @all_talks.filter(talk => talk.is_mine)
+  live own_entries = @published.map(shown => shown.entries.filter(it => it.talk.is_mine)) else []
+  live booked = @own_entries.filter_map(entry => entry.place?.slot_id)
   var is_entering = false
 
   <title>"My talks"</title>
@@ -34,9 +39,11 @@ view SpeakingScreen() at "/speaking" in Shell {
     <p class="empty">{why_none(@overview.stage)}</p>
   }
   <ul class="talk-list" tabindex="-1">
-    for talk in @mine { <OwnTalk talk={talk}/> }
+    for talk in @mine { <OwnTalk talk={talk} published={@published}/> }
   </ul>
-  if not @mine.is_empty() { <AwayPicker times={@times} talk_count={@mine.size}/> }
+  if not @mine.is_empty() {
+    <AwayPicker times={@times} talk_count={@mine.size} booked={@booked}/>
+  }
 }
 
 table why_none(stage: Stage) -> Str {
@@ -45,11 +52,15 @@ table why_none(stage: Stage) -> Str {
   else       => "You aren't speaking, and the call for talks has closed."
 }
 
-view OwnTalk(talk: Talk) {
+view OwnTalk(talk: Talk, published: Timetable?) {
+  live whereabouts = published.map(shown => {
+    place_name(shown, shown.entries.first_where(entry => entry.talk.id == talk.id)?.place)
+  })
+
   var is_editing = false
 
   <li class="card">
-    <TalkSummary talk={talk}/>
+    <TalkSummary talk={talk} whereabouts={@whereabouts}/>
     <div class="row tools">
       <button
         class="ghost icon"

@@ -18,10 +18,13 @@ pub fn byline(talk: Talk) -> Text {
 }
 
 // A title and its speaker, with an abstract that unfolds.
-pub view TalkSummary(talk: Talk) {
+pub view TalkSummary(talk: Talk, whereabouts: Text? = none) {
   <div class="talk">
     <h3>{talk.details.title}</h3>
     <p class="byline"><span>{byline(talk)}</span><SubjectBadge subject={talk.details.subject}/></p>
+    if whereabouts is some(name) {
+      <p class="whereabouts"><Icon name={icons.map_pin}/>{name}</p>
+    }
     if not talk.details.abstract.is_blank() {
       <details>
         <summary>"Abstract"</summary>
