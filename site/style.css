@@ -128,6 +128,7 @@ main > .day { display: grid; gap: 0.5rem; margin-top: 0.5rem; padding: 0; border
 .subject-6 { --tile: var(--tint-6); --tile-ink: var(--ink-6) }
 .whereabouts { display: flex; align-items: center; gap: 0.35rem; color: var(--primary-text); font-weight: 500 }
 .talk-dialog { width: 36rem; overflow-wrap: anywhere }
+.stats .no-figures { color: var(--muted-foreground); font-size: 1rem; font-weight: 400; letter-spacing: 0 }
 
 /* A printout may end up on a door, so it leaves out the reader's points. */
 @media print {

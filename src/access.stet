@@ -1,10 +1,10 @@
 // Who may see and do what. Queries and mutations get their rows from these functions, and don't
 // test the user themselves. An export that's only for organizers takes `Staff` instead.
 import calls
-import server/backend { User }
+import server/backend { Staff, User }
 import server/private_rows
 import ./roles { Role }
-import ./state { Speaker, State, Talk, WishList }
+import ./state { Report, Speaker, State, Talk, WishList }
 
 pub fn is_organizer(user: User) -> Bool { user.role >= Role.organizer.rank() }
 
@@ -40,3 +40,8 @@ pub fn own_wishes(db: State, user: User) -> WishList {
 
 // Organizers can see it sooner, as a draft.
 pub fn may_see_timetable(db: State) -> Bool { db.stage is :published }
+
+// A speaker could work out their own talk's points from how the figures move when it does.
+pub fn report(db: State, staff: Staff) -> Report? {
+  if db.speakers.has(staff.id) { none } else { db.report }
+}

@@ -3,13 +3,15 @@
 import calls
 import server/backend { Staff, Tx }
 import server/private_rows
+import ../share/limits { min_lists_for_figures }
 import ./placing
 import ./placing { Place }
 import ./planner/board { Problem, Request }
 import ./planner/clashes { Attendee, Interest }
 import ./planner/planner
+import ./planner/planner { Plan }
 import ./slots
-import ./state { State }
+import ./state { Report, State }
 
 // A talk that's to be placed. `turn` is how many talks its speaker entered before it.
 data Candidate { id: Text, speaker_id: Text, subject: Int, turn: Int, pin: Place? }
@@ -28,7 +30,8 @@ export mutation build(_: Staff, edit db: State, edit tx: Tx) {
 pub fn rebuild(edit db: State, tx: Tx) {
   candidates = in_order_of_priority(db)
   slot_ids = slots.all(db).map(slot => slot.id)
-  plan = planner.plan(problem_for(db, candidates, slot_ids), audience_for(db, tx, candidates))
+  audience = audience_for(db, tx, candidates)
+  plan = planner.plan(problem_for(db, candidates, slot_ids), audience)
 
   placing.unplace_where(edit db, placement => not placement.is_pinned)
   for slot, slot_id in slot_ids {
@@ -39,7 +42,24 @@ pub fn rebuild(edit db: State, tx: Tx) {
 
     give_rooms(edit db, slot_id, chosen)
   }
+
+  db.report = report_on(plan, audience)
 }
+
+fn report_on(plan: Plan, audience: [Attendee]) -> Report? {
+  // A list that has only unplaced talks adds nothing to the totals, so it hides nobody else's.
+  list_count = audience.count(attendee => clashes.points_at_stake([attendee], plan.slot_of) > 0)
+  if list_count < min_lists_for_figures { return none }
+  Report {
+    list_count,
+    percent_lost_before_swaps: percent(plan.lost_before_swaps, plan.at_stake),
+    percent_lost: percent(plan.lost, plan.at_stake),
+  }
+}
+
+fn percent(part: Int, whole: Int) -> Int { (100 * part + whole / 2) / whole }
+
+expect percent(1, 3) == 33 and percent(2, 3) == 67
 
 // Pinned talks come first. Then everyone's first talk comes before anyone's second, and otherwise
 // it's first come, first served.

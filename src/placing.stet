@@ -33,9 +33,13 @@ pub fn place(edit db: State, talk_id: Str, at: Place, is_pinned: Bool) {
   }
 
   db.placements.insert(talk_id, Placement { speaker_id, slot_id, room_id, is_pinned })
+  db.report = none
 }
 
-pub fn unplace(edit db: State, talk_id: Str) { db.placements.remove(talk_id) }
+pub fn unplace(edit db: State, talk_id: Str) {
+  if db.placements.has(talk_id) { db.report = none }
+  db.placements.remove(talk_id)
+}
 
 pub fn unplace_where(edit db: State, is_affected: fn(Placement) -> Bool) {
   claim every id: Text {

@@ -5,6 +5,7 @@ import ./account
 import ./account_mail
 import ./availability
 import ./building
+import ./drafts
 import ./meeting
 import ./organizing
 import ./people
@@ -28,6 +29,7 @@ pub fn add(edit router: backend.Router) {
   account.add_routes(edit router)
   availability.add_routes(edit router)
   building.add_routes(edit router)
+  drafts.add_routes(edit router)
   meeting.add_routes(edit router)
   organizing.add_routes(edit router)
   people.add_routes(edit router)

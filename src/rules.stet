@@ -10,7 +10,8 @@ pub State is saved_state.Stored {
   // Who may change what, and when.
   fn rules(before: State, after: State, edit tx: saved_state.Tx) {
     // A new table won't compile until it's listed here.
-    State { meeting, stage, names, rooms, slots, talks, speakers, wish_lists, placements } = after
+    State { meeting, stage, names, rooms, slots, talks, speakers, wish_lists, placements, report } =
+      after
     is_organizer = tx.role >= Role.organizer.rank()
 
     only_own_name = names.all_changes(before.names, (member_id, _, _) => member_id == tx.user_id)
@@ -18,6 +19,7 @@ pub State is saved_state.Stored {
 
     same_setup = meeting == before.meeting
       and stage == before.stage
+      and (report == before.report or report is none)
       and rooms.all_changes(before.rooms, (_, _, _) => false)
       and slots.all_changes(before.slots, (_, _, _) => false)
     kept_setup =

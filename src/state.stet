@@ -77,6 +77,9 @@ pub PlacementIndexes is store.Indexes<Text, Placement> {
   }
 }
 
+// How a build went. It's rounded, and has nothing about any one talk or person.
+pub data Report { list_count: Int, percent_lost_before_swaps: Int, percent_lost: Int }
+
 pub type State {
   pub meeting: Meeting = Meeting {},
   pub stage: Stage = :preparing,
@@ -94,6 +97,9 @@ pub type State {
 
   // By talk id, so a talk can't be placed twice. One that has no row here is unplaced.
   pub placements: store.Table<Text, Placement, store.InMemory, PlacementIndexes> = store.Table(),
+
+  // It's dropped as soon as the placements differ from those that it's about.
+  pub report: Report? = none,
 }
 
 pub State is store.Tables

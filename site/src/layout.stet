@@ -71,6 +71,9 @@ pub view OrganizerLayout(children: view()) in Shell {
     <a href="/organize/venue" aria-current={if @page == "venue" { "page" }}>
       "Rooms and slots"
     </a>
+    <a href="/organize/timetable" aria-current={if @page == "timetable" { "page" }}>
+      "Draft"
+    </a>
     <a href="/organize/people" aria-current={if @page == "people" { "page" }}>
       "People"
     </a>

@@ -1,0 +1,87 @@
+// Where an organizer builds the timetable and publishes it.
+import calls
+import icons { Icon }
+import widgets/dialog
+import widgets/toasts
+import ../../share/limits { min_lists_for_figures }
+import ../../share/stage { Stage }
+import ../../src/building
+import ../../src/drafts { Draft }
+import ../../src/organizing { Progress }
+import ./draft_board { DraftBoard }
+import ./layout { OrganizerLayout }
+
+view DraftScreen() at "/organize/timetable" in OrganizerLayout {
+  live draft = await Server.drafts.current()
+  live progress = await Server.organizing.progress()
+  live stage = @progress.stage
+
+  <title>"Build the timetable"</title>
+  <header>
+    <hgroup>
+      <h1>
+        if @stage is :published { "Published timetable" } else { "Draft timetable" }
+      </h1>
+      <p>{guidance(@stage)}</p>
+    </hgroup>
+    if @stage is :planning { <PlanningButtons progress={@progress}/> }
+  </header>
+  <Summary draft={@draft}/>
+  <DraftBoard draft={@draft}/>
+}
+
+table guidance(stage: Stage) -> Str {
+  :planning  => "Only organizers can see this until it's published."
+  :published => "Everyone sees your changes at once, and their routes follow."
+  else       => "You can build it once you've closed the wish lists."
+}
+
+view PlanningButtons(progress: Progress) {
+  live decision = calls.deciding_on(progress)
+  live is_built = not progress.placed.is_empty()
+
+  fn build() {
+    await Server.building.build()
+    toasts.show("The timetable has been built.", kind: :success)
+  }
+
+  fn publish() {
+    detail = "Everyone will see it, along with their own route."
+    if await dialog.confirm("Publish this timetable?", detail, accept: "Publish it") {
+      await Server.organizing.move_on(@decision.seen)
+    }
+  }
+
+  <button class.primary={not @is_built} on.click={await build()}>
+    <Icon name={icons.shuffle}/>
+    if @is_built { "Rebuild" } else { "Build the timetable" }
+  </button>
+  if @is_built {
+    <button class="primary" on.click={await publish()}>"Publish"</button>
+  }
+}
+
+view Summary(draft: Draft) {
+  live entries = draft.timetable.entries
+  live placed_count = @entries.count(entry => entry.place is not none)
+
+  <dl class="stats">
+    <div><dt>"Talks placed"</dt><dd>"{@placed_count} of {@entries.size}"</dd></div>
+    if draft.figures is some(figures) {
+      <div><dt>"Points lost before swapping"</dt><dd>"{figures.lost_before_swaps}%"</dd></div>
+      <div><dt>"Points lost now"</dt><dd>"{figures.lost}%"</dd></div>
+      <div><dt>"Wish lists counted"</dt><dd>"{figures.list_count}"</dd></div>
+    } else {
+      <div>
+        <dt>"Points lost to clashes"</dt>
+        <dd class="no-figures">
+          if draft.is_speaker {
+            "Hidden from you, since you've entered a talk."
+          } else {
+            "Shown after a build from {min_lists_for_figures} or more wish lists, until a talk is moved."
+          }
+        </dd>
+      </div>
+    }
+  </dl>
+}
