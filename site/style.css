@@ -105,7 +105,7 @@ h2 { font-size: 1.3rem }
 }
 
 /* The timetable */
-main > .day { display: grid; gap: 0.5rem; margin-top: 0.5rem; padding: 0; border: 0 }
+:is(main, .board) > .day { display: grid; gap: 0.5rem; margin-top: 0.5rem; padding: 0; border: 0 }
 .timetable .hours { color: var(--muted-foreground); font-variant-numeric: tabular-nums; white-space: nowrap }
 @media (width >= 48rem) {
   .timetable thead th { width: 12rem }
@@ -129,6 +129,20 @@ main > .day { display: grid; gap: 0.5rem; margin-top: 0.5rem; padding: 0; border
 .whereabouts { display: flex; align-items: center; gap: 0.35rem; color: var(--primary-text); font-weight: 500 }
 .talk-dialog { width: 36rem; overflow-wrap: anywhere }
 .stats .no-figures { color: var(--muted-foreground); font-size: 1rem; font-weight: 400; letter-spacing: 0 }
+
+/* Moving a talk */
+.board .tile:disabled { opacity: 1 }
+.tile[aria-pressed=true] { outline: 2px solid var(--ring) }
+.target { min-height: 2.5rem; border: 1px dashed var(--ring); background: none; box-shadow: none; --tile-ink: var(--primary-text) }
+.target:enabled:hover { background: var(--selected) }
+.target:enabled .tile-foot { font-weight: 600 }
+.target:disabled { border-color: transparent; background: var(--muted); --tile-ink: var(--muted-foreground) }
+.target:disabled .tile-title { color: var(--muted-foreground); font-weight: 400 }
+.held-bar { position: sticky; bottom: 1rem; z-index: 3; padding: 0.75rem 1rem; border: 1px solid var(--ring); border-radius: var(--radius); background: var(--popover); box-shadow: 0 8px 30px #0003 }
+.held-bar p { flex: 1 1 16rem }
+@media (width < 48rem) {
+  .held-bar { bottom: 4.5rem }
+}
 
 /* A printout may end up on a door, so it leaves out the reader's points. */
 @media print {

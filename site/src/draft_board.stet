@@ -1,21 +1,119 @@
-// The organizer's view of where the talks are.
+// The organizer's view of where the talks are. They press a talk to pick it up, and then a place to
+// put it down.
+import calls { Seen }
+import icons { Icon }
+import ../../src/arranging { Choice, Move, Sighting }
 import ../../src/drafts { Draft }
+import ../../src/talks { Talk }
+import ../../src/timetable { Entry }
+import ./days { place_name }
 import ./grid { Grid, Tile }
 
-pub view DraftBoard(draft: Draft) {
-  live unplaced = draft.timetable.entries.filter(entry => entry.place is none)
+pub view DraftBoard(draft: Draft, allows_moves: Bool) {
+  var held_id: Text? = none
+  live entries = draft.timetable.entries
+  live unplaced = @entries.filter(entry => entry.place is none)
+  live held = @entries.first_where(entry => allows_moves and entry.talk.id == @held_id)
+  live listed = Server.arranging.choices(@held?.talk.id else "")
+  live choices = Map.of(@listed else [], choice => (choice.move.to, choice))
 
-  if not @unplaced.is_empty() {
-    <section class="stack unplaced">
-      <h2>"Unplaced talks"</h2>
-      <div class="tiles">
-        for entry in @unplaced key entry.talk.id { <Tile talk={entry.talk}/> }
-      </div>
-    </section>
+  fn pick(talk: Talk) {
+    @held_id = if @held_id == talk.id { none } else { talk.id }
   }
-  <Grid shown={draft.timetable}>
-    view spot(_, found) {
-      if found is some(talk) { <Tile talk={talk}/> }
+
+  fn put_down(move: Move) {
+    await Server.arranging.move(Seen.of(move))
+    @held_id = none
+  }
+
+  <div class="stack board" on.keydown.escape={@held_id = none}>
+    if not @unplaced.is_empty() {
+      <section class="stack unplaced">
+        <h2>"Unplaced talks"</h2>
+        <div class="tiles">
+          for entry in @unplaced key entry.talk.id {
+            <Tile
+              talk={entry.talk}
+              aria-label="Pick up {entry.talk.details.title}"
+              aria-pressed={@held_id == entry.talk.id}
+              disabled={not allows_moves}
+              on.click={pick(entry.talk)}
+            />
+          }
+        </div>
+      </section>
     }
-  </Grid>
+    <Grid shown={draft.timetable}>
+      view spot(place, found) {
+        if @choices.get(place) is some(choice) and found?.id != @held_id {
+          name = place_name(draft.timetable, place)
+          <Target choice={choice} name={name} occupant={found} on.choose={await put_down(value)}/>
+        } else if found is some(talk) {
+          <Tile
+            talk={talk}
+            aria-label="Pick up {talk.details.title}"
+            aria-pressed={@held_id == talk.id}
+            disabled={not allows_moves}
+            on.click={pick(talk)}
+          >
+            if draft.pinned.has(talk.id) {
+              <span class="mark"><Icon name={icons.pin}/>"Pinned"</span>
+            }
+          </Tile>
+        }
+      }
+    </Grid>
+    if @held is some(entry) {
+      is_pinned = draft.pinned.has(entry.talk.id)
+      <HeldBar entry={entry} is_pinned={is_pinned} on.done={@held_id = none}/>
+    }
+  </div>
+}
+
+// A place that the held talk could go to, or the reason that it can't.
+view Target(choice: Choice, name: Text, occupant: Talk?, on.choose: Move) {
+  live verb = match (occupant, choice.move.from) {
+    (none, _) => "Move here"
+    (_, none) => "Replace"
+    else => "Swap"
+  }
+
+  <button
+    class="plain tile target"
+    aria-label="{@verb}: {name}"
+    disabled={choice.refusal is not none}
+    on.click={await on.choose(choice.move)}
+  >
+    if occupant is some(talk) {
+      <span class="tile-title">{talk.details.title}</span>
+    }
+    <span class="tile-foot">{choice.refusal else @verb}</span>
+  </button>
+}
+
+view HeldBar(entry: Entry, is_pinned: Bool, on.done) {
+  live seen = Seen.of(Sighting { talk_id: entry.talk.id, place: entry.place })
+
+  <div class="held-bar row" role="group" aria-label="The talk that you're moving">
+    <p role="status">"Choose a place for " <strong>{entry.talk.details.title}</strong></p>
+    if entry.place is not none {
+      <button
+        on.click={
+          await Server.arranging.set_pinned(@seen, not is_pinned)
+          await on.done()
+        }
+      >
+        if is_pinned { "Unpin" } else { "Pin here" }
+      </button>
+      <button
+        on.click={
+          await Server.arranging.take_out(@seen)
+          await on.done()
+        }
+      >
+        "Unplace"
+      </button>
+    }
+    <button on.click={on.done()}>"Cancel"</button>
+  </div>
 }

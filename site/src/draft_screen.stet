@@ -27,12 +27,12 @@ view DraftScreen() at "/organize/timetable" in OrganizerLayout {
     if @stage is :planning { <PlanningButtons progress={@progress}/> }
   </header>
   <Summary draft={@draft}/>
-  <DraftBoard draft={@draft}/>
+  <DraftBoard draft={@draft} allows_moves={@stage.allows_moves()}/>
 }
 
 table guidance(stage: Stage) -> Str {
-  :planning  => "Only organizers can see this until it's published."
-  :published => "Everyone sees your changes at once, and their routes follow."
+  :planning  => "Only organizers can see this. Press a talk to move it, which also pins it for rebuilds."
+  :published => "Press a talk to move it. Everyone sees that at once, and their routes follow."
   else       => "You can build it once you've closed the wish lists."
 }
 
