@@ -144,6 +144,28 @@ h2 { font-size: 1.3rem }
   .held-bar { bottom: 4.5rem }
 }
 
+/* The route, as stops along a line */
+.route { max-width: 54rem; padding: 0; list-style: none }
+.route > li { position: relative; display: grid; grid-template-columns: 6.5rem 1fr; gap: 0 2.25rem; margin: 0; padding-block: 0.4rem; break-inside: avoid }
+.route > li::before { content: ""; position: absolute; inset: 0 auto 0 7.25rem; width: 2px; background: var(--border) }
+.route > li::after { content: ""; position: absolute; top: 1.4rem; left: calc(7.25rem - 5px); width: 12px; height: 12px; border: 2px solid var(--primary-text); border-radius: 50%; background: var(--primary-text) }
+.route > .free::after { border-color: var(--input); background: var(--background) }
+.route > [aria-current] .card { outline: 2px solid var(--ring) }
+.when { padding-top: 0.7rem; font-weight: 600; font-variant-numeric: tabular-nums }
+.stop { display: grid; gap: 0.35rem; min-width: 0; padding: 0.7rem 1rem }
+.stop.card { box-shadow: inset 4px 0 var(--tile-ink, var(--input)) }
+.free { color: var(--muted-foreground) }
+.free .stop { gap: 0.1rem }
+.drop-in span { color: var(--foreground) }
+.clash { color: var(--warning); font-size: 0.9rem }
+@media (width < 40rem) {
+  .route > li { grid-template-columns: 1fr; gap: 0.25rem; padding-left: 1.5rem }
+  .route > li::before { left: 5px }
+  .route > li::after { top: 0.7rem; left: 0 }
+  .when { padding-top: 0 }
+  .free .stop { padding: 0 }
+}
+
 /* A printout may end up on a door, so it leaves out the reader's points. */
 @media print {
   .own-points, main > header > button, .account { display: none }

@@ -7,6 +7,7 @@ import ./arranging
 import ./availability
 import ./building
 import ./drafts
+import ./itinerary
 import ./meeting
 import ./organizing
 import ./people
@@ -32,6 +33,7 @@ pub fn add(edit router: backend.Router) {
   availability.add_routes(edit router)
   building.add_routes(edit router)
   drafts.add_routes(edit router)
+  itinerary.add_routes(edit router)
   meeting.add_routes(edit router)
   organizing.add_routes(edit router)
   people.add_routes(edit router)

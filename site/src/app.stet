@@ -8,6 +8,7 @@ import ./home_screen
 import ./organize_screen
 import ./people_screen
 import ./reset_screens
+import ./route_screen
 import ./sign_in { SignInForm }
 import ./speaking_screen
 import ./timetable_screen

@@ -72,6 +72,10 @@ view NextStep(stage: Stage, is_organizer: Bool) {
     :published => {
       <h2>"The timetable is out"</h2>
       <p>"Your route takes you to the talk that you wanted most in each slot."</p>
+      <div class="row">
+        <a class="button primary" href="/route">"See my route"</a>
+        <a class="button" href="/timetable">"See the whole timetable"</a>
+      </div>
     }
   }
 }

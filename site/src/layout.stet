@@ -35,19 +35,12 @@ pub view Shell(children: view()) in Layout {
     <header>
       <a class="brand" href="/"><Icon name={icons.sigma}/>"Talks Without Clashes"</a>
       <nav aria-label="Main">
-        <a href="/speaking" aria-current={if is_under("speaking") { "page" }}>
-          <Icon name={icons.presentation}/>"My talks"
-        </a>
-        <a href="/wishes" aria-current={if is_under("wishes") { "page" }}>
-          <Icon name={icons.star}/>"Wish list"
-        </a>
-        <a href="/timetable" aria-current={if is_under("timetable") { "page" }}>
-          <Icon name={icons.calendar_days}/>"Timetable"
-        </a>
+        <NavLink section="speaking"><Icon name={icons.presentation}/>"My talks"</NavLink>
+        <NavLink section="wishes"><Icon name={icons.star}/>"Wish list"</NavLink>
+        <NavLink section="timetable"><Icon name={icons.calendar_days}/>"Timetable"</NavLink>
+        <NavLink section="route"><Icon name={icons.route}/>"My route"</NavLink>
         if @is_organizer {
-          <a href="/organize" aria-current={if is_under("organize") { "page" }}>
-            <Icon name={icons.sliders_horizontal}/>"Organize"
-          </a>
+          <NavLink section="organize"><Icon name={icons.sliders_horizontal}/>"Organize"</NavLink>
         }
       </nav>
       <div class="row account">
@@ -59,7 +52,11 @@ pub view Shell(children: view()) in Layout {
   </div>
 }
 
-fn is_under(section: Str) -> Bool { router.segments().first() == section }
+view NavLink(section: Str, children: view()) {
+  <a href="/{section}" aria-current={if router.segments().first() == section { "page" }}>
+    children()
+  </a>
+}
 
 pub view OrganizerLayout(children: view()) in Shell {
   live page = router.segments().get(1) else ""

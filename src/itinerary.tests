@@ -1,0 +1,78 @@
+import test_tabs { css, open_blank_tab }
+import server/scenarios { becomes_true, wait }
+import ./account { joined, sign_in_by_form }
+import ./availability { rule_out }
+import ./building { Cast, build_and_publish, four_talks }
+import ./main { play }
+import ./wishes { wish_for }
+
+with scenarios
+
+// Primes and Graphs are at 09:00, and Waves and Knots at 09:30, whatever anyone wishes.
+pub fn fixed_four() -> Cast {
+  cast = four_talks()
+  for speaker in [copy cast.ann, copy cast.cy] { rule_out(speaker, 1) }
+  cast
+}
+
+test "a route takes the most wanted talk in each slot, and names what it misses" with test_tabs {
+  play(() => {
+    (Cast { admin, bo, .. }, di) = (fixed_four(), joined("di"))
+    for (title, points) in [("Primes", 20), ("Graphs", 45), ("Waves", 7), ("Knots", 1)] {
+      wish_for(di, title, points)
+    }
+
+    tab = di.open_tab("/route")
+    expect tab.is_visible("Your route will be here once the timetable is published.")
+    build_and_publish(admin)
+    expect becomes_true(5s, () => tab.texts(css(".stop h3")) == ["Graphs", "Waves"])
+    expect tab.texts(css(".when")) == ["09:00–09:25", "09:30–09:55"]
+    expect tab.texts(css(".whereabouts")) == ["Annex", "Hall"]
+    expect tab.texts(css(".reason")) == ["45 points", "7 points"]
+    expect tab.texts(css(".clash"))
+      == ["Clashes with Primes in Hall (20 points)", "Clashes with Knots in Annex (1 point)"]
+    expect tab.texts(css(".stats dd")) == ["2 of 4", "52 of 73"]
+
+    rule_out(bo, 1)
+    expect becomes_true(5s, () => tab.texts(css(".stop h3")) == ["Graphs", "Knots"])
+    expect tab.texts(css(".unplaced p")) == ["Waves, by bo"]
+    expect tab.texts(css(".stats dd")) == ["2 of 4", "46 of 73"]
+  })
+}
+
+test "a speaker is sent to their own talk, and is free where they wished for nothing"
+    with test_tabs {
+  play(() => {
+    Cast { admin, ann, .. } = fixed_four()
+    wish_for(ann, "Graphs", 100)
+    build_and_publish(admin)
+    tab = ann.open_tab("/route")
+    expect tab.texts(css(".stop h3")) == ["Primes"] and tab.is_visible("You're speaking")
+    expect tab.texts(css(".stats dd")) == ["0 of 1", "0 of 100"]
+    expect tab.texts(css(".drop-in")) == ["Waves in Hall", "Knots in Annex"]
+  })
+}
+
+test "a latecomer gets a route by giving points, and a tie goes to the earlier talk" {
+  play(() => {
+    build_and_publish(fixed_four().admin)
+    di = joined("di")
+    for title in ["Knots", "Waves"] { wish_for(di, title, 10) }
+    route = di.send(Server.itinerary.mine()) else panic("it's published")
+    expect route.stops.map(stop => stop.going_to?.talk.details.title else "") == ["", "Waves"]
+  })
+}
+
+test "on the day, the slot that's running is marked by the device's clock" with test_tabs {
+  play(() => {
+    build_and_publish(fixed_four().admin)
+    wait(7 * 24h - 20m)  // It's now just after 09:40 in Berlin on March 8.
+    (_, tab) = (joined("di"), open_blank_tab())
+    tab.set_time_zone("Europe/Berlin")
+    tab.visit("/route")
+    sign_in_by_form(tab, "di", "a-password")
+    expect tab.has_text(css(".route [aria-current]"), "09:30–09:55")
+    wait(20m)
+    expect tab.count(css(".route [aria-current]")) == 0
+  })
+}
