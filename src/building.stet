@@ -30,7 +30,7 @@ export mutation build(_: Staff, edit db: State, edit tx: Tx) {
 pub fn rebuild(edit db: State, tx: Tx) {
   candidates = in_order_of_priority(db)
   slot_ids = slots.all(db).map(slot => slot.id)
-  audience = audience_for(db, tx, candidates)
+  audience = audience_for(db, tx, candidates, slot_ids)
   plan = planner.plan(problem_for(db, candidates, slot_ids), audience)
 
   placing.unplace_where(edit db, placement => not placement.is_pinned)
@@ -96,7 +96,7 @@ fn problem_for(db: State, candidates: [Candidate], slot_ids: [Text]) -> Problem 
 }
 
 // An account that has been disabled has no say.
-fn audience_for(db: State, tx: Tx, candidates: [Candidate]) -> List<Attendee> {
+fn audience_for(db: State, tx: Tx, candidates: [Candidate], slot_ids: [Text]) -> List<Attendee> {
   var audience = List<Attendee>()
   for id, stored in db.wish_lists.all().to_map() {
     if tx.members.get(id)?.disabled != false { continue }
@@ -108,6 +108,10 @@ fn audience_for(db: State, tx: Tx, candidates: [Candidate]) -> List<Attendee> {
       } else if list.points.get(candidate.id) is some(points) {
         attendee.interests.push(Interest { talk, points })
       }
+    }
+
+    for slot, slot_id in slot_ids {
+      if db.is_away(id, slot_id) { attendee.away_slots.push(slot) }
     }
 
     if not attendee.interests.is_empty() { audience.push(attendee) }

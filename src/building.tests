@@ -59,6 +59,19 @@ test "talks that one person wants are kept apart, and out of slots that were rul
   })
 }
 
+test "a speaker's wishes are kept out of a slot that they can't make" {
+  play(() => {
+    (admin, ann, bo) = (open_meeting(slot_count: 3), joined("ann"), joined("bo"))
+    (_, _) = (enter_talk(ann, "Primes"), enter_talk(bo, "Waves"))
+    rule_out(ann, 1)
+    go_to(admin, :wishes)
+    wish_for(ann, "Waves", 10)
+    build_and_publish(admin)
+    expect listing(ann).map(line => Text(line.words().list()[1])).sorted()
+      == ["09:00–09:25", "10:00–10:25"]
+  })
+}
+
 test "with too many talks, second talks and then late ones are left out, however wanted" {
   play(() => {
     admin = open_meeting(["Hall"])

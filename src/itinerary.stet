@@ -11,8 +11,9 @@ import ./wishes
 // A talk, with the points that this attendee gave it. `room` is "" if it's unplaced.
 pub data Offer { talk: Talk, room: Text, points: Size }
 
-// `going_to` is none if they wished for nothing in the slot. `others` has the rest of its talks.
-pub data Stop { slot: Slot, going_to: Offer?, others: List<Offer> }
+// `going_to` is none if they've ruled the slot out, or wished for nothing in it. `others` has the
+// rest of its talks.
+pub data Stop { slot: Slot, is_away: Bool, going_to: Offer?, others: List<Offer> }
 
 pub data Route { stops: List<Stop>, unplaced_wishes: List<Offer> }
 
@@ -36,13 +37,21 @@ export query mine(user: User, db: State) -> Route? {
     }
   }
 
-  stops = slots.all(db).map(slot => stop_at(slot, by_slot.get(slot.id) else []))
+  stops = slots.all(db).map(slot => {
+    stop_at(slot, db.is_away(user.id, slot.id), by_slot.get(slot.id) else [])
+  })
+
   Route { stops, unplaced_wishes }
 }
 
-fn stop_at(slot: Slot, take offers: List<Offer>) -> Stop {
-  going_to = if choose(offers) is some(best) { some(offers.remove(best)) } else { none }
-  Stop { slot, going_to, others: offers }
+fn stop_at(slot: Slot, is_away: Bool, take offers: List<Offer>) -> Stop {
+  going_to = if not is_away and choose(offers) is some(best) {
+    some(offers.remove(best))
+  } else {
+    none
+  }
+
+  Stop { slot, is_away, going_to, others: offers }
 }
 
 // Which of a slot's talks to go to. A tie goes to the one that was entered first.

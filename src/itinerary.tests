@@ -40,15 +40,27 @@ test "a route takes the most wanted talk in each slot, and names what it misses"
   })
 }
 
-test "a speaker is sent to their own talk, and is free where they wished for nothing"
+test "a speaker is sent to their own talk, and to nothing in a slot that they can't make"
     with test_tabs {
   play(() => {
     Cast { admin, ann, .. } = fixed_four()
-    wish_for(ann, "Graphs", 100)
+    wish_for(ann, "Graphs", 70)
+    wish_for(ann, "Knots", 30)
     build_and_publish(admin)
     tab = ann.open_tab("/route")
     expect tab.texts(css(".stop h3")) == ["Primes"] and tab.is_visible("You're speaking")
-    expect tab.texts(css(".stats dd")) == ["0 of 1", "0 of 100"]
+    expect tab.texts(css(".stats dd")) == ["0 of 2", "0 of 100"]
+    expect tab.is_visible("You'll miss Knots in Annex (30 points)")
+  })
+}
+
+test "where someone wished for nothing, they're shown what's on" with test_tabs {
+  play(() => {
+    Cast { admin, .. } = fixed_four()
+    di = joined("di")
+    wish_for(di, "Graphs", 5)
+    build_and_publish(admin)
+    tab = di.open_tab("/route")
     expect tab.texts(css(".drop-in")) == ["Waves in Hall", "Knots in Annex"]
   })
 }

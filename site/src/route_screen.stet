@@ -107,10 +107,14 @@ view StopRow(stop: Stop, is_now: Bool) {
         </p>
         <TalkSummary talk={offer.talk}/>
         for missed in clashing(stop) key missed.talk.id {
-          <p class="clash">
-            "Clashes with {missed.talk.details.title} in {missed.room} "
-            "({missed.points.with_noun("point", "points")})"
-          </p>
+          <p class="clash">"Clashes with {describe(missed)}"</p>
+        }
+      </div>
+    } else if stop.is_away {
+      <div class="stop">
+        <p>"You can't make this slot."</p>
+        for missed in clashing(stop) key missed.talk.id {
+          <p class="clash">"You'll miss {describe(missed)}"</p>
         }
       </div>
     } else {
@@ -124,4 +128,8 @@ view StopRow(stop: Stop, is_now: Bool) {
       </div>
     }
   </li>
+}
+
+fn describe(offer: Offer) -> Text {
+  "{offer.talk.details.title} in {offer.room} ({offer.points.with_noun("point", "points")})"
 }

@@ -1,46 +1,44 @@
 // Works out what one talk adds to one slot, which is far quicker than adding up a whole timetable.
 import ../../share/limits { point_budget }
+import ./board { Board, Problem }
 import ./clashes { Attendee }
 
-// A speaker always goes to their own talk, as if they had given it more than anyone can.
-const own_talk_points = point_budget + 1
+// Giving a talk or being away outweighs any wish, as if it had more points than anyone can give.
+const commitment = point_budget + 1
 
-// `points` has a row for each attendee, and `fans` lists those who care about each talk.
-pub type Appeal { talk_count: Size, points: List<u8>, fans: List<List<Size>> }
+// `points` has a row for each attendee, with a column for each talk and then one for being away in
+// each slot. `fans` lists those who care about each talk.
+pub type Appeal { row_size: Size, points: List<u8>, fans: List<List<Size>> }
 
-pub fn Appeal.new(audience: [Attendee], talk_count: Size) -> Appeal {
-  var appeal = Appeal {
-    talk_count,
-    points: List.filled(audience.size * talk_count, 0),
-    fans: List.filled(talk_count, []),
-  }
-
+pub fn Appeal.new(problem: Problem, audience: [Attendee]) -> Appeal {
+  talk_count = problem.talks.size
+  row_size = talk_count + problem.slot_count
+  var points = List.filled(audience.size * row_size, u8(0))
+  var fans = List.filled(talk_count, List<Size>())
   for number, attendee in audience {
-    for interest in attendee.interests { appeal.add(number, interest.talk, interest.points) }
-    for talk in attendee.own_talks { appeal.add(number, talk, own_talk_points) }
+    edit row = points[number * row_size..]
+    for interest in attendee.interests { row[interest.talk] = u8(interest.points) }
+    for talk in attendee.own_talks { row[talk] = commitment }
+    for slot in attendee.away_slots { row[talk_count + slot] = commitment }
+    for talk in 0..talk_count {
+      if row[talk] > 0 { fans[talk].push(number) }
+    }
   }
 
-  appeal
+  Appeal { row_size, points, fans }
 }
 
-fn Appeal.add(edit self, attendee: Size, talk: Size, points: Size) {
-  @points[attendee * @talk_count + talk] = u8(points)
-  @fans[talk].push(attendee)
-}
+pub fn Appeal.average_fans(self) -> Int { @fans.sum(fans => fans.size) / max(1, @fans.size) }
 
-pub fn Appeal.average_fans(self) -> Int { @fans.sum(fans => fans.size) / max(1, @talk_count) }
-
-// How many more points are kept if `talk` runs beside `rivals` than if they run without it.
-// `leaving` is one of them that doesn't count, such as the talk itself.
-pub fn Appeal.added_by(self, talk: Size, rivals: [Size], leaving: Size?) -> Int {
+// How many more points are kept in a slot with `talk` than without it. `leaving` is one of the
+// slot's talks that doesn't count, such as the talk itself.
+pub fn Appeal.added_by(self, board: Board, talk: Size, slot: Size, leaving: Size?) -> Int {
+  rivals = board.talks_in[slot].filter(rival => leaving != rival)
   var added = 0
   for fan in @fans[talk] {
-    row = @points[fan * @talk_count..]
-    var best = u8(0)
-    for rival in rivals {
-      if leaving != rival { best = max(best, row[rival]) }
-    }
-
+    row = @points[fan * @row_size..]
+    var best = row[@fans.size + slot]
+    for rival in rivals { best = max(best, row[rival]) }
     added += max(0, Int(row[talk]) - best)
   }
 

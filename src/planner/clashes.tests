@@ -18,6 +18,11 @@ pub fn drawn_audience(problem: Problem, edit rng: random.Rng) -> List<Attendee> 
       }
     }
 
+    for slot in 0..problem.slot_count {
+      can_speak = attendee.own_talks.any(talk => problem.talks[talk].may_use[slot])
+      if not can_speak and rng.chance(0.3) { attendee.away_slots.push(slot) }
+    }
+
     audience.push(attendee)
   }
 
@@ -34,4 +39,9 @@ test "all but the best of a slot's wishes are lost, and an unplaced talk's don't
 test "a speaker loses every wish that's in their own talk's slot" {
   speaker = Attendee { ..fan_of([(1, 60), (2, 40)]), own_talks: [0] }
   expect points_lost([speaker], [0, 0, 1]) == 60
+}
+
+test "a speaker loses every wish that's in a slot that they can't make" {
+  speaker = Attendee { ..fan_of([(0, 60), (1, 40)]), away_slots: [1] }
+  expect points_lost([speaker], [0, 1]) == 40
 }

@@ -22,7 +22,7 @@ pub fn improve(problem: Problem, audience: [Attendee], start: Board) -> Board {
 
   var board = copy start, rng = random.new(1)
   if problem.talks.is_empty() { return board }
-  appeal = Appeal(audience, problem.talks.size)
+  appeal = Appeal(problem, audience)
   tries = count_tries(problem, appeal)
   for done in 0..tries {
     invariant board.places_same_talks(start)
@@ -68,13 +68,12 @@ fn may_enter(problem: Problem, board: Board, talk: Size, slot: Size, leaving: Si
 }
 
 fn points_gained(appeal: Appeal, board: Board, swap: Swap) -> Int {
-  (here, there) = (board.talks_in[swap.from][..], board.talks_in[swap.to][..])
-  gain = appeal.added_by(swap.talk, there, leaving: swap.partner)
-    - appeal.added_by(swap.talk, here, leaving: swap.talk)
+  gain = appeal.added_by(board, swap.talk, swap.to, leaving: swap.partner)
+    - appeal.added_by(board, swap.talk, swap.from, leaving: swap.talk)
   partner = swap.partner else return gain
   gain
-    + appeal.added_by(partner, here, leaving: swap.talk)
-    - appeal.added_by(partner, there, leaving: partner)
+    + appeal.added_by(board, partner, swap.from, leaving: swap.talk)
+    - appeal.added_by(board, partner, swap.to, leaving: partner)
 }
 
 // Where points don't decide, the slots are kept evenly filled.

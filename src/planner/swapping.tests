@@ -6,7 +6,7 @@ test "each swap keeps the rules, and gains just what a full count says" (seed: u
   problem = drawn_problem(edit rng)
   if problem.talks.is_empty() { return }
   audience = drawn_audience(problem, edit rng)
-  appeal = Appeal(audience, problem.talks.size)
+  appeal = Appeal(problem, audience)
   var board = seat(problem)
   for _ in 0..20 {
     swap = draw_swap(problem, board, edit rng) else continue
