@@ -28,7 +28,7 @@ export query choices(_: Staff, db: State, talk_id: Text) -> List<Choice> {
 }
 
 fn move_to(db: State, talk_id: Str, to: Place) -> Move {
-  displaced_id = placing.talk_at(db, to.slot_id, to.room_id)
+  displaced_id = placing.talk_at(db, to)
   Move { talk_id, from: placing.place_of(db, talk_id), to, displaced_id }
 }
 
@@ -69,7 +69,9 @@ export mutation set_pinned(_: Staff, edit db: State, seen: Seen<Sighting>, is_pi
   check_sighting(db, seen)
   talk_id = seen.value.talk_id
   placement = db.placements.get(talk_id) else fail calls.invalid("That talk is unplaced.")
-  db.placements.put(talk_id, state.Placement { ..placement, is_pinned })
+  if placement.is_pinned != is_pinned {
+    db.placements.put(talk_id, state.Placement { ..placement, is_pinned })
+  }
 }
 
 fn check_sighting(db: State, seen: Seen<Sighting>) {

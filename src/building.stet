@@ -28,21 +28,20 @@ export mutation build(_: Staff, edit db: State, edit tx: Tx) {
 
 // This reads everyone's wish list, so it returns nothing.
 pub fn rebuild(edit db: State, tx: Tx) {
+  claim if succeeds { placing.only_adds_sound(old db, db) }
+
   candidates = in_order_of_priority(db)
   slot_ids = slots.all(db).map(slot => slot.id)
   audience = audience_for(db, tx, candidates, slot_ids)
   plan = planner.plan(problem_for(db, candidates, slot_ids), audience)
 
-  placing.unplace_where(edit db, placement => not placement.is_pinned)
+  room_ids = db.rooms.all().keys()
+  var places = List<(Text, Place)>()
   for slot, slot_id in slot_ids {
-    var chosen = List<Candidate>()
-    for talk, candidate in candidates {
-      if plan.slot_of[talk] == slot and candidate.pin is none { chosen.push(candidate) }
-    }
-
-    give_rooms(edit db, slot_id, chosen)
+    places.append(give_rooms(chosen_for(slot, plan, candidates), slot_id, room_ids))
   }
 
+  placing.replace_unpinned(edit db, places)
   db.report = report_on(plan, audience)
 }
 
@@ -120,17 +119,20 @@ fn audience_for(db: State, tx: Tx, candidates: [Candidate], slot_ids: [Text]) ->
   audience
 }
 
-// Rooms go by subject, so that a subject tends to stay in one. If they went by points, a small room
-// would tell a speaker that few people wanted their talk.
-fn give_rooms(edit db: State, slot_id: Str, chosen: [Candidate]) {
-  free_rooms =
-    db.rooms.all().keys().filter(room_id => placing.talk_at(db, slot_id, room_id) is none)
-  for i, candidate in chosen.sorted_by(candidate => candidate.subject) {
-    placing.place(
-      edit db,
-      candidate.id,
-      Place { slot_id, room_id: free_rooms[i] },
-      is_pinned: false,
-    )
+fn chosen_for(slot: Size, plan: Plan, candidates: [Candidate]) -> List<Candidate> {
+  var chosen = List<Candidate>()
+  for talk, candidate in candidates {
+    if plan.slot_of[talk] == slot { chosen.push(candidate) }
   }
+
+  chosen
+}
+
+// Finds a place for each of a slot's talks that isn't pinned. Rooms go by subject, so that a
+// subject tends to stay in one. If they went by points, a small room would tell a speaker that few
+// people wanted their talk.
+fn give_rooms(chosen: [Candidate], slot_id: Str, room_ids: [Text]) -> List<(Text, Place)> {
+  free_rooms = room_ids.filter(room_id => not chosen.any(it => it.pin?.room_id == room_id))
+  unpinned = chosen.filter(it => it.pin is none).sorted_by(it => it.subject)
+  List.filled_by(unpinned.size, i => (unpinned[i].id, Place { slot_id, room_id: free_rooms[i] }))
 }

@@ -6,31 +6,26 @@ fn slots_are_apart(before: State, after: State) -> Bool {
 }
 
 fn speakers_are_booked_once(before: State, after: State) -> Bool {
-  after.placements.all_new_values(
-    before.placements,
-    placed => (placed.speaker_id, placed.slot_id),
-    booking => after.placements.count_by(it => it.speaker_in_slot, booking) <= 1,
-  )
+  all_moved(before, after, (id, placed) => not after.has_placed((other_id, other) => {
+    other_id != id and other.slot_id == placed.slot_id and other.speaker_id == placed.speaker_id
+  }))
 }
 
 fn rooms_are_booked_once(before: State, after: State) -> Bool {
-  after.placements.all_new_values(
-    before.placements,
-    placed => (placed.room_id, placed.slot_id),
-    booking => after.placements.count_by(it => it.room_in_slot, booking) <= 1,
-  )
+  all_moved(before, after, (id, placed) => not after.has_placed((other_id, other) => {
+    other_id != id and other.slot_id == placed.slot_id and other.room_id == placed.room_id
+  }))
 }
 
 // This could be broken by placing a talk, by ruling out a time, or by retiming a slot.
 fn speakers_can_come(before: State, after: State) -> Bool {
-  placed_in_free_time = after.placements.all_new_values(
-    before.placements,
-    placed => (placed.speaker_id, placed.slot_id),
-    ((speaker_id, slot_id)) => not after.is_away(speaker_id, slot_id),
-  )
+  placed_in_free_time =
+    all_moved(before, after, (_, placed) => not after.is_away(placed.speaker_id, placed.slot_id))
 
   none_left_behind = after.speakers.all_changes(before.speakers, (id, _, _) => {
-    not after.has_placed(placed => placed.speaker_id == id and after.is_away(id, placed.slot_id))
+    not after.has_placed(
+      (_, placed) => placed.speaker_id == id and after.is_away(id, placed.slot_id)
+    )
   })
 
   none_retimed = after.slots.all_changes(before.slots, (_, old_span, new_span) => {
@@ -41,8 +36,7 @@ fn speakers_can_come(before: State, after: State) -> Bool {
 }
 
 fn placements_are_real(before: State, after: State) -> Bool {
-  after.placements.all_changes(before.placements, (id, _, new_place) => {
-    placed = new_place else return true
+  all_moved(before, after, (id, placed) => {
     after.talks.get(id)?.speaker_id == placed.speaker_id
       and after.rooms.has(placed.room_id)
       and after.slots.has(placed.slot_id)
@@ -56,20 +50,22 @@ fn none_are_stranded(before: State, after: State) -> Bool {
   })
 
   by_rooms = after.rooms.all_changes(before.rooms, (id, _, _) => {
-    after.rooms.has(id) or not after.has_placed(placed => placed.room_id == id)
+    after.rooms.has(id) or not after.has_placed((_, placed) => placed.room_id == id)
   })
 
   by_slots = after.slots.all_changes(before.slots, (id, _, _) => {
-    after.slots.has(id) or not after.has_placed(placed => placed.slot_id == id)
+    after.slots.has(id) or not after.has_placed((_, placed) => placed.slot_id == id)
   })
 
   by_talks and by_rooms and by_slots
 }
 
-fn State.has_placed(self, is_match: fn(Placement) -> Bool) -> Bool {
-  claim result == any id: Text { @placements.row(id) is some(placed) and is_match(placed) }
-
-  @placements.all().to_map().any((_, placed) => is_match(placed))
+// Tests each placement that's new, or has changed in more than its pin.
+fn all_moved(before: State, after: State, rule: fn(Text, Placement) -> Bool) -> Bool {
+  after.placements.all_changes(before.placements, (id, old_place, new_place) => {
+    placed = new_place else return true
+    old_place == (Placement { ..placed, is_pinned: not placed.is_pinned }) or rule(id, placed)
+  })
 }
 
 // Whether no other slot overlaps this one.

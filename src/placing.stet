@@ -10,8 +10,8 @@ pub fn place_of(db: State, talk_id: Str) -> Place? {
   Place { slot_id: placement.slot_id, room_id: placement.room_id }
 }
 
-pub fn talk_at(db: State, slot_id: Str, room_id: Str) -> Text? {
-  db.placements.all_with_key(it => it.room_in_slot, (room_id, slot_id)).keys().first()
+pub fn talk_at(db: State, at: Place) -> Text? {
+  db.placements.all().keys().first_where(talk_id => place_of(db, talk_id) == at)
 }
 
 // Places a talk that's unplaced, or says why it can't go there.
@@ -24,11 +24,11 @@ pub fn place(edit db: State, talk_id: Str, at: Place, is_pinned: Bool) {
   }
 
   if db.is_away(speaker_id, slot_id) { fail calls.invalid("The speaker has ruled out that slot.") }
-  if db.placements.count_by(it => it.speaker_in_slot, (speaker_id, slot_id)) > 0 {
+  if db.has_placed((_, other) => other.slot_id == slot_id and other.speaker_id == speaker_id) {
     fail calls.invalid("The speaker has another talk in that slot.")
   }
 
-  if db.placements.count_by(it => it.room_in_slot, (room_id, slot_id)) > 0 {
+  if db.has_placed((_, other) => other.slot_id == slot_id and other.room_id == room_id) {
     fail calls.invalid("There's already a talk there.")
   }
 
@@ -43,7 +43,9 @@ pub fn unplace(edit db: State, talk_id: Str) {
 
 pub fn unplace_where(edit db: State, is_affected: fn(Placement) -> Bool) {
   claim every id: Text {
-    if db.placements.row(id) is some(left) { not is_affected(left) }
+    if db.placements.row(id) is some(left) {
+      (old db).placements.row(id) == left and not is_affected(left)
+    }
   }
 
   placed = db.placements.all().to_map()
@@ -56,4 +58,39 @@ pub fn unplace_where(edit db: State, is_affected: fn(Placement) -> Bool) {
 
     if is_affected(placement) { unplace(edit db, talk_id) }
   }
+}
+
+// Takes out every talk that isn't pinned, and places these.
+pub fn replace_unpinned(edit db: State, places: [(Text, Place)]) {
+  claim if succeeds { only_adds_sound(old db, db) }
+
+  unplace_where(edit db, placement => not placement.is_pinned)
+  for (talk_id, at) in places {
+    invariant only_adds_sound(old db, db)
+
+    place(edit db, talk_id, at, is_pinned: false)
+  }
+}
+
+// Every placement is either as it was, or passes all of `place`'s checks.
+pub spec fn only_adds_sound(before: State, after: State) -> Bool {
+  every id: Text {
+    if after.placements.row(id) is some(placed) {
+      before.placements.row(id) == placed or is_sound(after, id, placed)
+    }
+  }
+}
+
+spec fn is_sound(db: State, talk_id: Str, placed: Placement) -> Bool {
+  db.talks.row(talk_id)?.speaker_id == placed.speaker_id
+    and db.slots.has(placed.slot_id)
+    and db.rooms.has(placed.room_id)
+    and not db.is_away(placed.speaker_id, placed.slot_id)
+    and every other_id: Text {
+      if other_id != talk_id
+          and db.placements.row(other_id) is some(other)
+          and other.slot_id == placed.slot_id {
+        other.speaker_id != placed.speaker_id and other.room_id != placed.room_id
+      }
+    }
 }

@@ -65,18 +65,6 @@ pub data WishList { points: Map<Text, Points> = Map() } where points.values().su
 // Where a talk is given. One that's pinned stays there when the timetable is rebuilt.
 pub data Placement { speaker_id: Text, slot_id: Text, room_id: Text, is_pinned: Bool = false }
 
-pub data PlacementIndexes {
-  speaker_in_slot: store.Index<(Text, Text)>,
-  room_in_slot: store.Index<(Text, Text)>,
-}
-
-pub PlacementIndexes is store.Indexes<Text, Placement> {
-  fn add_keys(edit self, _talk_id: Text, placement: Placement) {
-    @speaker_in_slot.add((placement.speaker_id, placement.slot_id))
-    @room_in_slot.add((placement.room_id, placement.slot_id))
-  }
-}
-
 // How a build went. It's rounded, and has nothing about any one talk or person.
 pub data Report { list_count: Int, percent_lost_before_swaps: Int, percent_lost: Int }
 
@@ -96,7 +84,7 @@ pub type State {
   pub wish_lists: store.Table<Text, Private<WishList>> = store.Table(),  // by user id
 
   // By talk id, so a talk can't be placed twice. One that has no row here is unplaced.
-  pub placements: store.Table<Text, Placement, store.InMemory, PlacementIndexes> = store.Table(),
+  pub placements: store.Table<Text, Placement> = store.Table(),
 
   // It's dropped as soon as the placements differ from those that it's about.
   pub report: Report? = none,
@@ -124,4 +112,11 @@ pub fn State.is_away(self, speaker_id: Str, slot_id: Str) -> Bool {
 
 pub fn State.may_be_wished_by(self, attendee_id: Str, talk_id: Str) -> Bool {
   @talks.get(talk_id) is some(talk) and talk.speaker_id != attendee_id
+}
+
+// Whether any talk's id and placement match.
+pub fn State.has_placed(self, is_match: fn(Text, Placement) -> Bool) -> Bool {
+  claim result == any id: Text { @placements.row(id) is some(placed) and is_match(id, placed) }
+
+  @placements.all().to_map().any((id, placed) => is_match(id, placed))
 }

@@ -1,8 +1,8 @@
 // The organizer's view of where the talks are. They press a talk to pick it up, and then a place to
 // put it down.
-import calls { Seen }
+import calls
 import icons { Icon }
-import ../../src/arranging { Choice, Move, Sighting }
+import ../../src/arranging { Choice, Sighting }
 import ../../src/drafts { Draft }
 import ../../src/talks { Talk }
 import ../../src/timetable { Entry }
@@ -19,11 +19,6 @@ pub view DraftBoard(draft: Draft, allows_moves: Bool) {
 
   fn pick(talk: Talk) {
     @held_id = if @held_id == talk.id { none } else { talk.id }
-  }
-
-  fn put_down(move: Move) {
-    await Server.arranging.move(Seen.of(move))
-    @held_id = none
   }
 
   <div class="stack board" on.keydown.escape={@held_id = none}>
@@ -47,7 +42,7 @@ pub view DraftBoard(draft: Draft, allows_moves: Bool) {
       view spot(place, found) {
         if @choices.get(place) is some(choice) and found?.id != @held_id {
           name = place_name(draft.timetable, place)
-          <Target choice={choice} name={name} occupant={found} on.choose={await put_down(value)}/>
+          <Target choice={choice} name={name} occupant={found} on.done={@held_id = none}/>
         } else if found is some(talk) {
           <Tile
             talk={talk}
@@ -65,13 +60,14 @@ pub view DraftBoard(draft: Draft, allows_moves: Bool) {
     </Grid>
     if @held is some(entry) {
       is_pinned = draft.pinned.has(entry.talk.id)
-      <HeldBar entry={entry} is_pinned={is_pinned} on.done={@held_id = none}/>
+      <HeldBar key={entry.talk.id} entry={entry} is_pinned={is_pinned} on.done={@held_id = none}/>
     }
   </div>
 }
 
 // A place that the held talk could go to, or the reason that it can't.
-view Target(choice: Choice, name: Text, occupant: Talk?, on.choose: Move) {
+view Target(choice: Choice, name: Text, occupant: Talk?, on.done) {
+  live decision = calls.deciding_on(choice.move)
   live verb = match (occupant, choice.move.from) {
     (none, _) => "Move here"
     (_, none) => "Replace"
@@ -82,7 +78,10 @@ view Target(choice: Choice, name: Text, occupant: Talk?, on.choose: Move) {
     class="plain tile target"
     aria-label="{@verb}: {name}"
     disabled={choice.refusal is not none}
-    on.click={await on.choose(choice.move)}
+    on.click={
+      await Server.arranging.move(@decision.seen)
+      await on.done()
+    }
   >
     if occupant is some(talk) {
       <span class="tile-title">{talk.details.title}</span>
@@ -92,14 +91,14 @@ view Target(choice: Choice, name: Text, occupant: Talk?, on.choose: Move) {
 }
 
 view HeldBar(entry: Entry, is_pinned: Bool, on.done) {
-  live seen = Seen.of(Sighting { talk_id: entry.talk.id, place: entry.place })
+  live decision = calls.deciding_on(Sighting { talk_id: entry.talk.id, place: entry.place })
 
   <div class="held-bar row" role="group" aria-label="The talk that you're moving">
     <p role="status">"Choose a place for " <strong>{entry.talk.details.title}</strong></p>
     if entry.place is not none {
       <button
         on.click={
-          await Server.arranging.set_pinned(@seen, not is_pinned)
+          await Server.arranging.set_pinned(@decision.seen, not is_pinned)
           await on.done()
         }
       >
@@ -107,7 +106,7 @@ view HeldBar(entry: Entry, is_pinned: Bool, on.done) {
       </button>
       <button
         on.click={
-          await Server.arranging.take_out(@seen)
+          await Server.arranging.take_out(@decision.seen)
           await on.done()
         }
       >
