@@ -32,7 +32,7 @@ pub fn own_speaker_row(db: State, user: User) -> Speaker {
 
 // This is the only way for a query to look inside a wish list.
 pub fn own_wishes(db: State, user: User) -> WishList {
-  claim result.points.is_empty() or db.wish_lists.row(user.id)?.owner == user.id
+  claim before private_rows.read_as(owner) { owner == user.id }
 
   stored = db.wish_lists.get(user.id) else return WishList {}
   stored.read(private_rows.read_as(user.id)) else WishList {}
@@ -43,5 +43,8 @@ pub fn may_see_timetable(db: State) -> Bool { db.stage is :published }
 
 // A speaker could work out their own talk's points from how the figures move when it does.
 pub fn report(db: State, staff: Staff) -> Report? {
-  if db.speakers.has(staff.id) { none } else { db.report }
+  claim if db.speakers.has(staff.id) { result is none }
+
+  if db.speakers.has(staff.id) { return none }
+  db.report?.read(private_rows.read_as(state.report_owner))
 }

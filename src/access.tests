@@ -1,30 +1,37 @@
+import calls { Edit, Seen }
 import server/access_test { Customer }
 import server/scenarios { anonymous }
 import server/two_worlds
 import ./account { joined, signed_in }
+import ./availability { rule_out }
+import ./building { build_and_publish }
 import ./main { play }
-import ./organizing { open_meeting }
+import ./organizing { go_to, open_meeting }
 import ./people { invited }
+import ./talks { enter_talk, find_talk, titled }
+import ./wishes { wish_for }
 
 // This fails if a user can see or change what's another's, or use what's only for organizers. It
 // finds each export by itself, and lists the ones that are meant to be shared.
 test "each route keeps users apart" with scenarios {
   set_time_limit(5m)
-  access_test.run(with_open_meeting, set_up_users, [
+  access_test.run(with_meeting, set_up_users, [
     :shared("/_calls/account/join"),
     :shared("/_calls/reset/*"),
     :shared("/_calls/meeting/overview"),
     :shared("/_calls/talks/list"),
     :shared("/_calls/timetable/published"),
+    :shared_reply("/_calls/itinerary/mine"),
+    :shared_input("/_calls/wishes/give", "talk_id"),
   ])
 }
 
 // The test above lets a `:shared` route send anything. This one plays a scene twice, changing only
-// a secret, and fails if any route then sends an outsider something different. Copy it for each
-// thing that your app hides, such as a private title or a bid.
+// a secret, and fails if any route then sends an outsider something different. privacy.tests has
+// more like it.
 test "only staff can tell what a member's email address is" with scenarios {
   set_time_limit(5m)
-  two_worlds.run(play, worlds => {
+  two_worlds.run(with_meeting, worlds => {
     (admin, (bo, _)) = (signed_in("admin"), invited("bo"))
     _ = worlds.secretly_either(
       owner: admin,
@@ -41,20 +48,35 @@ const only_for_admins = """
   /_calls/people/set_disabled
   """
 
-fn with_open_meeting(scene: fn()) {
+fn with_meeting(scene: fn()) {
   play(() => {
-    _ = open_meeting()
+    admin = open_meeting(slot_count: 4)
+    _ = enter_talk(admin, "Opening remarks")
+    build_and_publish(admin)
     scene()
   })
 }
 
-// This is called for each of two users, on one server. If the test can't make an export work, it
-// prints a line to add here, and a release waits for that.
+// This is called for each of two users, on one server. It goes through every stage, so that each
+// export is seen to work.
 fn set_up_users(name: Str) -> Customer {
   (user, signed_out, admin) = (joined(name), joined("old-{name}"), signed_in("admin"))
   expect signed_out.post("/_calls/sign_out", "").status() == 204
   ((clerk, _), (leaver, leaver_id)) =
     (invited("clerk-{name}", :organizer), invited("left-{name}", :organizer))
+
+  go_to(admin, :talks)
+  title: Text = "A talk by {name}"
+  id = enter_talk(user, "A draft by {name}")
+  _ = user.send(Server.talks.revise(id, Edit.of(titled("A draft by {name}"), titled(title))))
+  _ = enter_talk(user, "A mistake by {name}")
+  user.send(Server.talks.withdraw(Seen.of(find_talk(user, "A mistake by {name}"))))
+  rule_out(user, 1)
+  _ = enter_talk(leaver, "A talk by left-{name}")
+  go_to(admin, :wishes)
+  wish_for(user, "A talk by left-{name}", 7)
+  go_to(admin, :published)
+
   Customer {
     people: [user],
     staff: [copy admin, copy clerk],  // They may see every user's data.

@@ -2,7 +2,7 @@
 // it chooses.
 import calls
 import server/backend { Staff, Tx }
-import server/private_rows
+import server/private_rows { Private }
 import ../share/limits { min_lists_for_figures }
 import ./placing
 import ./placing { Place }
@@ -42,7 +42,7 @@ pub fn rebuild(edit db: State, tx: Tx) {
   }
 
   placing.replace_unpinned(edit db, places)
-  db.report = report_on(plan, audience)
+  db.report = report_on(plan, audience).map(report => Private(state.report_owner, report))
 }
 
 fn report_on(plan: Plan, audience: [Attendee]) -> Report? {

@@ -18,9 +18,9 @@ import ./people
 import ./routes
 import ./state { database }
 
-// Only these functions can look inside a wish list.
+// Only these functions can look inside a wish list, or at the figures from a build.
 claim never uses private_rows.read_as except [
-  access.own_wishes,
+  access.own_wishes, access.report,
   building.rebuild,
   state.State.rules,
 ]

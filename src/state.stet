@@ -68,6 +68,8 @@ pub data Placement { speaker_id: Text, slot_id: Text, room_id: Text, is_pinned: 
 // How a build went. It's rounded, and has nothing about any one talk or person.
 pub data Report { list_count: Int, percent_lost_before_swaps: Int, percent_lost: Int }
 
+pub const report_owner = "organizers"
+
 pub type State {
   pub meeting: Meeting = Meeting {},
   pub stage: Stage = :preparing,
@@ -87,7 +89,7 @@ pub type State {
   pub placements: store.Table<Text, Placement> = store.Table(),
 
   // It's dropped as soon as the placements differ from those that it's about.
-  pub report: Report? = none,
+  pub report: Private<Report>? = none,
 }
 
 pub State is store.Tables
@@ -105,6 +107,10 @@ pub const store_options: saved_state.Options = saved_state.Options {
 
 // Whether a speaker has ruled out any part of a slot.
 pub fn State.is_away(self, speaker_id: Str, slot_id: Str) -> Bool {
+  // The rules and the code both call this, so only this claim would notice a mistake in it.
+  claim result == (@speakers.row(speaker_id) is some(who) and @slots.row(slot_id) is some(slot)
+    and any gone in who.away { gone.overlaps(slot) })
+
   speaker = @speakers.get(speaker_id) else return false
   span = @slots.get(slot_id) else return false
   away.rules_out(speaker.away, span)
