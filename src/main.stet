@@ -20,7 +20,8 @@ import ./state { database }
 
 // Only these functions can look inside a wish list, or at the figures from a build.
 claim never uses private_rows.read_as except [
-  access.own_wishes, access.report,
+  access.own_wishes,
+  access.report,
   building.rebuild,
   state.State.rules,
 ]

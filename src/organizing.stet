@@ -1,10 +1,13 @@
-// Organizers describe the meeting, and take it through its stages.
+// Organizers describe the meeting, follow what has come in, and take it through its stages.
 import calls { Edit, Seen }
 import server/backend { Staff }
 import ../share/stage { Stage }
+import ./availability
 import ./meeting
 import ./meeting { Details }
 import ./state { Meeting, State }
+import ./talks
+import ./talks { Talk }
 
 // What an organizer goes by when they change the stage.
 pub data Progress { stage: Stage, placed: List<PlacedTalk> }
@@ -18,6 +21,26 @@ pub fn progress_of(db: State) -> Progress {
   })
 
   Progress { stage: db.stage, placed }
+}
+
+// `wish_lists` counts the people who have begun one, whatever is on it now.
+pub data Turnout { talks: Int, places: Int, wish_lists: Int }
+
+export query turnout(_: Staff, db: State) -> Turnout {
+  Turnout {
+    talks: db.talks.size(),
+    places: db.rooms.size() * db.slots.size(),
+    wish_lists: db.wish_lists.size(),
+  }
+}
+
+pub data Submission { talk: Talk, free_slots: Int }
+
+export query submissions(staff: Staff, db: State) -> List<Submission> {
+  db.talks.all().to_list().map(((id, saved)) => Submission {
+    talk: talks.shown(db, staff.id, id, saved),
+    free_slots: db.slots.size() - availability.ruled_out(db, saved.speaker_id).size,
+  })
 }
 
 export mutation describe(_: Staff, edit db: State, change: Edit<Details>) -> Details {

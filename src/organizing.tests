@@ -1,10 +1,13 @@
 import test_tabs { css }
 import server/scenarios { TestClient, becomes_true, wait }
 import ./account { joined, signed_in }
+import ./availability { rule_out }
 import ./main { play }
 import ./people { invited }
 import ./rooms
 import ./slots { session }
+import ./talks { enter_talk }
+import ./wishes { wish_for }
 
 with scenarios
 
@@ -72,5 +75,25 @@ test "when two organizers move the meeting on together, it goes only one stage" 
     expect seen_progress(olga).value.stage is :wishes
     expect joined("ann").send(Server.organizing.go_back(seen_progress(olga))) fails e
       and e.kind is :forbidden
+  })
+}
+
+test "an organizer sees what has come in, and withdraws someone's talk" with test_tabs {
+  play(() => {
+    (admin, ann, bo) = (open_meeting(["Hall"]), joined("ann"), joined("bo"))
+    for title in ["Primes", "Knots"] { _ = enter_talk(ann, title) }
+    _ = enter_talk(bo, "Waves")
+    rule_out(bo, 0)
+    go_to(admin, :wishes)
+    for title in ["Primes", "Knots"] { wish_for(bo, title, 5) }
+    tab = admin.open_tab("/organize")
+    expect tab.texts(css(".stats dd")) == ["3", "1 more than will fit", "2", "1"]
+
+    tab.click("Talks")
+    expect tab.texts(css("tbody td:nth-child(1)")) == ["Primes", "Knots", "Waves"]
+    expect tab.texts(css("tbody td:nth-child(4)")) == ["2", "2", "1"]
+    tab.click("Withdraw Knots")
+    tab.click(css("dialog button", text: "Withdraw"))
+    expect tab.texts(css("tbody td:nth-child(2)")) == ["ann", "bo"]
   })
 }

@@ -8,7 +8,6 @@ import ./building { Cast, build_and_publish, four_talks }
 import ./itinerary { fixed_four }
 import ./main { play }
 import ./organizing { go_to }
-import ./people { invited }
 import ./talks { find_talk }
 import ./wishes { wish_for }
 

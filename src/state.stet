@@ -108,8 +108,10 @@ pub const store_options: saved_state.Options = saved_state.Options {
 // Whether a speaker has ruled out any part of a slot.
 pub fn State.is_away(self, speaker_id: Str, slot_id: Str) -> Bool {
   // The rules and the code both call this, so only this claim would notice a mistake in it.
-  claim result == (@speakers.row(speaker_id) is some(who) and @slots.row(slot_id) is some(slot)
-    and any gone in who.away { gone.overlaps(slot) })
+  claim result
+    == (@speakers.row(speaker_id) is some(who)
+      and @slots.row(slot_id) is some(slot)
+      and any gone in who.away { gone.overlaps(slot) })
 
   speaker = @speakers.get(speaker_id) else return false
   span = @slots.get(slot_id) else return false

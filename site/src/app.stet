@@ -11,6 +11,7 @@ import ./reset_screens
 import ./route_screen
 import ./sign_in { SignInForm }
 import ./speaking_screen
+import ./submissions_screen
 import ./timetable_screen
 import ./venue_screen
 import ./wish_screen

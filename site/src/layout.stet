@@ -59,23 +59,22 @@ view NavLink(section: Str, children: view()) {
 }
 
 pub view OrganizerLayout(children: view()) in Shell {
-  live page = router.segments().get(1) else ""
-
   <nav class="subnav" aria-label="Organize">
-    <a href="/organize" aria-current={if @page == "" { "page" }}>
-      "Meeting"
-    </a>
-    <a href="/organize/venue" aria-current={if @page == "venue" { "page" }}>
-      "Rooms and slots"
-    </a>
-    <a href="/organize/timetable" aria-current={if @page == "timetable" { "page" }}>
-      "Draft"
-    </a>
-    <a href="/organize/people" aria-current={if @page == "people" { "page" }}>
-      "People"
-    </a>
+    <SubLink path="/organize">"Meeting"</SubLink>
+    <SubLink path="/organize/venue">"Rooms and slots"</SubLink>
+    <SubLink path="/organize/talks">"Talks"</SubLink>
+    <SubLink path="/organize/timetable">"Draft"</SubLink>
+    <SubLink path="/organize/people">"People"</SubLink>
   </nav>
   children()
+}
+
+view SubLink(path: Href, children: view()) {
+  live is_current = "/{router.segments().join("/")}" == "{path}"
+
+  <a href={path} aria-current={if @is_current { "page" }}>
+    children()
+  </a>
 }
 
 // An input and its label. If what's typed is refused, Stet puts the reason after the label, inside

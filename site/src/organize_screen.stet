@@ -16,28 +16,39 @@ table advice(stage: Stage) -> Str {
   :published => "Everyone can see the timetable and their route. You can still move talks by hand."
 }
 
-// The buttons that lead to a stage, from the one before it and from the one after it.
-table opener(stage: Stage) -> Str {
-  :preparing or :talks => "Open the call for talks"
-  :wishes              => "Open the wish lists"
-  :planning            => "Close the wish lists"
-  :published           => "Publish the timetable"
+// The buttons that leave a stage. Publishing is on the draft's own screen.
+table onward(stage: Stage) -> Str {
+  :preparing => "Open the call for talks"
+  :talks     => "Open the wish lists"
+  else       => "Close the wish lists"
 }
 
-table reopener(stage: Stage) -> Str {
-  :preparing              => "Go back to getting ready"
-  :talks                  => "Reopen the call for talks"
-  :wishes                 => "Reopen the wish lists"
-  :planning or :published => "Unpublish the timetable"
+table backward(stage: Stage) -> Str {
+  :published => "Unpublish the timetable"
+  :planning  => "Reopen the wish lists"
+  :wishes    => "Reopen the call for talks"
+  else       => "Go back to getting ready"
 }
 
 view OrganizeScreen() at "/organize" in OrganizerLayout {
   live progress = await Server.organizing.progress()
   live overview = await Server.meeting.overview()
+  live turnout = await Server.organizing.turnout()
 
   <title>"Organize"</title>
   <h1>"Run the meeting"</h1>
   <StageSteps current={@progress.stage}/>
+  <dl class="stats">
+    <div>
+      <dt>"Talks entered"</dt>
+      <dd>"{@turnout.talks}"</dd>
+      if @turnout.talks > @turnout.places {
+        <dd class="warning">"{@turnout.talks - @turnout.places} more than will fit"</dd>
+      }
+    </div>
+    <div><dt>"Places in the timetable"</dt><dd>"{@turnout.places}"</dd></div>
+    <div><dt>"Wish lists begun"</dt><dd>"{@turnout.wish_lists}"</dd></div>
+  </dl>
   <div class="columns top-aligned">
     <StageCard progress={@progress}/>
     <DetailsForm details={@overview.details}/>
@@ -51,14 +62,16 @@ view StageCard(progress: Progress) {
     <h2>"Now: {progress.stage.title}"</h2>
     <p>{advice(progress.stage)}</p>
     <div class="row">
-      if progress.stage.next() is some(next) {
+      if progress.stage is :planning {
+        <a class="button primary" href="/organize/timetable">"Go to the draft"</a>
+      } else if progress.stage is not :published {
         <button class="primary" on.click={await Server.organizing.move_on(@decision.seen)}>
-          {opener(next)}
+          {onward(progress.stage)}
         </button>
       }
-      if progress.stage.previous() is some(previous) {
-        <button class="ghost" on.click={await Server.organizing.go_back(@decision.seen)}>
-          {reopener(previous)}
+      if progress.stage is not :preparing {
+        <button on.click={await Server.organizing.go_back(@decision.seen)}>
+          {backward(progress.stage)}
         </button>
       }
     </div>
