@@ -45,6 +45,17 @@ test "a speaker enters, edits and withdraws a talk, and their screen has nobody 
   })
 }
 
+test "a speaker's talks follow a change of their name" with test_tabs {
+  play(() => {
+    admin = open_meeting()
+    _ = enter_talk(admin, "Knots")
+    tab = admin.open_tab("/account")
+    tab.type("Your name, as it's shown with your talks", "Emmy Noether")
+    tab.click("Save name")
+    expect find_talk(joined("ann"), "Knots").speaker == "Emmy Noether"
+  })
+}
+
 test "a talk is entered once, even if the reply is lost or the server restarts" with test_tabs {
   play(() => {
     (admin, tab) = (open_meeting(), joined("ann").open_tab("/speaking"))
