@@ -88,3 +88,29 @@ test "on the day, the slot that's running is marked by the device's clock" with 
     expect tab.count(css(".route [aria-current]")) == 0
   })
 }
+
+test "a route is downloaded as a calendar, with just the talks that it goes to" with test_tabs {
+  play(() => {
+    (Cast { admin, .. }, di) = (fixed_four(), joined("di"))
+    for (title, points) in [("Waves", 5), ("Knots", 30)] { wish_for(di, title, points) }
+    build_and_publish(admin)
+    tab = di.open_tab("/route")
+    tab.click("Add to calendar")
+    file = tab.downloads()[0].text()
+    lines = file.split_text("\r\n").list()
+    expect lines.filter(
+      line => not line.starts_with("UID") and not line.starts_with("DTSTAMP")
+    )[3..]
+      == [
+        "BEGIN:VEVENT",
+        "DTSTART:20270308T093000",
+        "DTEND:20270308T095500",
+        "SUMMARY:Knots",
+        "DESCRIPTION:Admin",
+        "LOCATION:Annex",
+        "END:VEVENT",
+        "END:VCALENDAR",
+        "",
+      ]
+  })
+}

@@ -1,12 +1,14 @@
 // An attendee's own route through the meeting.
+import browser { File }
 import icons { Icon }
 import locale
 import time
 import ../../share/span { Span }
 import ../../src/itinerary { Offer, Route, Stop }
+import ./calendar_file
 import ./days { by_day, day_name }
 import ./layout { Shell }
-import ./talk_parts { TalkSummary }
+import ./talk_parts { TalkSummary, byline }
 
 view RouteScreen() at "/route" in Shell {
   live found = await Server.itinerary.mine()
@@ -14,7 +16,12 @@ view RouteScreen() at "/route" in Shell {
   <title>"My route"</title>
   <header>
     <h1>"My route"</h1>
-    if @found is not none {
+    if @found is some(route) {
+      if route.stops.any(stop => stop.going_to is not none) {
+        <button on.click={download(route)}>
+          <Icon name={icons.calendar_plus}/>"Add to calendar"
+        </button>
+      }
       <button on.click={Window.print()}><Icon name={icons.printer}/>"Print"</button>
     }
   </header>
@@ -24,6 +31,22 @@ view RouteScreen() at "/route" in Shell {
   } else {
     <p class="empty">"Your route will be here once the timetable is published."</p>
   }
+}
+
+// Calendars are often shared, so the events leave out the points.
+fn download(route: Route) {
+  events = route.stops.filter_map(stop => {
+    Offer { talk, room, .. } = try stop.going_to
+    calendar_file.Event {
+      id: talk.id,
+      title: talk.details.title,
+      description: "{byline(talk)}\n\n{talk.details.abstract}".trim(),
+      location: room,
+      span: stop.slot.span,
+    }
+  })
+
+  Files.download(File([calendar_file.write(events, Clock.now())], "my-route.ics"))
 }
 
 view Totals(route: Route) {
