@@ -13,7 +13,8 @@
 .account { --gap: 0.25rem; flex-wrap: nowrap }
 .account a { text-decoration: none }
 h1 { font-size: 2rem }
-h2 { font-size: 1.3rem }
+h2 { font-family: var(--font-heading); font-size: 1.4rem }
+.flow section:not(.card) { padding-top: 0.75rem; border-top: 0 }
 
 .subnav { display: flex; gap: 1.5rem; overflow-x: auto; border-bottom: 1px solid var(--border) }
 .subnav a { padding-block: 0.5rem; color: var(--muted-foreground); font-weight: 500; text-decoration: none; white-space: nowrap }
@@ -22,7 +23,7 @@ h2 { font-size: 1.3rem }
 
 .form-card { max-width: 36rem }
 .top-aligned { align-items: start }
-.fields { display: grid; grid-template-columns: repeat(auto-fit, minmax(9.5rem, 1fr)); gap: 1rem }
+.fields { display: grid; grid-template-columns: repeat(auto-fit, minmax(8.5rem, 1fr)); gap: 1rem }
 
 /* A blackboard with a faint grid, which is the same in light and dark. */
 .blackboard {
@@ -49,7 +50,7 @@ h2 { font-size: 1.3rem }
 .promises svg { flex: none; margin-top: 0.2rem; color: var(--primary-text) }
 
 /* Stages */
-.steps { display: flex; gap: 0.75rem; padding: 0; list-style: none; color: var(--muted-foreground) }
+.steps { display: flex; gap: 0.75rem; padding: 0.5rem 0; list-style: none; color: var(--muted-foreground) }
 .steps li { display: flex; flex: auto; align-items: center; gap: 0.5rem; margin: 0; white-space: nowrap }
 .steps li:last-child { flex: none }
 .steps li:not(:last-child)::after { content: ""; flex: 1; height: 1px; background: var(--border) }
@@ -72,16 +73,17 @@ h2 { font-size: 1.3rem }
 .away-chip[aria-pressed=true] { border-color: transparent; background: var(--destructive-soft); color: var(--destructive) }
 .away-chip[aria-pressed=true] svg { color: inherit }
 .away-chip[aria-pressed=true] span { text-decoration: line-through }
-.session-form { padding-top: 1rem; border-top: 1px solid var(--border) }
+.session-form { max-width: none; padding-top: 1rem; border-top: 1px solid var(--border) }
 
 /* Talks */
-.talk-list { display: grid; gap: 0.75rem; padding: 0; list-style: none }
+.talk-list { display: grid; gap: 0.5rem; padding: 0; list-style: none }
 .talk-list:empty { display: none }
-.talk-list > li { display: flex; align-items: start; gap: 0.75rem 1.5rem; margin: 0 }
-.talk { display: grid; flex: 1; gap: 0.35rem; min-width: 0; overflow-wrap: anywhere }
+.talk-list > li { display: flex; align-items: start; gap: 0.75rem 1.5rem; margin: 0; padding: 0.85rem 1.1rem }
+.talk > *, .stop > * { max-width: none; margin: 0 }
+.talk { display: grid; flex: 1; gap: 0.25rem; min-width: 0; overflow-wrap: anywhere }
 .talk h3 { font-family: var(--font-heading); font-size: 1.2rem; line-height: 1.25 }
 .talk details { padding: 0; border: 0 }
-.talk summary { width: fit-content; padding: 0; color: var(--primary-text); font-weight: 400 }
+.talk summary { width: fit-content; min-height: 0; padding: 0.1rem 0; color: var(--primary-text); font-weight: 400 }
 .byline { display: flex; flex-wrap: wrap; align-items: center; gap: 0.25rem 0.75rem; color: var(--muted-foreground) }
 .abstract { max-width: 46rem; white-space: pre-line }
 .tools { --gap: 0; flex-wrap: nowrap }
@@ -94,7 +96,7 @@ h2 { font-size: 1.3rem }
 .budget { display: grid; flex: 0 1 16rem; gap: 0.25rem; color: var(--muted-foreground) }
 .budget strong { color: var(--foreground); font-size: 1.25rem; font-variant-numeric: tabular-nums }
 .budget progress { width: 100% }
-.wished { border-color: var(--ring); box-shadow: inset 4px 0 var(--ring) }
+.wished { border-color: var(--ring); background: color-mix(in srgb, var(--selected) 55%, var(--card)) }
 .stepper { display: flex; flex: none; gap: 0.25rem }
 .stepper input { width: 3.5rem; font-weight: 600; text-align: center }
 @media (width < 40rem) {
@@ -105,7 +107,8 @@ h2 { font-size: 1.3rem }
 }
 
 /* The timetable */
-:is(main, .board) > .day { display: grid; gap: 0.5rem; margin-top: 0.5rem; padding: 0; border: 0 }
+:is(main, .board) > .day { display: grid; gap: 0.25rem; margin-top: 1rem }
+.board { --gap: 0.5rem }
 .timetable .hours { color: var(--muted-foreground); font-variant-numeric: tabular-nums; white-space: nowrap }
 @media (width >= 48rem) {
   .timetable thead th { width: 12rem }
@@ -114,7 +117,7 @@ h2 { font-size: 1.3rem }
   .timetable td.wrap { height: 1px; padding: 0.25rem }
 }
 .tiles { display: grid; grid-template-columns: repeat(auto-fill, minmax(14rem, 1fr)); gap: 0.5rem }
-.tile { display: flex; flex-direction: column; justify-content: space-between; gap: 0.35rem; width: 100%; min-width: 10rem; height: 100%; padding: 0.5rem 0.65rem; border-radius: 6px; background: var(--tile, var(--secondary)); box-shadow: inset 3px 0 var(--tile-ink, var(--input)); text-align: start; white-space: normal; overflow-wrap: anywhere; print-color-adjust: exact }
+.tile { display: flex; flex-direction: column; align-items: start; justify-content: space-between; gap: 0.35rem; width: 100%; min-width: 10rem; height: 100%; padding: 0.5rem 0.65rem; border-radius: 6px; background: var(--tile, var(--secondary)); box-shadow: inset 3px 0 var(--tile-ink, var(--input)); text-align: start; white-space: normal; overflow-wrap: anywhere; print-color-adjust: exact }
 .tile:hover { filter: saturate(1.6) }
 .tile-title { color: var(--foreground); font-family: var(--font-heading); font-size: 1.02rem; font-weight: 600; line-height: 1.2 }
 .tile-foot { display: flex; align-items: center; justify-content: space-between; gap: 0.5rem; width: 100%; color: var(--tile-ink, var(--muted-foreground)); font-size: 0.82rem }
@@ -139,7 +142,7 @@ h2 { font-size: 1.3rem }
 .target:disabled { border-color: transparent; background: var(--muted); --tile-ink: var(--muted-foreground) }
 .target:disabled .tile-title { color: var(--muted-foreground); font-weight: 400 }
 .held-bar { position: sticky; bottom: 1rem; z-index: 3; padding: 0.75rem 1rem; border: 1px solid var(--ring); border-radius: var(--radius); background: var(--popover); box-shadow: 0 8px 30px #0003 }
-.held-bar p { flex: 1 1 16rem }
+.held-bar p { flex: 1 1 16rem; max-width: none }
 @media (width < 48rem) {
   .held-bar { bottom: 4.5rem }
 }
@@ -172,6 +175,9 @@ h2 { font-size: 1.3rem }
 }
 
 /* Signing in */
+.welcome { display: grid; grid-template-columns: repeat(auto-fit, minmax(min(22rem, 100%), 1fr)); align-items: center; gap: 1.5rem 3rem; max-width: 64rem; min-height: 100dvh; margin-inline: auto; padding: 1rem; align-content: center }
+.welcome .notice { color: #f0dc9c; font-size: 1.15rem }
+.welcome ol { display: grid; gap: 0.5rem; padding-left: 1.25rem; font-size: 1rem }
 .sign-in { width: 100%; max-width: 24rem; margin-inline: auto }
 .signed-out { visibility: hidden }
 .sign-in-again { width: 26rem; border: 0; background: none; box-shadow: none }

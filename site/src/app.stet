@@ -9,11 +9,11 @@ import ./organize_screen
 import ./people_screen
 import ./reset_screens
 import ./route_screen
-import ./sign_in { SignInForm }
 import ./speaking_screen
 import ./submissions_screen
 import ./timetable_screen
 import ./venue_screen
+import ./welcome { Welcome }
 import ./wish_screen
 
 const config = site.Config {}
@@ -23,7 +23,7 @@ const config = site.Config {}
 view ErrorPage(error: CallError) at else in Layout {
   // If a session has just ended, the layout is already offering a sign-in.
   if error.kind is :signed_out and not Server.session_ended {
-    <main class="flow narrow"><SignInForm/></main>
+    <Welcome/>
   } else {
     <main class="flow narrow">
       <h1>{error.message}</h1>

@@ -36,7 +36,10 @@ view OrganizeScreen() at "/organize" in OrganizerLayout {
   live turnout = await Server.organizing.turnout()
 
   <title>"Organize"</title>
-  <h1>"Run the meeting"</h1>
+  <hgroup>
+    <h1>"Run the meeting"</h1>
+    <p>"You can always go back a stage, and nothing is erased."</p>
+  </hgroup>
   <StageSteps current={@progress.stage}/>
   <dl class="stats">
     <div>

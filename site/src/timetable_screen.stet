@@ -33,11 +33,11 @@ view Published(shown: Timetable, points: Map<Text, Int>) {
   var open_id: Text? = none
   live unplaced = shown.entries.filter(entry => entry.place is none)
 
-  <p class="chips">
+  <div class="chips">
     for subject in Subject.all if shown.entries.any(it => it.talk.details.subject == subject) {
       <SubjectBadge subject={subject}/>
     }
-  </p>
+  </div>
   <Grid shown={shown}>
     view spot(_, found) {
       if found is some(talk) {
