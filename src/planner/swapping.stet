@@ -13,8 +13,11 @@ data Swap { talk: Size, from: Size, to: Size, partner: Size? }
 
 // Each possible swap gets about this many tries, unless that would look up more points than the
 // limit. That keeps the largest build to a second or two.
-const tries_per_swap = 60
-const max_lookups = 600_000_000
+const tries_per_swap = 300
+const max_lookups = 1_000_000_000
+
+// The most points that a swap may lose, at first. This did well on made-up meetings of every size.
+const first_tolerance = 25
 
 pub fn improve(problem: Problem, audience: [Attendee], start: Board) -> Board {
   // Swapping never places a talk, and never leaves one out.
@@ -30,7 +33,7 @@ pub fn improve(problem: Problem, audience: [Attendee], start: Board) -> Board {
     swap = draw_swap(problem, board, edit rng) else continue
     gain = points_gained(appeal, board, swap)
     if gain == 0 and crowds_a_slot(board, swap) { continue }
-    if gain >= -tolerance(appeal, done, tries, edit rng) { apply(edit board, swap) }
+    if gain >= -tolerance(done, tries, edit rng) { apply(edit board, swap) }
   }
 
   board
@@ -43,9 +46,9 @@ fn count_tries(problem: Problem, appeal: Appeal) -> Int {
 }
 
 // How many points a swap may lose. It's 0 for the last fifth of the tries.
-fn tolerance(appeal: Appeal, done: Int, tries: Int, edit rng: random.Rng) -> Int {
+fn tolerance(done: Int, tries: Int, edit rng: random.Rng) -> Int {
   heat = max(0, tries * 4 / 5 - done)
-  rng.below(1 + (10 + appeal.average_fans()) * heat / (tries + 1))
+  rng.below(1 + first_tolerance * heat / (tries * 4 / 5 + 1))
 }
 
 // Gives none if what's drawn would break a rule.
