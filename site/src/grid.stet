@@ -40,11 +40,18 @@ view DayTable(day: Day, all_rooms: List<Room>, contents: view(Place)) {
   <section class="day">
     <h2>{day_name(day.date)}</h2>
     <data_table.Table table={@table} label={day_name(day.date)} class="timetable pin-first">
-      view cell(row, field) {
-        if field == "hours" {
-          {row.hours}
-        } else {
-          contents(Place { slot_id: row.id, room_id: field })
+      // Passing `cell` to the Table itself doesn't build, since `contents` would be used twice.
+      view body() {
+        for index, row in @table.page key row.id {
+          <data_table.TableRow table={@table} index={index} row={row}>
+            view cell(slot, field) {
+              if field == "hours" {
+                {slot.hours}
+              } else {
+                contents(Place { slot_id: slot.id, room_id: field })
+              }
+            }
+          </data_table.TableRow>
         }
       }
     </data_table.Table>
