@@ -12,9 +12,9 @@ import ./clashes { Attendee }
 data Swap { talk: Size, from: Size, to: Size, partner: Size? }
 
 // Each possible swap gets about this many tries, unless that would look up more points than the
-// limit. That keeps the largest build to a second or two.
+// limit. That keeps the largest build to about a second.
 const tries_per_swap = 300
-const max_lookups = 1_000_000_000
+const max_lookups = 700_000_000
 
 // The most points that a swap may lose, at first. This did well on made-up meetings of every size.
 const first_tolerance = 25
