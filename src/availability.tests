@@ -1,10 +1,11 @@
+import calls { Seen }
 import test_tabs { css }
 import server/scenarios { TestClient }
 import ./account { joined }
 import ./main { play }
 import ./organizing { open_meeting }
 import ./slots { Session, session }
-import ./talks { enter_talk }
+import ./talks { enter_talk, find_talk }
 
 with scenarios
 
@@ -36,6 +37,18 @@ test "a speaker rules slots out and in, and is warned if too few are left" with 
     tab.click("Rule out Monday, Mar 8, 09:00–09:25")
     tab.reload()
     expect tab.texts(css(".away-chip[aria-pressed=true]")) == ["10:00–10:25"]
+  })
+}
+
+test "someone who has withdrawn their talk can still free the slots that they ruled out"
+    with test_tabs {
+  play(() => {
+    (_, ann) = (open_meeting(), joined("ann"))
+    _ = enter_talk(ann, "Primes")
+    rule_out(ann, 0)
+    ann.send(Server.talks.withdraw(Seen.of(find_talk(ann, "Primes"))))
+    ann.open_tab("/speaking").click("Rule out Monday, Mar 8, 09:00–09:25")
+    expect hours_ruled_out(ann).is_empty()
   })
 }
 
