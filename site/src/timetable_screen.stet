@@ -17,7 +17,12 @@ view TimetableScreen() at "/timetable" in Shell {
 
   <title>"Timetable"</title>
   <header>
-    <h1>"Timetable"</h1>
+    <hgroup>
+      <h1>"Timetable"</h1>
+      if @published is not none and not @my_wishes.is_empty() {
+        <p class="own-points">"The stars are your own points, which only you can see."</p>
+      }
+    </hgroup>
     if @published is not none {
       <button on.click={Window.print()}><Icon name={icons.printer}/>"Print"</button>
     }
@@ -70,7 +75,7 @@ view MarkedTile(talk: Talk, points: Int?, on.open) {
     if talk.is_mine {
       <span class="mark"><Icon name={icons.mic}/>"You"</span>
     } else if points is some(given) {
-      <span class="mark own-points" title="The points that you gave it">
+      <span class="mark own-points">
         <Icon name={icons.star} aria-label="Your points:"/>"{given}"
       </span>
     }
