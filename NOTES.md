@@ -2,7 +2,7 @@
 
 ## Open questions
 - **May an organizer see a talk's points?** The brief hides them only from speakers. But organizers often speak, so here nobody sees them.
-- **How much may the timetable itself give away?** It's made from the wishes, so it can't hide them entirely: two talks that were kept apart probably share an audience. An organizer who rebuilds again and again, with talks pinned or with false accounts, could learn more in that way, and from the percentages that a build reports. We trust organizers not to try.
+- **How much may the timetable itself give away?** It's made from the wishes, so it can't hide them entirely: two talks that were kept apart may share an audience, and one that has a slot to itself may be popular. An organizer who rebuilds again and again, with talks pinned or with false accounts, could learn more in that way, and from the percentages that a build reports. We trust organizers not to try.
 - **Who is left out when there are too many talks?** The brief doesn't say. Leaving out the least wanted would tell those speakers how popular they were, so points play no part in it.
 - **Can a talk have two speakers?** Here it has one. Co-authors are named, and aren't scheduled.
 
@@ -19,7 +19,7 @@ Privacy:
 - Nobody but its owner can see or change a wish list, not even an organizer or an admin.
 - Nobody is shown the points that a talk drew.
 - Points never decide whether a talk is placed. They only choose its slot, and rooms are given out without looking at them.
-- Someone who has ever entered a talk is shown no figure that comes from other people's points.
+- Someone who has ever entered a talk is shown no figure that comes from other people's points, even if they're an organizer.
 
 The timetable:
 - Every talk appears exactly once, or is listed as unplaced.
@@ -30,4 +30,30 @@ The timetable:
 
 Wishes and routes:
 - Nobody gives out more than 100 points, or gives any to their own talk.
-- A route never sends someone to two talks at once, or away from their own talk.
+- A route never sends someone to two talks at once, away from their own talk, or to a slot that they ruled out.
+
+## Other rules
+Stages:
+- The stages are getting ready, the call for talks, wish lists, planning and published. Organizers move one step at a time, either way, and going back erases nothing. No stage ends by the clock.
+- The call for talks needs a room and a slot, and publishing needs a placed talk.
+- Talks are entered only during the call. They can be edited or withdrawn at any time, and so can a speaker's times.
+- Points are given while wish lists are open, and again once the timetable is published. Then they change only one's own route, unless it's rebuilt.
+- The timetable is built only while planning. Talks can be moved by hand then, and after it's published.
+
+Rooms and slots:
+- A meeting has up to 12 rooms, 80 slots and 400 talks, and a speaker up to 3 talks. Every room is open in every slot, and rooms have different names.
+- Times are those at the venue, with no time zone. A slot can't run past midnight, or be added on a day that's over everywhere.
+- A slot isn't edited, but removed and added again. A speaker's ruled-out time stays, and rules out any new slot that overlaps it.
+- Removing a room or a slot, or ruling out a talk's slot, unplaces the talks there at once, even after publishing. Nobody is mailed about it.
+
+Building:
+- In each slot an attendee is taken to hear the talk that they gave most, and the points for the others are lost. They lose them all in a slot where they speak or are away.
+- If the talks don't all fit, pinned ones come first, then everyone's first talk before anyone's second, and then the order of entry.
+- A slot's talks fill the rooms in order of subject.
+- A talk that's moved by hand is pinned. The one that it displaces gets its old place, unpinned, or is unplaced if it had none.
+- A disabled account's wishes aren't counted. Its talks stay until an organizer withdraws them.
+- Points for a withdrawn talk go back to whoever gave them.
+- Organizers who have never entered a talk see the share of points that a build lost, to a whole percent, if it used at least 5 wish lists. That goes when any talk is moved. All organizers see how many people have begun a list, and not who.
+
+Routes:
+- If two talks in a slot have the same points, the route takes the one that was entered first.
