@@ -119,6 +119,8 @@ pub fn State.is_away(self, speaker_id: Str, slot_id: Str) -> Bool {
 }
 
 pub fn State.may_be_wished_by(self, attendee_id: Str, talk_id: Str) -> Bool {
+  claim if @talks.row(talk_id)?.speaker_id == attendee_id { not result }
+
   @talks.get(talk_id) is some(talk) and talk.speaker_id != attendee_id
 }
 
