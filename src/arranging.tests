@@ -91,6 +91,17 @@ test "a rebuild leaves a pinned talk in its room and slot, even if that costs po
   })
 }
 
+test "a late talk that's been given an earlier one's place keeps it in a rebuild" {
+  play(() => {
+    (admin, ann) = (open_meeting(["Hall"], slot_count: 1), joined("ann"))
+    (_, _) = (enter_talk(ann, "Prompt"), enter_talk(admin, "Late"))
+    build_and_publish(admin)
+    admin.send(moving(choices_for(admin, "Late")[0]))
+    build_and_publish(admin)
+    expect listing(ann) == ["Prompt unplaced", "Late 09:00–09:25 Hall"]
+  })
+}
+
 test "a move is refused if it's out of date, too early, or not an organizer's" {
   play(() => {
     Cast { admin, cy, .. } = published_four()

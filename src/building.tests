@@ -5,7 +5,7 @@ import ./availability { rule_out }
 import ./main { play }
 import ./organizing { go_to, open_meeting }
 import ./people { invited }
-import ./talks { enter_talk, find_talk }
+import ./talks { TalkDetails, enter_talk, find_talk }
 import ./timetable
 import ./wishes { wish_for }
 import ./rooms
@@ -84,6 +84,18 @@ test "with too many talks, second talks and then late ones are left out, however
     build_and_publish(admin)
     expect listing(bo).filter(line => line.ends_with("unplaced"))
       == ["Second unplaced", "Late unplaced"]
+  })
+}
+
+test "rooms go by subject, and not by points or the order of entry" {
+  play(() => {
+    (admin, ann, bo) = (open_meeting(slot_count: 1), joined("ann"), joined("bo"))
+    ann.send(Server.talks.enter(TalkDetails { title: "Waves", subject: :analysis }))
+    _ = enter_talk(bo, "Primes")
+    go_to(admin, :wishes)
+    wish_for(admin, each("Waves", "Primes"), 100)
+    build_and_publish(admin)
+    expect listing(bo) == ["Waves 09:00–09:25 Annex", "Primes 09:00–09:25 Hall"]
   })
 }
 

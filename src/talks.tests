@@ -71,13 +71,16 @@ test "a talk is entered once, even if the reply is lost or the server restarts" 
   })
 }
 
-test "a speaker gives at most three talks, and enters them only while the call is open" {
+test "a speaker gives at most three talks, and enters them only while the call is open"
+    with test_tabs {
   play(() => {
     (admin, ann, bo) = (open_meeting(), joined("ann"), joined("bo"))
     for title in ["One", "Two", "Three"] { _ = enter_talk(ann, title) }
     expect enter_talk(ann, "Four") fails e and e.message == "You can give up to 3 talks."
+    expect not ann.open_tab("/speaking").is_visible("Enter a talk")
     go_to(admin, each(:preparing, :wishes))
     expect enter_talk(bo, "Late") fails e and e.message == "The call for talks isn't open."
+    expect not bo.open_tab("/speaking").is_visible("Enter a talk")
   })
 }
 
