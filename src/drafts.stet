@@ -12,6 +12,15 @@ pub data Figures { list_count: Int, lost_before_swaps: Int, lost: Int }
 pub data Draft { timetable: Timetable, pinned: List<Text>, is_speaker: Bool, figures: Figures? }
 
 export query current(staff: Staff, db: State) -> Draft {
+  claim if succeeds and db.speakers.has(staff.id) { result.figures is none }
+
+  // So nobody who has a talk gets figures, since rules.stet keeps every speaker recorded.
+  claim if succeeds and db.records_every_speaker() {
+    every id: Text {
+      if db.talks.row(id)?.speaker_id == staff.id { result.figures is none }
+    }
+  }
+
   Draft {
     timetable: timetable.current(db, staff.id),
     pinned: db.placements.all().keys().filter(id => db.placements.get(id)?.is_pinned == true),

@@ -60,6 +60,20 @@ fn none_are_stranded(before: State, after: State) -> Bool {
   by_talks and by_rooms and by_slots
 }
 
+// This could be broken by saving a talk, or by removing a speaker.
+fn speakers_are_recorded(before: State, after: State) -> Bool {
+  after.talks.all_new_values(before.talks, talk => talk.speaker_id, id => after.speakers.has(id))
+    and after.speakers.all_changes(before.speakers, (id, _, _) => after.speakers.has(id))
+}
+
+pub spec fn State.records_every_speaker(self) -> Bool {
+  every id: Text {
+    if @talks.row(id) is some(talk) { @speakers.has(talk.speaker_id) }
+  }
+}
+
+pub proof fn new_state_records_every_speaker() { claim State {}.records_every_speaker() }
+
 // Tests each placement that's new, or has changed in more than its pin.
 fn all_moved(before: State, after: State, rule: fn(Text, Placement) -> Bool) -> Bool {
   after.placements.all_changes(before.placements, (id, old_place, new_place) => {

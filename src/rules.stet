@@ -74,7 +74,7 @@ pub State is saved_state.Stored {
     proved require kept_arranging
   }
 
-  // What's true of the timetable at all times.
+  // What's true of the saved data at all times.
   fn invariants(before: State, after: State, edit checks: saved_state.Checks) {
     kept_apart = checks.keeps_rule("no two slots overlap", slots_are_apart(before, after))
     proved require kept_apart
@@ -106,5 +106,13 @@ pub State is saved_state.Stored {
       none_are_stranded(before, after),
     )
     proved require kept_whole
+
+    // The figures from a build are hidden from whoever is recorded as a speaker.
+    are_recorded = speakers_are_recorded(before, after)
+    kept_recorded = checks.keeps_rule("every talk's speaker is recorded", are_recorded)
+    proved require kept_recorded
+    proved require if before.records_every_speaker() and are_recorded and checks.have_passed() {
+      after.records_every_speaker()
+    }
   }
 }

@@ -13,6 +13,7 @@ fn sample_state() -> State {
   db.speakers.insert("ann", Speaker { away: [hour_from(10 * 60)] })
   db.talks.insert("knots", talk_by("ann"))
   db.talks.insert("waves", talk_by("bo"))
+  db.speakers.insert("bo", Speaker {})
   put_talk(edit db, "primes", "nine", "hall")
   db
 }
@@ -77,6 +78,15 @@ test "a speaker stays one, and only they can rule out their time" {
   expect broken_by("ann", db => db.speakers.put("ann", Speaker {})) is none
   expect broken_by(each("bo", "olga"), db => db.speakers.put("ann", Speaker {})) == rule
   expect broken_by("ann", db => db.speakers.remove("ann")) == rule
+}
+
+test "every talk's speaker is recorded" {
+  expect broken_by("cy", db => db.talks.put("new", talk_by("cy")))
+    == "every talk's speaker is recorded"
+  expect broken_by("cy", db => {
+    db.talks.put("new", talk_by("cy"))
+    db.speakers.put("cy", Speaker {})
+  }) is none
 }
 
 fn wish_for_primes(edit db: State, id: Str, owner: Str) {
