@@ -46,7 +46,12 @@ pub fn rebuild(edit db: State, tx: Tx) {
 }
 
 fn report_on(plan: Plan, audience: [Attendee]) -> Report? {
-  // A list that has only unplaced talks adds nothing to the totals, so it hides nobody else's.
+  // A list that has only unplaced talks adds nothing to the totals, so it hides nobody else's. The
+  // 5 is written out, so that the limit can't be lowered unnoticed.
+  spec lists_used = audience.count(attendee => has_placed_wish(attendee, plan))
+  claim (result is none) == (lists_used < 5)
+  claim if result is some(report) { report.list_count == lists_used }
+
   list_count = audience.count(attendee => clashes.points_at_stake([attendee], plan.slot_of) > 0)
   if list_count < min_lists_for_figures { return none }
   Report {
@@ -54,6 +59,10 @@ fn report_on(plan: Plan, audience: [Attendee]) -> Report? {
     percent_lost_before_swaps: percent(plan.lost_before_swaps, plan.at_stake),
     percent_lost: percent(plan.lost, plan.at_stake),
   }
+}
+
+spec fn has_placed_wish(attendee: Attendee, plan: Plan) -> Bool {
+  any wish in attendee.interests { wish.points > 0 and plan.slot_of.get(wish.talk) is some(some(_)) }
 }
 
 fn percent(part: Int, whole: Int) -> Int { (100 * part + whole / 2) / whole }

@@ -58,6 +58,20 @@ test "there are no figures from fewer than five lists" {
   })
 }
 
+test "a list that names only unplaced talks doesn't count toward the five" {
+  play(() => {
+    useful_lists = each(4, 5)
+    (Cast { admin, bo, .. }, (olga, _)) =
+      (planning_with_lists(useful_lists), invited("olga", :organizer))
+    go_to(olga, :wishes)
+    wish_for(bo, "Knots", 100)
+    go_to(olga, :planning)
+    for position in [0, 1] { rule_out(admin, position) }
+    olga.send(Server.building.build())
+    expect figures_for(olga)?.list_count == if useful_lists == 5 { some(5) } else { none }
+  })
+}
+
 test "an organizer who has entered a talk gets no figures, even after withdrawing it" {
   play(() => {
     (Cast { admin, ann, .. }, (olga, _)) = (planning_with_lists(5), invited("olga", :organizer))
