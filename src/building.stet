@@ -11,7 +11,7 @@ import ./planner/clashes { Attendee, Interest }
 import ./planner/planner
 import ./planner/planner { Plan }
 import ./slots
-import ./state { Report, State }
+import ./state { Report, State, WishList }
 
 // A talk that's to be placed. `turn` is how many talks its speaker entered before it.
 data Candidate { id: Text, speaker_id: Text, subject: Int, turn: Int, pin: Place? }
@@ -62,7 +62,9 @@ fn report_on(plan: Plan, audience: [Attendee]) -> Report? {
 }
 
 spec fn has_placed_wish(attendee: Attendee, plan: Plan) -> Bool {
-  any wish in attendee.interests { wish.points > 0 and plan.slot_of.get(wish.talk) is some(some(_)) }
+  any wish in attendee.interests {
+    wish.points > 0 and plan.slot_of.get(wish.talk) is some(some(_))
+  }
 }
 
 fn percent(part: Int, whole: Int) -> Int { (100 * part + whole / 2) / whole }
@@ -105,27 +107,64 @@ fn problem_for(db: State, candidates: [Candidate], slot_ids: [Text]) -> Problem 
 
 // An account that has been disabled has no say.
 fn audience_for(db: State, tx: Tx, candidates: [Candidate], slot_ids: [Text]) -> List<Attendee> {
+  // Each of the other lists counts once, if it names any talk.
+  claim result == db.wish_lists.entries().filter_map(((id, stored)) => {
+    if tx.members.get(id)?.disabled != false { return none }
+    attendee = attendee_for(db, id, try stored.read(private_rows.read_as(id)), candidates, slot_ids)
+    if attendee.interests.is_empty() { none } else { some(attendee) }
+  })
+
   var audience = List<Attendee>()
-  for id, stored in db.wish_lists.all().to_map() {
+  for (id, stored) in db.wish_lists.all().to_list() {
     if tx.members.get(id)?.disabled != false { continue }
     list = stored.read(private_rows.read_as(id)) else panic("a list is kept under its owner's id")
-    var attendee = Attendee { interests: [] }
-    for talk, candidate in candidates {
-      if candidate.speaker_id == id {
-        attendee.own_talks.push(talk)
-      } else if list.points.get(candidate.id) is some(points) {
-        attendee.interests.push(Interest { talk, points })
-      }
-    }
-
-    for slot, slot_id in slot_ids {
-      if db.is_away(id, slot_id) { attendee.away_slots.push(slot) }
-    }
-
+    attendee = attendee_for(db, id, list, candidates, slot_ids)
     if not attendee.interests.is_empty() { audience.push(attendee) }
   }
 
   audience
+}
+
+fn attendee_for(
+  db: State,
+  id: Str,
+  list: WishList,
+  candidates: [Candidate],
+  slot_ids: [Text],
+) -> Attendee {
+  // The planner is told of every talk that they give, and every slot that they've ruled out.
+  claim every talk: Size {
+    result.own_talks.has(talk) == (candidates.get(talk)?.speaker_id == id)
+  }
+
+  claim every slot: Size {
+    result.away_slots.has(slot) == (slot < slot_ids.size and db.is_away(id, slot_ids[slot]))
+  }
+
+  // It's told of each wish for someone else's talk just once, with the points that they gave.
+  claim every wish: Interest {
+    result.interests.has(wish)
+      == (candidates.get(wish.talk) is some(candidate)
+        and candidate.speaker_id != id
+        and list.points.get(candidate.id) == wish.points)
+  }
+
+  claim result.interests.all_distinct(wish => wish.talk)
+
+  var attendee = Attendee { interests: [] }
+  for talk, candidate in candidates {
+    if candidate.speaker_id == id {
+      attendee.own_talks.push(talk)
+    } else if list.points.get(candidate.id) is some(points) {
+      attendee.interests.push(Interest { talk, points })
+    }
+  }
+
+  for slot, slot_id in slot_ids {
+    if db.is_away(id, slot_id) { attendee.away_slots.push(slot) }
+  }
+
+  attendee
 }
 
 fn chosen_for(slot: Size, plan: Plan, candidates: [Candidate]) -> List<Candidate> {

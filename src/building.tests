@@ -9,6 +9,7 @@ import ./talks { TalkDetails, enter_talk, find_talk }
 import ./timetable
 import ./wishes { wish_for }
 import ./rooms
+import ./itinerary
 
 with scenarios
 
@@ -69,6 +70,24 @@ test "a speaker's wishes are kept out of a slot that they can't make" {
     build_and_publish(admin)
     expect listing(ann).map(line => Text(line.words().list()[1])).sorted()
       == ["09:00–09:25", "10:00–10:25"]
+  })
+}
+
+test "a speaker's wishes are kept away from every talk that they give" {
+  play(() => {
+    (admin, ann, bo) = (open_meeting(slot_count: 3), joined("ann"), joined("bo"))
+    for title in ["One", "Two"] { _ = enter_talk(ann, title) }
+    _ = enter_talk(bo, "Waves")
+    _ = enter_talk(admin, "Knots")
+    go_to(admin, :wishes)
+    for (title, points) in [("Waves", 50), ("Knots", 10)] { wish_for(ann, title, points) }
+
+    // If Ann were taken to be free during one of her talks, Waves would go there to please Bo.
+    for title in ["Knots", each("One", "Two")] { wish_for(bo, title, 1) }
+    build_and_publish(admin)
+    route = ann.send(Server.itinerary.mine()) else panic("it's published")
+    heard = route.stops.map(stop => stop.going_to?.talk.details.title else "")
+    expect heard.sorted() == ["One", "Two", "Waves"]
   })
 }
 
