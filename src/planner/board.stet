@@ -9,6 +9,18 @@ pub data Problem { talks: List<Request>, slot_count: Size, room_count: Size }
 
 // Where the talks are so far, both by talk and by slot.
 pub type Board { pub readonly slot_of: List<Size?>, pub readonly talks_in: List<List<Size>> }
+  // The two agree: a placed talk is listed just once, under its own slot.
+  claim every at in @slot_of {
+    if at is some(slot) { slot < @talks_in.size }
+  }
+  claim every slot, here in @talks_in {
+    every talk: Size {
+      here.count_of(talk) == Int(@slot_of.get(talk) == some(some(slot)))
+    }
+  }
+  claim every slot, here in @talks_in { here.size == talks_at(@slot_of, slot) }
+
+pub spec fn talks_at(slot_of: [Size?], slot: Int) -> Int { slot_of.count(at => at == slot) }
 
 pub fn Board.new(problem: Problem) -> Board {
   Board {
@@ -19,7 +31,17 @@ pub fn Board.new(problem: Problem) -> Board {
 
 // Places a talk, or moves it if it's already placed.
 pub fn Board.put(edit self, talk: Size, slot: Size) {
-  if @slot_of[talk] is some(old_slot) { @talks_in[old_slot].retain(other => other != talk) }
+  claim @slot_of == (old @slot_of).with_item_at(talk, some(slot))
+  claim @talks_in.size == old @talks_in.size
+
+  if @slot_of[talk] is some(old_slot) {
+    spec here = @talks_in[old_slot]
+    prove here.count_of(talk) == 1
+    prove here.count(other => other != talk) == here.size - here.count_of(talk)
+    @talks_in[old_slot].retain(other => other != talk)
+    prove @talks_in[old_slot].size == here.size - 1
+  }
+
   @slot_of[talk] = slot
   @talks_in[slot].push(talk)
 }
@@ -34,6 +56,7 @@ pub fn Board.shift(edit self, talk: Size, slot: Size) {
 
 pub spec fn Board.places_same_talks(self, other: Board) -> Bool {
   @slot_of.size == other.slot_of.size
+    and @talks_in.size == other.talks_in.size
     and every talk in 0..@slot_of.size { (@slot_of[talk] is none) == (other.slot_of[talk] is none) }
 }
 

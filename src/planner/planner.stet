@@ -14,6 +14,13 @@ pub fn plan(problem: Problem, audience: [Attendee]) -> Plan {
   claim every talk in 0..seated.size { (result.slot_of[talk] is none) == (seated[talk] is none) }
 
   claim clashes.points_lost(audience, result.slot_of) <= clashes.points_lost(audience, seated)
+  claim result.lost == clashes.points_lost(audience, result.slot_of)
+  claim result.lost_before_swaps == clashes.points_lost(audience, seated)
+
+  // Every slot that it names is real.
+  claim every at in result.slot_of {
+    if at is some(slot) { slot < problem.slot_count }
+  }
 
   start = seating.seat(problem)
   swapped = swapping.improve(problem, audience, start)

@@ -6,18 +6,56 @@
 import ./board { Board, Problem }
 
 pub fn seat(problem: Problem) -> Board {
+  claim result.slot_of.size == problem.talks.size and result.talks_in.size == problem.slot_count
+
+  // A speaker is only left with no talk at all if every slot that they could use is full.
+  claim every talk in 0..problem.talks.size { speaks_unless_full(result, problem, talk) }
+
   var board = Board(problem)
-  for talk in 0..problem.talks.size { seat_one(edit board, problem, talk) }
+  for talk in 0..problem.talks.size {
+    invariant board.slot_of.size == problem.talks.size and board.talks_in.size == problem.slot_count
+    invariant every earlier in 0..talk { speaks_unless_full(board, problem, earlier) }
+
+    seat_one(edit board, problem, talk)
+  }
+
   board
+}
+
+// The talk's speaker has some talk placed, or else every slot that it may use is full.
+spec fn speaks_unless_full(board: Board, problem: Problem, talk: Size) -> Bool {
+  request = problem.talks.get(talk) else return false
+  is_speaking = any other, at in board.slot_of {
+    at is not none and problem.talks.get(other)?.speaker == request.speaker
+  }
+
+  is_speaking or every slot, here in board.talks_in {
+    if request.may_use.get(slot) == true { here.size >= problem.room_count }
+  }
+}
+
+// No talk is taken out, and no slot ends up with fewer.
+spec fn only_adds(before: Board, after: Board) -> Bool {
+  after.slot_of.size == before.slot_of.size
+    and after.talks_in.size == before.talks_in.size
+    and (every talk, at in before.slot_of { at is none or after.slot_of[talk] is not none })
+    and every slot, here in before.talks_in { after.talks_in[slot].size >= here.size }
 }
 
 // Searches breadth first. Each talk that's reached could be pushed out of its slot by the one that
 // `pushed_by` gives, so it needs another.
 fn seat_one(edit board: Board, problem: Problem, newcomer: Size) {
+  proved require board.slot_of.size == problem.talks.size
+    and board.talks_in.size == problem.slot_count
+  proved require newcomer < problem.talks.size
+  claim only_adds(old board, board) and speaks_unless_full(board, problem, newcomer)
+
   var pushed_by = Map<Size, Size>(), waiting = Deque<Size>()
   var is_searched = List.filled(problem.slot_count, false)
   waiting.push_back(newcomer)
   while waiting.pop_front() is some(talk) {
+    invariant waiting.items() == [newcomer] or speaks_unless_full(board, problem, newcomer)
+
     if emptiest_open_slot(board, problem, talk) is some(slot) {
       return shift_along(edit board, pushed_by, talk, slot)
     }
@@ -31,6 +69,9 @@ fn seat_one(edit board: Board, problem: Problem, newcomer: Size) {
 }
 
 fn emptiest_open_slot(board: Board, problem: Problem, talk: Size) -> Size? {
+  proved require board.talks_in.size == problem.slot_count
+  claim if result is none and talk < problem.talks.size { speaks_unless_full(board, problem, talk) }
+
   var open = List<Size>()
   for slot in 0..problem.slot_count {
     has_room = board.talks_in[slot].size < problem.room_count
@@ -63,8 +104,21 @@ fn in_the_way(board: Board, problem: Problem, talk: Size, edit is_searched: [Boo
 
 // Moves the chain's last talk to the open slot, and each one before it to the slot that's freed.
 fn shift_along(edit board: Board, pushed_by: Map<Size, Size>, last: Size, open_slot: Size) {
+  claim only_adds(old board, board) and board.slot_of.get(last) is some(some(_))
+
   var talk = last, slot = open_slot
   loop {
+    invariant board.slot_of.size == old board.slot_of.size
+      and board.talks_in.size == old board.talks_in.size
+    invariant every other, at in old board.slot_of {
+      at is none or board.slot_of[other] is not none
+    }
+
+    invariant talk == last or board.slot_of.get(last) is some(some(_))
+    invariant every other, here in old board.talks_in {
+      board.talks_in[other].size + Int(other == slot) >= here.size
+    }
+
     freed = board.slot_of[talk]
     board.put(talk, slot)
     slot = freed else return
