@@ -10,6 +10,7 @@ import ./planner/board { Problem, Request }
 import ./planner/clashes { Attendee, Interest }
 import ./planner/planner
 import ./planner/planner { Plan }
+import ./planner/seating
 import ./slots
 import ./state { Report, State, WishList }
 
@@ -29,19 +30,53 @@ export mutation build(_: Staff, edit db: State, edit tx: Tx) {
 // This reads everyone's wish list, so it returns nothing.
 pub fn rebuild(edit db: State, tx: Tx) {
   claim if succeeds { placing.only_adds_sound(old db, db) }
+  claim if succeeds { placing.keeps_pins(old db, db) }
 
-  candidates = in_order_of_priority(db)
-  slot_ids = slots.all(db).map(slot => slot.id)
-  audience = audience_for(db, tx, candidates, slot_ids)
-  plan = planner.plan(problem_for(db, candidates, slot_ids), audience)
+  // Of all that this calls, only `audience_for` can look at anyone's points.
+  claim never uses private_rows.read_as except [audience_for]
 
-  room_ids = db.rooms.all().keys()
-  var places = List<(Text, Place)>()
-  for slot, slot_id in slot_ids {
-    places.append(give_rooms(chosen_for(slot, plan, candidates), slot_id, room_ids))
+  // Points never decide who is left out. `seat` does, and it's given none.
+  spec queue = in_order_of_priority(old db)
+  spec seated = seating.seat(problem_for(old db, queue, slots.ids(old db))).slot_of
+  claim if succeeds {
+    every talk, candidate in queue {
+      db.placements.has(candidate.id)
+        == (candidate.pin is not none or seated.get(talk) is some(some(_)))
+    }
   }
 
-  placing.replace_unpinned(edit db, places)
+  // The timetable isn't left empty if there's a room, and a slot that some speaker can make.
+  spec has_space = (old db).rooms.size() > 0 and any it in queue {
+    any slot_id in slots.ids(old db) { not (old db).is_away(it.speaker_id, slot_id) }
+  }
+
+  claim if succeeds and has_space {
+    any it in queue { db.placements.has(it.id) }
+  }
+
+  // Points never decide who gets which room. That follows from which talks share a slot.
+  claim if succeeds {
+    every slot_id in slots.ids(old db) { has_given_rooms(db, queue, slot_id) }
+  }
+
+  candidates = in_order_of_priority(db)
+  slot_ids = slots.ids(db)
+  audience = audience_for(db, tx, candidates, slot_ids)
+  problem = problem_for(db, candidates, slot_ids)
+  plan = planner.plan(problem, audience)
+
+  // Where there's space, `seat` places some talk.
+  prove every talk, it in candidates {
+    every slot, slot_id in slot_ids {
+      if it.pin is none and not db.is_away(it.speaker_id, slot_id) and problem.room_count > 0 {
+        any at in seated { at is not none }
+      }
+    }
+  } by {
+    prove problem.talks[talk].may_use.get(slot) == true
+  }
+
+  lay_out(edit db, candidates, slot_ids, slots_by_talk(candidates, slot_ids, plan.slot_of))
   db.report = report_on(plan, audience).map(report => Private(state.report_owner, report))
 }
 
@@ -74,8 +109,23 @@ expect percent(1, 3) == 33 and percent(2, 3) == 67
 // Pinned talks come first. Then everyone's first talk comes before anyone's second, and otherwise
 // it's first come, first served.
 fn in_order_of_priority(db: State) -> List<Candidate> {
+  // Each talk is listed once, with its own speaker, subject and pin.
+  claim result.all_distinct(it => it.id)
+  claim every id: Text {
+    if db.talks.has(id) {
+      any it in result { it.id == id }
+    }
+  }
+
+  claim every it in result {
+    db.talks.row(it.id) is some(talk)
+      and it.speaker_id == talk.speaker_id
+      and it.subject == Int(talk.subject)
+      and it.pin == pin_of(db, it.id)
+  }
+
   var candidates = List<Candidate>()
-  for id, talk in db.talks.all().to_map() {
+  for (id, talk) in db.talks.all().to_list() {
     is_pinned = db.placements.get(id)?.is_pinned == true
     candidates.push(Candidate {
       id,
@@ -89,9 +139,43 @@ fn in_order_of_priority(db: State) -> List<Candidate> {
   candidates.sorted_by(candidate => (candidate.pin is none, candidate.turn))
 }
 
+spec fn pin_of(db: State, talk_id: Str) -> Place? {
+  placed = try db.placements.row(talk_id)
+  if placed.is_pinned { Place { slot_id: placed.slot_id, room_id: placed.room_id } } else { none }
+}
+
 fn problem_for(db: State, candidates: [Candidate], slot_ids: [Text]) -> Problem {
+  claim result.slot_count == slot_ids.size and result.room_count == db.rooms.size()
+  claim result.talks.size == candidates.size
+
+  // A pinned talk may use only its own slot, and any other may use those that aren't ruled out.
+  claim every talk, it in candidates {
+    every slot, slot_id in slot_ids {
+      result.talks[talk].may_use.get(slot)
+        == if it.pin is some(pin) {
+          pin.slot_id == slot_id
+        } else {
+          not db.is_away(it.speaker_id, slot_id)
+        }
+    }
+  }
+
+  // Two talks have the same speaker's number just if they have the same speaker.
+  claim every i, one in candidates {
+    every j, other in candidates {
+      (result.talks[i].speaker == result.talks[j].speaker) == (one.speaker_id == other.speaker_id)
+    }
+  }
+
   var speakers = Map<Text, Size>(), talks = List<Request>()
-  for candidate in candidates {
+  for done, candidate in candidates {
+    invariant every id, number in speakers {
+      number < speakers.size and speakers.keys()[number] == id
+    }
+
+    invariant talks.size == done
+    invariant every i in 0..done { speakers.get(candidates[i].speaker_id) == talks[i].speaker }
+
     if not speakers.has(candidate.speaker_id) { speakers[candidate.speaker_id] = speakers.size }
     talks.push(Request {
       speaker: speakers[candidate.speaker_id],
@@ -167,19 +251,111 @@ fn attendee_for(
   attendee
 }
 
-fn chosen_for(slot: Size, plan: Plan, candidates: [Candidate]) -> List<Candidate> {
-  var chosen = List<Candidate>()
+// Each slot's id, by the id of a talk that's pinned there or that the planner put there.
+fn slots_by_talk(candidates: [Candidate], slot_ids: [Text], slot_of: [Size?]) -> Map<Text, Text> {
+  proved require candidates.all_distinct(it => it.id)
+  claim every talk, candidate in candidates {
+    if candidate.pin is some(pin) {
+      result.get(candidate.id) == pin.slot_id
+    } else if slot_of.get(talk) is some(some(slot)) {
+      slot < slot_ids.size and result.get(candidate.id) == slot_ids[slot]
+    } else {
+      not result.has(candidate.id)
+    }
+  }
+
+  var chosen = Map<Text, Text>()
   for talk, candidate in candidates {
-    if plan.slot_of[talk] == slot { chosen.push(candidate) }
+    if candidate.pin is some(pin) {
+      chosen[candidate.id] = pin.slot_id
+    } else if slot_of[talk] is some(slot) {
+      chosen[candidate.id] = slot_ids[slot]
+    }
   }
 
   chosen
+}
+
+// Saves each talk in the slot that's chosen for it.
+fn lay_out(edit db: State, candidates: [Candidate], slot_ids: [Text], chosen: Map<Text, Text>) {
+  proved require every it in candidates { it.pin == pin_of(db, it.id) }
+  proved require every it in candidates {
+    if it.pin is some(pin) {
+      chosen.get(it.id) == pin.slot_id
+    } else if chosen.get(it.id) is some(slot_id) {
+      slot_ids.has(slot_id)
+    }
+  }
+
+  claim if succeeds {
+    placing.only_adds_sound(old db, db) and placing.keeps_pins(old db, db)
+  }
+
+  claim if succeeds {
+    every it in candidates { db.placements.row(it.id)?.slot_id == chosen.get(it.id) }
+  }
+
+  claim if succeeds {
+    every slot_id in slot_ids { has_given_rooms(db, candidates, slot_id) }
+  }
+
+  room_ids = db.rooms.all().keys()
+  var places = List<(Text, Place)>()
+  for done, slot_id in slot_ids {
+    invariant every (id, at) in places { chosen.get(id) == at.slot_id and pin_of(db, id) is none }
+    invariant every it in candidates {
+      if it.pin is none and chosen.get(it.id) is some(wanted) and slot_ids[..done].has(wanted) {
+        any listed in places { listed.0 == it.id }
+      }
+    }
+
+    invariant every earlier in slot_ids[..done] {
+      every given in give_rooms(
+        candidates.filter(it => chosen.get(it.id) == earlier),
+        earlier,
+        room_ids,
+      ) {
+        places.has(given)
+      }
+    }
+
+    places.append(
+      give_rooms(candidates.filter(it => chosen.get(it.id) == slot_id), slot_id, room_ids)
+    )
+  }
+
+  placing.replace_unpinned(edit db, places)
+  prove every it in candidates { db.placements.row(it.id)?.slot_id == chosen.get(it.id) }
+  prove every slot_id in slot_ids { has_given_rooms(db, candidates, slot_id) } by {
+    filter_same(
+      candidates,
+      it => chosen.get(it.id) == slot_id,
+      it => db.placements.row(it.id)?.slot_id == slot_id,
+    )
+  }
+}
+
+// A slot's talks are in the rooms that `give_rooms` finds, which is told only who they are.
+spec fn has_given_rooms(db: State, candidates: [Candidate], slot_id: Text) -> Bool {
+  here = candidates.filter(it => db.placements.row(it.id)?.slot_id == slot_id)
+  every (id, at) in give_rooms(here, slot_id, db.rooms.all().keys()) {
+    placing.place_of(db, id) == at
+  }
 }
 
 // Finds a place for each of a slot's talks that isn't pinned. Rooms go by subject, so that a
 // subject tends to stay in one. If they went by points, a small room would tell a speaker that few
 // people wanted their talk.
 fn give_rooms(chosen: [Candidate], slot_id: Str, room_ids: [Text]) -> List<(Text, Place)> {
+  // Just the talks that aren't pinned get a place, which is in this slot.
+  claim every (id, at) in result {
+    at.slot_id == slot_id and any it in chosen { it.id == id and it.pin is none }
+  }
+
+  claim every it in chosen {
+    it.pin is not none or any given in result { given.0 == it.id }
+  }
+
   free_rooms = room_ids.filter(room_id => not chosen.any(it => it.pin?.room_id == room_id))
   unpinned = chosen.filter(it => it.pin is none).sorted_by(it => it.subject)
   List.filled_by(unpinned.size, i => (unpinned[i].id, Place { slot_id, room_id: free_rooms[i] }))

@@ -48,11 +48,23 @@ pub fn unplace_where(edit db: State, is_affected: fn(Placement) -> Bool) {
     }
   }
 
+  claim every id: Text {
+    if (old db).placements.row(id) is some(was) and not is_affected(was) {
+      db.placements.row(id) == was
+    }
+  }
+
   placed = db.placements.all().to_map()
   for talk_id, placement in placed {
     invariant every id: Text {
       if db.placements.row(id) is some(left) {
         (old db).placements.row(id) == left and (_rest.has(id) or not is_affected(left))
+      }
+    }
+
+    invariant every id: Text {
+      if (old db).placements.row(id) is some(was) and not is_affected(was) {
+        db.placements.row(id) == was
       }
     }
 
@@ -63,12 +75,38 @@ pub fn unplace_where(edit db: State, is_affected: fn(Placement) -> Bool) {
 // Takes out every talk that isn't pinned, and places these.
 pub fn replace_unpinned(edit db: State, places: [(Text, Place)]) {
   claim if succeeds { only_adds_sound(old db, db) }
+  claim if succeeds { keeps_pins(old db, db) and has_just(db, places) }
 
   unplace_where(edit db, placement => not placement.is_pinned)
-  for (talk_id, at) in places {
+  for done, (talk_id, at) in places {
     invariant only_adds_sound(old db, db)
+    invariant keeps_pins(old db, db) and has_just(db, places[..done])
 
     place(edit db, talk_id, at, is_pinned: false)
+  }
+}
+
+// The same talks are pinned, in the same places.
+pub spec fn keeps_pins(before: State, after: State) -> Bool {
+  every id: Text {
+    if before.placements.row(id)?.is_pinned == true or after.placements.row(id)?.is_pinned == true {
+      after.placements.row(id) == before.placements.row(id)
+    }
+  }
+}
+
+// The talks that are placed and aren't pinned are these, in these places.
+pub spec fn has_just(db: State, places: [(Text, Place)]) -> Bool {
+  has_all = every (id, at) in places {
+    db.placements.row(id) is some(placed)
+      and placed.slot_id == at.slot_id
+      and placed.room_id == at.room_id
+  }
+
+  has_all and every id: Text {
+    if db.placements.row(id)?.is_pinned == false {
+      any listed in places { listed.0 == id }
+    }
   }
 }
 

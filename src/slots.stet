@@ -26,9 +26,20 @@ const max_slots = 80
 
 // In order of time.
 pub fn all(db: State) -> List<Slot> {
-  listed = db.slots.all().map(row => Slot { id: row.key(), span: row.value() })
+  // Each slot is listed once.
+  claim result.all_distinct(slot => slot.id)
+  claim every slot in result { db.slots.row(slot.id) == slot.span }
+  claim every id: Text {
+    if db.slots.has(id) {
+      any slot in result { slot.id == id }
+    }
+  }
+
+  listed = db.slots.all().to_list().map(((id, span)) => Slot { id, span })
   listed.sorted_by(slot => (slot.span.day.day_number(), slot.span.starts))
 }
+
+pub fn ids(db: State) -> List<Text> { all(db).map(slot => slot.id) }
 
 export query list(_: Staff, db: State) -> List<Slot> { all(db) }
 

@@ -11,6 +11,15 @@ pub fn seat(problem: Problem) -> Board {
   // A speaker is only left with no talk at all if every slot that they could use is full.
   claim every talk in 0..problem.talks.size { speaks_unless_full(result, problem, talk) }
 
+  // So if any talk could be placed, some talk is.
+  claim every request in problem.talks {
+    every slot in 0..problem.slot_count {
+      if request.may_use.get(slot) == true and problem.room_count > 0 {
+        any at in result.slot_of { at is not none }
+      }
+    }
+  }
+
   var board = Board(problem)
   for talk in 0..problem.talks.size {
     invariant board.slot_of.size == problem.talks.size and board.talks_in.size == problem.slot_count
