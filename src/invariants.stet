@@ -60,6 +60,43 @@ fn none_are_stranded(before: State, after: State) -> Bool {
   by_talks and by_rooms and by_slots
 }
 
+// Compares every two placements, so it's only for when they're all new, as they are at a start.
+fn State.has_no_double_booking(self) -> Bool {
+  claim result == @books_nothing_twice()
+
+  placed = @placements.all().to_map()
+  placed.all((id, one) => placed.all((other_id, other) => {
+    id == other_id
+      or one.slot_id != other.slot_id
+      or (one.speaker_id != other.speaker_id and one.room_id != other.room_id)
+  }))
+}
+
+// No speaker and no room has two talks in one slot.
+pub spec fn State.books_nothing_twice(self) -> Bool {
+  every id: Text {
+    every other_id: Text {
+      if @placements.row(id) is some(one) and @placements.row(other_id) is some(other) {
+        id == other_id
+          or one.slot_id != other.slot_id
+          or (one.speaker_id != other.speaker_id and one.room_id != other.room_id)
+      }
+    }
+  }
+}
+
+// Each placement's talk, room and slot are real, and its speaker hasn't ruled that slot out.
+pub spec fn State.has_real_places(self) -> Bool {
+  every id: Text {
+    if @placements.row(id) is some(placed) {
+      @talks.row(id)?.speaker_id == placed.speaker_id
+        and @slots.has(placed.slot_id)
+        and @rooms.has(placed.room_id)
+        and not @is_away(placed.speaker_id, placed.slot_id)
+    }
+  }
+}
+
 // This could be broken by saving a talk, or by removing a speaker.
 fn speakers_are_recorded(before: State, after: State) -> Bool {
   after.talks.all_new_values(before.talks, talk => talk.speaker_id, id => after.speakers.has(id))
@@ -72,7 +109,10 @@ pub spec fn State.records_every_speaker(self) -> Bool {
   }
 }
 
-pub proof fn new_state_records_every_speaker() { claim State {}.records_every_speaker() }
+pub proof fn new_state_is_valid() {
+  spec db = State {}
+  claim db.books_nothing_twice() and db.has_real_places() and db.records_every_speaker()
+}
 
 // Tests each placement that's new, or has changed in more than its pin.
 fn all_moved(before: State, after: State, rule: fn(Text, Placement) -> Bool) -> Bool {

@@ -79,33 +79,37 @@ pub State is saved_state.Stored {
     kept_apart = checks.keeps_rule("no two slots overlap", slots_are_apart(before, after))
     proved require kept_apart
 
-    kept_speakers = checks.keeps_rule(
-      "no speaker is in two rooms at once",
-      speakers_are_booked_once(before, after),
-    )
+    speaks_once = speakers_are_booked_once(before, after)
+    kept_speakers = checks.keeps_rule("no speaker is in two rooms at once", speaks_once)
     proved require kept_speakers
 
-    kept_rooms =
-      checks.keeps_rule("no room has two talks at once", rooms_are_booked_once(before, after))
+    used_once = rooms_are_booked_once(before, after)
+    kept_rooms = checks.keeps_rule("no room has two talks at once", used_once)
     proved require kept_rooms
 
-    kept_away = checks.keeps_rule(
-      "no speaker is in a slot that they ruled out",
-      speakers_can_come(before, after),
-    )
+    can_come = speakers_can_come(before, after)
+    kept_away = checks.keeps_rule("no speaker is in a slot that they ruled out", can_come)
     proved require kept_away
 
-    kept_real = checks.keeps_rule(
-      "a placement's talk, speaker, room and slot are real",
-      placements_are_real(before, after),
-    )
+    are_real = placements_are_real(before, after)
+    kept_real = checks.keeps_rule("a placement's talk, speaker, room and slot are real", are_real)
     proved require kept_real
 
-    kept_whole = checks.keeps_rule(
-      "a placement's talk, room and slot aren't removed",
-      none_are_stranded(before, after),
-    )
+    are_whole = none_are_stranded(before, after)
+    kept_whole = checks.keeps_rule("a placement's talk, room and slot aren't removed", are_whole)
     proved require kept_whole
+
+    // Those look only at what changed. This shows that they miss no way to spoil the timetable.
+    // `begins_well` can't fail if they've passed, but the proof needs it for the rows at a start.
+    begins_well = before.placements.size() > 0 or after.has_no_double_booking()
+    checks.guard_rule("a new timetable books nothing twice", begins_well)
+    proved require if checks.have_passed() and begins_well and speaks_once and used_once {
+      if before.books_nothing_twice() { after.books_nothing_twice() }
+    }
+
+    proved require if checks.have_passed() and can_come and are_real and are_whole {
+      if before.has_real_places() { after.has_real_places() }
+    }
 
     // The figures from a build are hidden from whoever is recorded as a speaker.
     are_recorded = speakers_are_recorded(before, after)
