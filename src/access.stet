@@ -33,9 +33,18 @@ pub fn own_speaker_row(db: State, user: User) -> Speaker {
 // This is the only way for a query to look inside a wish list.
 pub fn own_wishes(db: State, user: User) -> WishList {
   claim before private_rows.read_as(owner) { owner == user.id }
+  claim every talk_id: Text {
+    result.points.get(talk_id) == saved_points(db, user.id, talk_id)
+  }
 
   stored = db.wish_lists.get(user.id) else return WishList {}
   stored.read(private_rows.read_as(user.id)) else WishList {}
+}
+
+// What's on someone's saved list for a talk.
+pub spec fn saved_points(db: State, user_id: Str, talk_id: Str) -> state.Points? {
+  stored = try db.wish_lists.row(user_id)
+  (try stored.read(private_rows.read_as(user_id))).points.get(talk_id)
 }
 
 // Organizers can see it sooner, as a draft.

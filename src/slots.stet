@@ -26,6 +26,11 @@ const max_slots = 80
 
 // In order of time.
 pub fn all(db: State) -> List<Slot> {
+  claim every i in 1..result.size {
+    (earlier, later) = (result[i - 1].span, result[i].span)
+    (earlier.day.day_number(), earlier.starts) <= (later.day.day_number(), later.starts)
+  }
+
   // Each slot is listed once.
   claim result.all_distinct(slot => slot.id)
   claim every slot in result { db.slots.row(slot.id) == slot.span }

@@ -16,6 +16,9 @@ export query mine(user: User, db: State) -> List<Wish> {
 // out, so they can be given again.
 pub fn current(db: State, user: User) -> Map<Text, state.Points> {
   claim every talk_id, _ in result { db.may_be_wished_by(user.id, talk_id) }
+  claim every talk_id: Text {
+    (result.get(talk_id) else 0) == points_for(db, user.id, talk_id)
+  }
 
   var points = Map<Text, state.Points>()
   for talk_id, given in access.own_wishes(db, user).points {
@@ -23,6 +26,12 @@ pub fn current(db: State, user: User) -> Map<Text, state.Points> {
   }
 
   points
+}
+
+// The points that someone has given a talk, if it's still there and isn't their own.
+pub spec fn points_for(db: State, user_id: Str, talk_id: Str) -> Int {
+  talk = db.talks.row(talk_id) else return 0
+  if talk.speaker_id == user_id { 0 } else { access.saved_points(db, user_id, talk_id) else 0 }
 }
 
 // Giving a talk 0 takes it off the list.
