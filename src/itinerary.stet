@@ -58,7 +58,7 @@ export query mine(user: User, db: State) -> Route? {
   }
 
   if not access.may_see_timetable(db) { return none }
-  listed = listings(db, user)
+  listed = listings(db, user.id, wishes.current(db, user))
   Route {
     stops: slots.all(db).map(slot => stop_in(db, user.id, slot, listed)),
     unplaced_wishes: unplaced_wishes(listed),
@@ -69,13 +69,16 @@ export query mine(user: User, db: State) -> Route? {
 data Listing { offer: Offer, slot_id: Text? }
 
 // In the order that the talks were entered.
-fn listings(db: State, user: User) -> List<Listing> {
-  claim lists_every_talk(db, user.id, result)
+fn listings(db: State, user_id: Str, points: Map<Text, state.Points>) -> List<Listing> {
+  proved require every id: Text {
+    (points.get(id) else 0) == wishes.points_for(db, user_id, id)
+  }
 
-  points = wishes.current(db, user)
+  claim lists_every_talk(db, user_id, result)
+
   db.talks.all().to_list().map(((id, saved)) => {
     offer = Offer {
-      talk: talks.shown(db, user.id, id, saved),
+      talk: talks.shown(db, user_id, id, saved),
       room: "",
       points: points.get(id) else 0,
     }

@@ -15,6 +15,7 @@ import server/saved_state
 import ./access
 import ./building
 import ./people
+import ./privacy  // so that its proofs are checked
 import ./routes
 import ./state { database }
 

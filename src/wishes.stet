@@ -20,12 +20,12 @@ pub fn current(db: State, user: User) -> Map<Text, state.Points> {
     (result.get(talk_id) else 0) == points_for(db, user.id, talk_id)
   }
 
-  var points = Map<Text, state.Points>()
-  for talk_id, given in access.own_wishes(db, user).points {
-    if db.may_be_wished_by(user.id, talk_id) { points[talk_id] = given }
-  }
+  still_counting(db, user.id, access.own_wishes(db, user))
+}
 
-  points
+// This is given the list, so that privacy.stet's proof can see that it reads no other.
+fn still_counting(db: State, user_id: Str, list: WishList) -> Map<Text, state.Points> {
+  list.points.filter((talk_id, _) => db.may_be_wished_by(user_id, talk_id))
 }
 
 // The points that someone has given a talk, if it's still there and isn't their own.

@@ -1,0 +1,98 @@
+// Proves that what a query sends doesn't depend on other people's points. Each proof asks the same
+// thing of two states that differ only in those, and compares the replies and any refusals.
+//
+// Nothing calls this code. Add a case for each new query that reads the saved data.
+import calls { CallError }
+import server/backend { Staff, User }
+import ./account
+import ./arranging
+import ./availability
+import ./drafts
+import ./itinerary
+import ./meeting
+import ./organizing
+import ./rooms
+import ./slots
+import ./state { State, WishList }
+import ./talks
+import ./timetable
+import ./wishes
+
+type Outcome<T, E> = replied(T) | refused(E)
+
+fn outcome<T, E>(f: fn() -> T fails E) -> Outcome<T, E> {
+  :replied(f() catch failure { return :refused(failure) })
+}
+
+fn is_same<T, E>(one: State, other: State, ask: fn(State) -> T fails E) -> ProofOnly<Bool> {
+  (first, second) = (outcome(() => ask(one)), outcome(() => ask(other)))
+  proof_only(identical(first, second))
+}
+
+// Returns `db`, but with the wish lists and the figures that are in `secrets`.
+fn with_secrets_of(db: State, secrets: State) -> State {
+  var other = copy db
+  other.wish_lists = copy secrets.wish_lists
+  other.report = secrets.report
+  other
+}
+
+pub type MemberQuery = my_name | my_times | my_route | my_wishes | overview | all_talks | published
+
+// Everyone else's wish list could be anything, or missing, and so could the figures from a build.
+pub fn points_change_no_member_query(
+  db: State,
+  secrets: State,
+  user: User,
+  query: MemberQuery,
+) -> ProofOnly<Bool> fails nothing {
+  proved require identical(secrets.wish_lists.row(user.id), db.wish_lists.row(user.id))
+  claim result
+
+  other = with_secrets_of(db, secrets)
+  match query {
+    :my_name => is_same(db, other, it => account.my_name(user, it))
+    :my_times => is_same(db, other, it => availability.mine(user, it))
+    :my_route => is_same(db, other, it => itinerary.mine(user, it))
+    :my_wishes => is_same(db, other, it => wishes.mine(user, it))
+    :overview => is_same(db, other, it => meeting.overview(user, it))
+    :all_talks => is_same(db, other, it => talks.list(user, it))
+    :published => is_same(db, other, it => timetable.published(user, it))
+  }
+}
+
+pub type StaffQuery =
+  | choices(talk_id: Text)
+  | draft
+  | progress
+  | turnout
+  | submissions
+  | all_rooms
+  | all_slots
+
+// An organizer learns just two things: how many people have begun a list, and the figures from a
+// build, unless they're a speaker.
+pub fn points_change_no_staff_query(
+  db: State,
+  secrets: State,
+  staff: Staff,
+  query: StaffQuery,
+) -> ProofOnly<Bool> fails nothing {
+  proved require if query is :turnout { secrets.wish_lists.size() == db.wish_lists.size() }
+  proved require if query is :draft and not db.speakers.has(staff.id) {
+    identical(secrets.report, db.report)
+  }
+
+  claim result
+
+  other = with_secrets_of(db, secrets)
+  match query {
+    :choices(talk_id) => is_same(db, other, it => arranging.choices(staff, it, talk_id))
+    :draft => is_same(db, other, it => drafts.current(staff, it))
+    :progress => is_same(db, other, it => organizing.progress(staff, it))
+    :turnout => is_same(db, other, it => organizing.turnout(staff, it))
+    :submissions => is_same(db, other, it => organizing.submissions(staff, it))
+    :all_rooms => is_same(db, other, it => rooms.list(staff, it))
+    :all_slots => is_same(db, other, it => slots.list(staff, it))
+  }
+}
