@@ -124,15 +124,15 @@ fn all_moved(before: State, after: State, rule: fn(Text, Placement) -> Bool) -> 
 
 // Whether no other slot overlaps this one.
 fn State.is_slot_apart(self, id: Str) -> Bool {
-  claim result == @has_own_time(id)
+  claim result == has_own_time(@slots, id)
 
   span = @slots.get(id) else return true
   not @slots.all().to_map().any((other_id, other) => other_id != id and other.overlaps(span))
 }
 
-pub spec fn State.has_own_time(self, id: Str) -> Bool {
-  span = @slots.row(id) else return true
+pub spec fn has_own_time(slots: store.Table<Text, Span>, id: Str) -> Bool {
+  span = slots.row(id) else return true
   every other_id: Text {
-    if other_id != id and @slots.row(other_id) is some(other) { not other.overlaps(span) }
+    if other_id != id and slots.row(other_id) is some(other) { not other.overlaps(span) }
   }
 }

@@ -1,6 +1,7 @@
 // Puts talks in the timetable and takes them out. Every placement goes through `place`, whether the
 // planner or an organizer chose it.
 import calls
+import server/store
 import ./state { Placement, State }
 
 pub data Place { slot_id: Text, room_id: Text }
@@ -54,22 +55,15 @@ pub fn unplace_where(edit db: State, is_affected: fn(Placement) -> Bool) {
     }
   }
 
-  placed = db.placements.all().to_map()
-  for talk_id, placement in placed {
-    invariant every id: Text {
-      if db.placements.row(id) is some(left) {
-        (old db).placements.row(id) == left and (_rest.has(id) or not is_affected(left))
-      }
-    }
+  affected =
+    db.placements.all().keys().filter(id => db.placements.get(id) is some(at) and is_affected(at))
+  if not affected.is_empty() { db.report = none }
+  remove_each(edit db.placements, affected)
+}
 
-    invariant every id: Text {
-      if (old db).placements.row(id) is some(was) and not is_affected(was) {
-        db.placements.row(id) == was
-      }
-    }
-
-    if is_affected(placement) { unplace(edit db, talk_id) }
-  }
+// This is given only the table, so that privacy.stet's proof can see that it reads no other.
+fn remove_each(edit placements: store.Table<Text, Placement>, talk_ids: [Text]) {
+  for talk_id in talk_ids { placements.remove(talk_id) }
 }
 
 // Takes out every talk that isn't pinned, and places these.

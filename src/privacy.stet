@@ -1,20 +1,32 @@
-// Proves that what a query sends doesn't depend on other people's points. Each proof asks the same
-// thing of two states that differ only in those, and compares the replies and any refusals.
+// Proves that what someone is sent doesn't depend on other people's points. Each proof makes the
+// same call on two states that differ only in those, and compares the replies and any refusals.
 //
-// Nothing calls this code. Add a case for each new query that reads the saved data.
+// Nothing calls this code. Add a case for each new export that takes the saved data.
+part private_changes
+
 import calls { CallError }
-import server/backend { Staff, User }
+import calls { Edit, Seen }
+import server/backend { Staff, Tx, User }
 import ./account
+import ./account { UserName }
 import ./arranging
+import ./arranging { Move, Sighting }
 import ./availability
 import ./drafts
 import ./itinerary
 import ./meeting
+import ./meeting { Details }
 import ./organizing
+import ./organizing { Progress }
+import ./people
+import ./roles { Role }
 import ./rooms
+import ./rooms { Room, RoomName }
 import ./slots
+import ./slots { Session }
 import ./state { State, WishList }
 import ./talks
+import ./talks { Talk, TalkDetails }
 import ./timetable
 import ./wishes
 

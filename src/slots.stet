@@ -2,6 +2,7 @@
 import calls
 import time
 import server/backend { Staff, Tx }
+import server/store
 import ../share/span { Minute, Span }
 import ./placing
 import ./state { State }
@@ -58,14 +59,19 @@ export mutation add(_: Staff, edit db: State, edit tx: Tx, session: Session) {
     fail calls.invalid("A meeting can have {max_slots} slots.")
   }
 
+  add_session(edit db.slots, edit tx, session)
+}
+
+// This is given only the table, so that privacy.stet's proof can see that it reads no other.
+fn add_session(edit saved: store.Table<Text, Span>, edit tx: Tx, session: Session) {
   for number in 0..session.count {
     invariant every id: Text {
-      was = (old db).slots.row(id)
-      db.slots.row(id) == was or (was is none and db.has_own_time(id))
+      was = (old saved).row(id)
+      saved.row(id) == was or (was is none and state.has_own_time(saved, id))
     }
 
     span = nth_span(session, number) else fail calls.invalid("Those slots would run past midnight.")
-    add_slot(edit db, tx.new_id(), span)
+    add_slot(edit saved, tx.new_id(), span)
   }
 }
 
@@ -75,12 +81,12 @@ fn nth_span(session: Session, number: Int) -> Span? {
   Span { day: session.day, starts, ends: try Minute.of(starts + session.minutes) }
 }
 
-fn add_slot(edit db: State, id: Str, span: Span) {
-  if db.slots.all().values().first_where(other => other.overlaps(span)) is some(other) {
+fn add_slot(edit saved: store.Table<Text, Span>, id: Str, span: Span) {
+  if saved.all().values().first_where(other => other.overlaps(span)) is some(other) {
     fail calls.invalid("{span.hours()} would overlap the slot at {other.hours()}.")
   }
 
-  db.slots.insert(id, span)
+  saved.insert(id, span)
 }
 
 // A slot's time is never edited, so its id is enough to say what the organizer saw.
