@@ -1,4 +1,4 @@
-// Proves that what someone is sent doesn't depend on other people's points. Each proof makes the
+// Proves that what someone is sent doesn't depend on other people's secrets. Each proof makes the
 // same call on two states that differ only in those, and compares the replies and any refusals.
 //
 // Nothing calls this code. Add a case for each new export that takes the saved data.
@@ -62,6 +62,37 @@ pub fn points_change_no_member_query(
   claim result
 
   other = with_secrets_of(db, secrets)
+  match query {
+    :my_name => is_same(db, other, it => account.my_name(user, it))
+    :my_times => is_same(db, other, it => availability.mine(user, it))
+    :my_route => is_same(db, other, it => itinerary.mine(user, it))
+    :my_wishes => is_same(db, other, it => wishes.mine(user, it))
+    :overview => is_same(db, other, it => meeting.overview(user, it))
+    :all_talks => is_same(db, other, it => talks.list(user, it))
+    :published => is_same(db, other, it => timetable.published(user, it))
+  }
+}
+
+// Nor does a member learn when anyone else is away, or anything of a draft.
+pub fn times_and_drafts_change_no_member_query(
+  db: State,
+  secrets: State,
+  user: User,
+  query: MemberQuery,
+) -> ProofOnly<Bool> fails nothing {
+  proved require identical(secrets.speakers.row(user.id), db.speakers.row(user.id))
+  claim result
+
+  var other = copy db
+
+  // allow(lost-edit): Nothing here is saved.
+  other.speakers = copy secrets.speakers
+  if db.stage is not :published { other.placements = copy secrets.placements }
+  proof filter_same(
+    db.slots.all().keys(),
+    id => db.is_away(user.id, id),
+    id => other.is_away(user.id, id),
+  )
   match query {
     :my_name => is_same(db, other, it => account.my_name(user, it))
     :my_times => is_same(db, other, it => availability.mine(user, it))
