@@ -8,6 +8,7 @@ import ./building { build_and_publish }
 import ./main { play }
 import ./organizing { go_to, open_meeting }
 import ./people { invited }
+import ./privacy { try_hard_writes }
 import ./talks { enter_talk, find_talk, titled }
 import ./wishes { wish_for }
 
@@ -33,12 +34,17 @@ test "only staff can tell what a member's email address is" with scenarios {
   set_time_limit(5m)
   two_worlds.run(with_meeting, worlds => {
     (admin, (bo, _)) = (signed_in("admin"), invited("bo"))
+    go_to(admin, :talks)
+    _ = enter_talk(bo, "Waves")  // so that he has times to rule out
+    go_to(admin, :published)
     _ = worlds.secretly_either(
       owner: admin,
-      outsiders: [bo, anonymous()],
+      outsiders: [copy bo, anonymous()],
       () => admin.post_call(Server.people.invite("Ann", "ann@example.com", :member)),
       () => admin.post_call(Server.people.invite("Ann", "amy@example.com", :member)),
     )
+
+    try_hard_writes([bo, anonymous()], admin)
   })
 }
 

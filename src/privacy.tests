@@ -1,8 +1,10 @@
 // Each of these plays a scene twice, changing only a secret. The outsiders then call every query
 // and mutation, and the test fails if any reply differs.
-import server/scenarios { anonymous }
+import calls { Seen }
+import server/scenarios { TestClient, anonymous, checkpoint }
 import server/two_worlds
-import ./account { joined }
+import ./account { joined, mailed_code }
+import ./arranging { Sighting }
 import ./availability { rule_out, slot_id }
 import ./building { Cast, build_and_publish, four_talks }
 import ./itinerary { fixed_four }
@@ -10,29 +12,59 @@ import ./main { play }
 import ./organizing { go_to }
 import ./talks { find_talk }
 import ./wishes { wish_for }
+import ./reset
 
 with scenarios
 
+// two_worlds can't make up arguments for these mutations, so each outsider tries them here, on
+// every talk and slot. The admin is only used to look up what to send.
+pub fn try_hard_writes(outsiders: [TestClient], admin: TestClient) {
+  timetable = admin.send(Server.drafts.current()).timetable
+  for number, outsider in outsiders {
+    for entry in timetable.entries {
+      for points in [100, 0] {
+        _ = outsider.post_call(Server.wishes.give(entry.talk.id, points))
+      }
+
+      seen = Seen.of(Sighting { talk_id: entry.talk.id, place: entry.place })
+      for is_pinned in [true, false] {
+        _ = outsider.post_call(Server.arranging.set_pinned(seen, is_pinned))
+      }
+    }
+
+    for slot in timetable.all_slots {
+      _ = outsider.post_call(Server.availability.set_away(slot.id, false))
+    }
+
+    // It's a spare account's password, since a reset signs its owner out.
+    (_, since) = (joined("spare{number}"), checkpoint())
+    outsider.send(Server.reset.send_link("spare{number}@example.com"))
+    outsider.send(Server.reset.set_password(mailed_code("spare{number}", since), "a-new-password"))
+  }
+}
+
 test "nobody can tell which talk someone wished for, not even an admin" {
-  set_time_limit(5m)
+  set_time_limit(10m)
   two_worlds.run(play, worlds => {
     (Cast { admin, ann, bo, .. }, di) = (fixed_four(), joined("di"))
     (primes, waves) = (find_talk(di, "Primes").id, find_talk(di, "Waves").id)
+    outsiders = [copy admin, copy ann, bo, anonymous()]
     _ = worlds.secretly_either(
       owner: di,
-      outsiders: [copy admin, copy ann, bo, anonymous()],
+      outsiders: outsiders,
       () => di.post_call(Server.wishes.give(primes, 90)),
       () => di.post_call(Server.wishes.give(waves, 3)),
     )
 
     wish_for(ann, "Waves", 100)
     build_and_publish(admin)
+    try_hard_writes(outsiders, admin)
   })
 }
 
 // The speakers' times leave only one timetable, so all that differs is the points that it loses.
 test "an organizer who speaks can't tell how many points were lost" {
-  set_time_limit(5m)
+  set_time_limit(10m)
   two_worlds.run(play, worlds => {
     Cast { admin, ann, .. } = fixed_four()
     fans = ["di", "ed", "flo", "gus", "hal"].map(name => joined(name))
@@ -40,28 +72,34 @@ test "an organizer who speaks can't tell how many points were lost" {
     knots = find_talk(ann, "Knots").id
     _ = worlds.secretly_either(
       owner: fans[0],
-      outsiders: [copy admin, ann],
+      outsiders: [copy admin, copy ann],
       () => fans[0].post_call(Server.wishes.give(knots, 50)),
       () => fans[0].post_call(Server.wishes.give(knots, 1)),
     )
 
     build_and_publish(admin)
+    try_hard_writes([copy admin, ann], admin)
   })
 }
 
 test "attendees can't tell when a speaker is away, or what's in the draft" {
-  set_time_limit(5m)
+  set_time_limit(10m)
   two_worlds.run(play, worlds => {
     Cast { admin, ann, bo, .. } = four_talks()
     (early, late) = (slot_id(ann, 0), slot_id(ann, 1))
     _ = worlds.secretly_either(
       owner: ann,
-      outsiders: [bo, anonymous()],
+      outsiders: [copy bo, anonymous()],
       () => ann.post_call(Server.availability.set_away(early, true)),
       () => ann.post_call(Server.availability.set_away(late, true)),
     )
 
     go_to(admin, :planning)
     admin.send(Server.building.build())
+
+    // The draft is kept when wish lists reopen, and points can only be given then.
+    go_to(admin, :wishes)
+    try_hard_writes([bo, anonymous()], admin)
+    go_to(admin, :planning)
   })
 }
