@@ -1,5 +1,13 @@
 import calls { Seen }
+import random
+import time
+import server/backend
+import server/members
+import server/saved_state
 import server/scenarios { TestClient }
+import ../share/span { Span }
+import ../share/subject { Subject }
+import ./state { Speaker, Talk }
 import ./account { joined }
 import ./availability { rule_out }
 import ./main { play }
@@ -187,4 +195,91 @@ test "a build is saved whole or not at all, even if the server crashes" {
     _ = simulate(() => admin.post_call(Server.building.build()))
     expect admin.send(Server.organizing.progress()).placed.size is 0 | 4
   })
+}
+
+// A small, crowded meeting, in which some talks are pinned. Returns everyone's id.
+fn drawn_meeting(edit db: State, edit tx: Tx, edit rng: random.Rng) -> List<Text> {
+  people = List.filled_by(8, number => {
+    members.add_account(edit tx, "p{number}@example.com", members.no_password(), state.database).id
+  })
+
+  for room in 0..1 + rng.below(3) { db.rooms.insert("room{room}", "Room {room}") }
+  for slot in 0..1 + rng.below(4) {
+    starts = (12 - slot) * 60  // so that their ids aren't in order of time
+    db.slots.insert("slot{slot}", Span { day: time.date(tx.now), starts, ends: starts + 30 })
+  }
+
+  for talk in 0..rng.below(10) {
+    speaker_id = people[rng.below(5)]
+    db.talks.insert("talk{talk}", Talk {
+      speaker_id,
+      title: "A talk",
+      subject: Subject.all[rng.below(3)],
+    })
+
+    if not db.speakers.has(speaker_id) {
+      db.speakers.insert(speaker_id, Speaker {
+        away: db.slots.all().values().filter(_ => rng.chance(0.3)),
+      })
+    }
+
+    at = Place { slot_id: "slot{rng.below(4)}", room_id: "room{rng.below(3)}" }
+    placing.place(edit db, "talk{talk}", at, is_pinned: rng.chance(0.5)) catch _ { continue }
+  }
+
+  db.stage = :published
+  people
+}
+
+fn give_drawn_points(edit db: State, people: [Text], edit rng: random.Rng) {
+  for id in people {
+    for talk_id in db.talks.all().keys() {
+      if db.may_be_wished_by(id, talk_id) and rng.chance(0.4) {
+        wishes.give(backend.fake_user(id), edit db, talk_id, rng.below(12))
+      }
+    }
+  }
+}
+
+test "a build leaves a talk out only if no free place would do, whatever the points" (seed: u32) {
+  var rng = random.new(seed), db = State {}, tx = saved_state.fake_tx("olga", Moment.epoch())
+  people = drawn_meeting(edit db, edit tx, edit rng)
+  var unwished = copy db
+  rebuild(edit unwished, tx)
+  give_drawn_points(edit db, people, edit rng)
+  rebuild(edit db, tx)
+  expect db.placements.all().keys() == unwished.placements.all().keys()
+
+  for talk_id in db.talks.all().keys().filter(id => not db.placements.has(id)) {
+    for slot_id in db.slots.all().keys() {
+      for room_id in db.rooms.all().keys() {
+        expect placing.place(edit db, talk_id, Place { slot_id, room_id }, is_pinned: false) fails _
+      }
+    }
+  }
+}
+
+// The planner and the routes share no code, so this checks all that the build counts.
+test "a build's figures are what people's routes add up to" (seed: u32) {
+  var rng = random.new(seed), db = State {}, tx = saved_state.fake_tx("olga", Moment.epoch())
+  people = drawn_meeting(edit db, edit tx, edit rng)
+  give_drawn_points(edit db, people, edit rng)
+  rebuild(edit db, tx)
+
+  var lists = 0, heard = 0, missed = 0
+  for id in people {
+    route = itinerary.mine(backend.fake_user(id), db) else panic("it's published")
+    hears = route.stops.sum(stop => stop.going_to?.points else 0)
+    misses = route.stops.sum(stop => stop.others.sum(offer => offer.points))
+    if hears + misses > 0 { lists += 1 }
+    heard += hears
+    missed += misses
+  }
+
+  report = db.report?.read(private_rows.read_as(state.report_owner))
+  expect (report is none) == (lists < 5)
+  if report is some(figures) {
+    expect figures.list_count == lists
+    expect F64(figures.percent_lost) == (F64(100 * missed) / F64(heard + missed)).round()
+  }
 }
