@@ -24,6 +24,25 @@ pub fn ruled_out(db: State, speaker_id: Str) -> List<Text> {
 }
 
 export mutation set_away(user: User, edit db: State, slot_id: Text, is_away: Bool) {
+  claim succeeds == ((old db).speakers.has(user.id) and (old db).slots.has(slot_id))
+
+  // It saves their answer for this slot, and leaves alone each slot at another time.
+  claim if succeeds { db.is_away(user.id, slot_id) == is_away }
+  claim if succeeds and db.slots.row(slot_id) is some(span) {
+    every id: Text {
+      if db.slots.row(id) is some(other) and not other.overlaps(span) {
+        db.is_away(user.id, id) == (old db).is_away(user.id, id)
+      }
+    }
+  }
+
+  // A talk only loses its place if it's theirs, and they can't make its slot.
+  claim every id: Text {
+    if (old db).placements.row(id) is some(was) and db.placements.row(id) != was {
+      was.speaker_id == user.id and db.is_away(user.id, was.slot_id)
+    }
+  }
+
   var speaker = access.own_speaker_row(db, user)
   span = db.slots.get(slot_id) else fail calls.not_found("That slot has been removed.")
   speaker.away = away.without(speaker.away, span)

@@ -7,6 +7,10 @@ import ./state { Placement, State }
 pub data Place { slot_id: Text, room_id: Text }
 
 pub fn place_of(db: State, talk_id: Str) -> Place? {
+  // The claims about the timetable call this too, so only this one would notice a mistake in it.
+  claim result?.slot_id == db.placements.row(talk_id)?.slot_id
+  claim result?.room_id == db.placements.row(talk_id)?.room_id
+
   placement = try db.placements.get(talk_id)
   Place { slot_id: placement.slot_id, room_id: placement.room_id }
 }

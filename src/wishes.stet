@@ -36,6 +36,16 @@ pub spec fn points_for(db: State, user_id: Str, talk_id: Str) -> Int {
 
 // Giving a talk 0 takes it off the list.
 export mutation give(user: User, edit db: State, talk_id: Text, points: Int) {
+  claim if succeeds { (old db).stage is :wishes | :published }
+
+  // It saves just the amount that was asked for, and their other talks keep theirs.
+  claim if succeeds {
+    every id: Text {
+      points_for(db, user.id, id)
+        == if id == talk_id { points } else { points_for(old db, user.id, id) }
+    }
+  }
+
   if not db.stage.takes_wishes() { fail calls.invalid("Wish lists aren't open.") }
   if not db.talks.has(talk_id) { fail calls.not_found("That talk has been withdrawn.") }
   if not db.may_be_wished_by(user.id, talk_id) {
