@@ -23,7 +23,11 @@ fn in_order_of_priority(db: State) -> List<Candidate> {
   }
 
   var candidates = List<Candidate>()
-  for (id, talk) in db.talks.all().to_list() {
+  saved = db.talks.all().to_list()
+  for done, (id, talk) in saved {
+    // Ids are distinct in the table, and this carries that over, which makes the proof quicker.
+    invariant candidates.size == done and every i in 0..done { candidates[i].id == saved[i].0 }
+
     is_pinned = db.placements.get(id)?.is_pinned == true
     candidates.push(Candidate {
       id,
@@ -34,6 +38,8 @@ fn in_order_of_priority(db: State) -> List<Candidate> {
     })
   }
 
+  // The sort then keeps them distinct.
+  prove candidates.all_distinct(it => it.id)
   candidates.sorted_by(candidate => (candidate.pin is none, candidate.turn))
 }
 

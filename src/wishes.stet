@@ -46,6 +46,14 @@ export mutation give(user: User, edit db: State, talk_id: Text, points: Int) {
     }
   }
 
+  // Only their own list changes, and it names only other people's talks.
+  claim if succeeds {
+    db.wish_lists.differs_only_at(old db.wish_lists, user.id)
+      and db.wish_lists.row(user.id) is some(stored)
+      and stored.read(private_rows.read_as(user.id)) is some(saved)
+      and every id, _ in saved.points { db.may_be_wished_by(user.id, id) }
+  }
+
   if not db.stage.takes_wishes() { fail calls.invalid("Wish lists aren't open.") }
   if not db.talks.has(talk_id) { fail calls.not_found("That talk has been withdrawn.") }
   if not db.may_be_wished_by(user.id, talk_id) {
