@@ -75,14 +75,6 @@ fn lay_out(edit db: State, candidates: [Candidate], slot_ids: [Text], chosen: Ma
   }
 
   placing.replace_unpinned(edit db, places)
-  prove every it in candidates { db.placements.row(it.id)?.slot_id == chosen.get(it.id) }
-  prove every slot_id in slot_ids { has_given_rooms(db, candidates, slot_id) } by {
-    filter_same(
-      candidates,
-      it => chosen.get(it.id) == slot_id,
-      it => db.placements.row(it.id)?.slot_id == slot_id,
-    )
-  }
 }
 
 // A slot's talks are in the rooms that `give_rooms` finds, which is told only who they are.

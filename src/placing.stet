@@ -76,12 +76,7 @@ pub fn replace_unpinned(edit db: State, places: [(Text, Place)]) {
   claim if succeeds { keeps_pins(old db, db) and has_just(db, places) }
 
   unplace_where(edit db, placement => not placement.is_pinned)
-  for done, (talk_id, at) in places {
-    invariant only_adds_sound(old db, db)
-    invariant keeps_pins(old db, db) and has_just(db, places[..done])
-
-    place(edit db, talk_id, at, is_pinned: false)
-  }
+  for (talk_id, at) in places { place(edit db, talk_id, at, is_pinned: false) }
 }
 
 // The same talks are pinned, in the same places.

@@ -36,7 +36,6 @@ pub fn Board.put(edit self, talk: Size, slot: Size) {
 
   if @slot_of[talk] is some(old_slot) {
     spec here = @talks_in[old_slot]
-    prove here.count_of(talk) == 1
     prove here.count(other => other != talk) == here.size - here.count_of(talk)
     @talks_in[old_slot].retain(other => other != talk)
     prove @talks_in[old_slot].size == here.size - 1

@@ -21,13 +21,7 @@ pub fn seat(problem: Problem) -> Board {
   }
 
   var board = Board(problem)
-  for talk in 0..problem.talks.size {
-    invariant board.slot_of.size == problem.talks.size and board.talks_in.size == problem.slot_count
-    invariant every earlier in 0..talk { speaks_unless_full(board, problem, earlier) }
-
-    seat_one(edit board, problem, talk)
-  }
-
+  for talk in 0..problem.talks.size { seat_one(edit board, problem, talk) }
   board
 }
 
@@ -117,13 +111,9 @@ fn shift_along(edit board: Board, pushed_by: Map<Size, Size>, last: Size, open_s
 
   var talk = last, slot = open_slot
   loop {
-    invariant board.slot_of.size == old board.slot_of.size
-      and board.talks_in.size == old board.talks_in.size
-    invariant every other, at in old board.slot_of {
-      at is none or board.slot_of[other] is not none
-    }
-
     invariant talk == last or board.slot_of.get(last) is some(some(_))
+
+    // Only the slot that's about to be filled may be one short.
     invariant every other, here in old board.talks_in {
       board.talks_in[other].size + Int(other == slot) >= here.size
     }

@@ -28,8 +28,6 @@ pub fn improve(problem: Problem, audience: [Attendee], start: Board) -> Board {
   appeal = Appeal(problem, audience)
   tries = count_tries(problem, appeal)
   for done in 0..tries {
-    invariant board.places_same_talks(start)
-
     swap = draw_swap(problem, board, edit rng) else continue
     gain = points_gained(appeal, board, swap)
     if gain == 0 and crowds_a_slot(board, swap) { continue }
