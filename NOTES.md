@@ -3,6 +3,7 @@
 ## Open questions
 - **May an organizer see a talk's points?** The brief hides them only from speakers. But organizers often speak, so here nobody sees them.
 - **How much may the timetable itself give away?** It's made from the wishes, so it can't hide them entirely: two talks that were kept apart may share an audience, and one that has a slot to itself may be popular. An organizer who rebuilds again and again, with talks pinned or with false accounts, could learn more in that way, and from the percentages that a build reports. We trust organizers not to try.
+- **Are 5 lists enough to hide one?** A list counts toward the 5 however few points it has, and so does the organizer's own. So if four lists are nearly empty, the percentages are mostly about the fifth, though they don't say whose it is.
 - **Who is left out when there are too many talks?** The brief doesn't say. Leaving out the least wanted would tell those speakers how popular they were, so points play no part in it.
 - **Can a talk have two speakers?** Here it has one. Co-authors are named, and aren't scheduled.
 
@@ -53,7 +54,7 @@ Building:
 - A talk that's moved by hand is pinned. The one that it displaces gets its old place, unpinned, or is unplaced if it had none.
 - A disabled account's wishes aren't counted. Its talks stay until an organizer withdraws them.
 - Points for a withdrawn talk go back to whoever gave them.
-- Organizers who have never entered a talk see the share of points that a build lost, to a whole percent, if it used at least 5 wish lists. That goes when any talk is moved. All organizers see how many people have begun a list, and not who.
+- Organizers who have never entered a talk see the share of points that a build lost, to a whole percent, if at least 5 of the wish lists that it used name a placed talk. That goes when any talk is moved. All organizers see how many people have begun a list, and not who.
 
 Routes:
 - If two talks in a slot have the same points, the route takes the one that was entered first.
