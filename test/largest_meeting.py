@@ -48,8 +48,10 @@ def wait_for(attempt):
 
 
 def mailed_code(email):
+    # Other requests may log between a mail's lines.
     with open("server.log") as log:
-        return re.findall(f'"{re.escape(email)}": .*\\n.*mail: +(\\S+)\\n', log.read())[0]
+        mail = "".join(line for line in log if " mail: " in line)
+    return re.findall(f'"{re.escape(email)}": .*\\n.*mail: +(\\S+)\\n', mail)[0]
 
 
 def join(number):
