@@ -141,6 +141,22 @@ test "a disabled account's wishes don't count" {
   })
 }
 
+test "disabling someone and rebuilding shows nothing of their list" {
+  play(() => {
+    (Cast { admin, bo, cy, .. }, (di, di_id)) = (four_talks(), invited("di"))
+    rule_out(admin, 0)
+
+    // Primes would be the best talk to run beside Knots, at 09:30, if Di didn't count.
+    for speaker in [copy bo, cy] { wish_for(speaker, "Knots", 1) }
+    for title in ["Knots", "Primes"] { wish_for(di, title, 50) }
+    build_and_publish(admin)
+    with_di = listing(admin)
+    admin.send(Server.people.set_disabled(di_id, true))
+    build_and_publish(admin)
+    expect listing(admin) == with_di and with_di[0].starts_with("Primes 09:00")
+  })
+}
+
 test "a talk is unplaced when its slot is ruled out or removed, or its room is" {
   play(() => {
     Cast { admin, ann, bo, cy } = four_talks()
