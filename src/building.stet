@@ -44,6 +44,18 @@ pub fn rebuild(edit db: State, tx: Tx) {
     }
   }
 
+  // Each talk that isn't pinned gets the slot that the planner chooses from everyone's lists.
+  spec all_slots = slots.ids(old db)
+  spec everyone = audience_for(old db, tx, queue, all_slots)
+  spec planned = planner.plan(problem_for(old db, queue, all_slots), everyone).slot_of
+  claim if succeeds {
+    every talk, it in queue {
+      if it.pin is none and planned.get(talk) is some(some(slot)) {
+        db.placements.row(it.id)?.slot_id == all_slots.get(slot)
+      }
+    }
+  }
+
   // The timetable isn't left empty if there's a room, and a slot that some speaker can make.
   spec has_space = (old db).rooms.size() > 0 and any it in queue {
     any slot_id in slots.ids(old db) { not (old db).is_away(it.speaker_id, slot_id) }

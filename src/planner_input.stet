@@ -93,14 +93,17 @@ fn problem_for(db: State, candidates: [Candidate], slot_ids: [Text]) -> Problem 
   Problem { talks, slot_count: slot_ids.size, room_count: db.rooms.size() }
 }
 
-// An account that has been disabled has no say.
-fn audience_for(db: State, tx: Tx, candidates: [Candidate], slot_ids: [Text]) -> List<Attendee> {
-  // Each of the other lists counts once, if it names any talk.
-  claim result == db.wish_lists.entries().filter_map(((id, stored)) => {
-    if tx.members.get(id)?.disabled != false { return none }
+// Every saved list counts once, if it names any talk. An organizer who could have one left out
+// would learn what's on it, by comparing two builds.
+spec fn whole_audience(db: State, candidates: [Candidate], slot_ids: [Text]) -> [Attendee] {
+  db.wish_lists.entries().filter_map(((id, stored)) => {
     attendee = attendee_for(db, id, try stored.read(private_rows.read_as(id)), candidates, slot_ids)
     if attendee.interests.is_empty() { none } else { some(attendee) }
   })
+}
+
+fn audience_for(db: State, tx: Tx, candidates: [Candidate], slot_ids: [Text]) -> List<Attendee> {
+  claim result == whole_audience(db, candidates, slot_ids)
 
   var audience = List<Attendee>()
   for (id, stored) in db.wish_lists.all().to_list() {
