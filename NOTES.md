@@ -52,7 +52,7 @@ Building:
 - If the talks don't all fit, pinned ones come first, then everyone's first talk before anyone's second, and then the order of entry.
 - A slot's talks fill the rooms in order of subject.
 - A talk that's moved by hand is pinned. The one that it displaces gets its old place, unpinned, or is unplaced if it had none.
-- A disabled account's wishes aren't counted. Its talks stay until an organizer withdraws them.
+- A disabled account's wishes still count, and its talks stay until an organizer withdraws them.
 - Points for a withdrawn talk go back to whoever gave them.
 - Organizers who have never entered a talk see the share of points that a build lost, to a whole percent, if at least 5 of the wish lists that it used name a placed talk. That goes when any talk is moved. All organizers see how many people have begun a list, and not who.
 

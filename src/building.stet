@@ -3,7 +3,7 @@ part laying_out
 part planner_input
 
 import calls
-import server/backend { Staff, Tx }
+import server/backend { Staff }
 import server/private_rows { Private }
 import ../share/limits { min_lists_for_figures }
 import ./placing
@@ -17,17 +17,17 @@ import ./slots
 import ./state { Report, State, WishList }
 
 // Pinned talks stay where they are, and the rest are placed afresh.
-export mutation build(_: Staff, edit db: State, edit tx: Tx) {
+export mutation build(_: Staff, edit db: State) {
   if db.stage is :published {
     fail calls.invalid("Unpublish the timetable before rebuilding it.")
   }
 
   if db.stage is not :planning { fail calls.invalid("Close the wish lists first.") }
-  rebuild(edit db, tx)
+  rebuild(edit db)
 }
 
 // This reads everyone's wish list, so it returns nothing.
-pub fn rebuild(edit db: State, tx: Tx) {
+pub fn rebuild(edit db: State) {
   claim if succeeds { placing.only_adds_sound(old db, db) }
   claim if succeeds { placing.keeps_pins(old db, db) }
 
@@ -46,7 +46,7 @@ pub fn rebuild(edit db: State, tx: Tx) {
 
   // Each talk that isn't pinned gets the slot that the planner chooses from everyone's lists.
   spec all_slots = slots.ids(old db)
-  spec everyone = audience_for(old db, tx, queue, all_slots)
+  spec everyone = audience_for(old db, queue, all_slots)
   spec planned = planner.plan(problem_for(old db, queue, all_slots), everyone).slot_of
   claim if succeeds {
     every talk, it in queue {
@@ -72,7 +72,7 @@ pub fn rebuild(edit db: State, tx: Tx) {
 
   candidates = in_order_of_priority(db)
   slot_ids = slots.ids(db)
-  audience = audience_for(db, tx, candidates, slot_ids)
+  audience = audience_for(db, candidates, slot_ids)
   problem = problem_for(db, candidates, slot_ids)
   plan = planner.plan(problem, audience)
 

@@ -2,8 +2,6 @@ import calls { Seen }
 import random
 import time
 import server/backend
-import server/members
-import server/saved_state
 import server/scenarios { TestClient }
 import ../share/span { Span }
 import ../share/subject { Subject }
@@ -126,21 +124,6 @@ test "rooms go by subject, and not by points or the order of entry" {
   })
 }
 
-test "a disabled account's wishes don't count" {
-  play(() => {
-    (Cast { admin, bo, cy, .. }, (mal, mal_id)) = (four_talks(), invited("mal"))
-    rule_out(admin, 0)
-
-    // Primes is the best talk to run beside Knots, unless Mal counts.
-    for speaker in [copy bo, cy] { wish_for(speaker, "Knots", 1) }
-    for title in ["Knots", "Primes"] { wish_for(mal, title, 50) }
-    is_disabled = each(true, false)
-    admin.send(Server.people.set_disabled(mal_id, is_disabled))
-    build_and_publish(admin)
-    expect listing(bo)[0].starts_with("Primes 09:30") == is_disabled
-  })
-}
-
 test "disabling someone and rebuilding shows nothing of their list" {
   play(() => {
     (Cast { admin, bo, cy, .. }, (di, di_id)) = (four_talks(), invited("di"))
@@ -214,15 +197,16 @@ test "a build is saved whole or not at all, even if the server crashes" {
 }
 
 // A small, crowded meeting, in which some talks are pinned. Returns everyone's id.
-fn drawn_meeting(edit db: State, edit tx: Tx, edit rng: random.Rng) -> List<Text> {
-  people = List.filled_by(8, number => {
-    members.add_account(edit tx, "p{number}@example.com", members.no_password(), state.database).id
-  })
-
+fn drawn_meeting(edit db: State, edit rng: random.Rng) -> List<Text> {
+  people = List.filled_by(8, number => Text("person{number}"))
   for room in 0..1 + rng.below(3) { db.rooms.insert("room{room}", "Room {room}") }
   for slot in 0..1 + rng.below(4) {
     starts = (12 - slot) * 60  // so that their ids aren't in order of time
-    db.slots.insert("slot{slot}", Span { day: time.date(tx.now), starts, ends: starts + 30 })
+    db.slots.insert("slot{slot}", Span {
+      day: time.date(Moment.epoch()),
+      starts,
+      ends: starts + 30,
+    })
   }
 
   for talk in 0..rng.below(10) {
@@ -258,12 +242,12 @@ fn give_drawn_points(edit db: State, people: [Text], edit rng: random.Rng) {
 }
 
 test "a build leaves a talk out only if no free place would do, whatever the points" (seed: u32) {
-  var rng = random.new(seed), db = State {}, tx = saved_state.fake_tx("olga", Moment.epoch())
-  people = drawn_meeting(edit db, edit tx, edit rng)
+  var rng = random.new(seed), db = State {}
+  people = drawn_meeting(edit db, edit rng)
   var unwished = copy db
-  rebuild(edit unwished, tx)
+  rebuild(edit unwished)
   give_drawn_points(edit db, people, edit rng)
-  rebuild(edit db, tx)
+  rebuild(edit db)
   expect db.placements.all().keys() == unwished.placements.all().keys()
 
   for talk_id in db.talks.all().keys().filter(id => not db.placements.has(id)) {
@@ -277,10 +261,10 @@ test "a build leaves a talk out only if no free place would do, whatever the poi
 
 // The planner and the routes share no code, so this checks all that the build counts.
 test "a build's figures are what people's routes add up to" (seed: u32) {
-  var rng = random.new(seed), db = State {}, tx = saved_state.fake_tx("olga", Moment.epoch())
-  people = drawn_meeting(edit db, edit tx, edit rng)
+  var rng = random.new(seed), db = State {}
+  people = drawn_meeting(edit db, edit rng)
   give_drawn_points(edit db, people, edit rng)
-  rebuild(edit db, tx)
+  rebuild(edit db)
 
   var lists = 0, heard = 0, missed = 0
   for id in people {

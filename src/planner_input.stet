@@ -102,12 +102,11 @@ spec fn whole_audience(db: State, candidates: [Candidate], slot_ids: [Text]) -> 
   })
 }
 
-fn audience_for(db: State, tx: Tx, candidates: [Candidate], slot_ids: [Text]) -> List<Attendee> {
+fn audience_for(db: State, candidates: [Candidate], slot_ids: [Text]) -> List<Attendee> {
   claim result == whole_audience(db, candidates, slot_ids)
 
   var audience = List<Attendee>()
   for (id, stored) in db.wish_lists.all().to_list() {
-    if tx.members.get(id)?.disabled != false { continue }
     list = stored.read(private_rows.read_as(id)) else panic("a list is kept under its owner's id")
     attendee = attendee_for(db, id, list, candidates, slot_ids)
     if not attendee.interests.is_empty() { audience.push(attendee) }

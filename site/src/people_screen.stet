@@ -29,7 +29,7 @@ view PeopleScreen() at "/organize/people" in OrganizerLayout {
   <title>"People"</title>
   <hgroup>
     <h1>"People"</h1>
-    <p>"Anyone can join at this site's address. A disabled account's wishes aren't counted."</p>
+    <p>"Anyone can join at this site's address. A disabled account's talks and wishes stay."</p>
   </hgroup>
   <DataTable table={@table} label="People">
     view cell(row, field) {
