@@ -10,6 +10,7 @@ import ./building { Cast, build_and_publish, four_talks }
 import ./itinerary { fixed_four }
 import ./main { play }
 import ./organizing { go_to }
+import ./people { invited }
 import ./talks { find_talk }
 import ./wishes { wish_for }
 import ./reset
@@ -79,6 +80,26 @@ test "an organizer who speaks can't tell how many points were lost" {
 
     build_and_publish(admin)
     try_hard_writes([copy admin, ann], admin)
+  })
+}
+
+// Ann can't make the slot that Waves has to be in, so whatever she gives it is lost.
+test "an organizer who doesn't speak can't tell what a speaker gave a talk" {
+  set_time_limit(10m)
+  two_worlds.run(play, worlds => {
+    (Cast { admin, ann, .. }, (olga, _)) = (fixed_four(), invited("olga", :organizer))
+    for name in ["di", "ed", "flo", "gus"] { wish_for(joined(name), "Waves", 25) }
+    waves = find_talk(ann, "Waves").id
+    _ = worlds.secretly_either(
+      owner: ann,
+      outsiders: [copy olga],
+      () => ann.post_call(Server.wishes.give(waves, 100)),
+      () => ann.post_call(Server.wishes.give(waves, 25)),
+    )
+
+    build_and_publish(olga)
+    _ = olga.send(Server.drafts.current())
+    try_hard_writes([olga], admin)
   })
 }
 
