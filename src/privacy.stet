@@ -113,8 +113,7 @@ pub type StaffQuery =
   | all_rooms
   | all_slots
 
-// An organizer learns just two things: how many people have begun a list, and the figures from a
-// build, unless they're a speaker.
+// An organizer learns just how many people have begun a list.
 pub fn points_change_no_staff_query(
   db: State,
   secrets: State,
@@ -122,10 +121,6 @@ pub fn points_change_no_staff_query(
   query: StaffQuery,
 ) -> ProofOnly<Bool> fails nothing {
   proved require if query is :turnout { secrets.wish_lists.size() == db.wish_lists.size() }
-  proved require if query is :draft and not db.speakers.has(staff.id) {
-    identical(secrets.report, db.report)
-  }
-
   claim result
 
   other = with_secrets_of(db, secrets)
