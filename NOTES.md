@@ -2,8 +2,9 @@
 
 ## Open questions
 - **May an organizer see a talk's points?** The brief hides them only from speakers. But organizers often speak, so here nobody sees them.
-- **How much may the timetable itself give away?** It's made from the wishes, so it can't hide them entirely: two talks that were kept apart may share an audience, and one that has a slot to itself may be popular. An organizer who rebuilds again and again, with talks pinned or with false accounts, could learn more in that way, and from the percentages that a build reports. We trust organizers not to try.
-- **Are 5 lists enough to hide one?** A list counts toward the 5 however few points it has, and so does the organizer's own. So if four lists are nearly empty, the percentages are mostly about the fifth, though they don't say whose it is.
+- **May an organizer see how many points a build lost?** Here they don't. They choose which talks are placed and where, so even a rounded total can be made to show one talk's points, or what one speaker gave it.
+- **Should a disabled account's wishes count?** Here they do, so a false account's points can't be discarded. Otherwise an organizer could disable someone, rebuild, and read their list from what moves.
+- **How much may the timetable itself give away?** It's made from the wishes, so it can't hide them entirely: two talks that were kept apart may share an audience, and one that has a slot to itself may be popular. An organizer who rebuilds again and again, with talks pinned or with false accounts, could learn more in that way.
 - **Who is left out when there are too many talks?** The brief doesn't say. Leaving out the least wanted would tell those speakers how popular they were, so points play no part in it.
 - **Can a talk have two speakers?** Here it has one. Co-authors are named, and aren't scheduled.
 
@@ -20,7 +21,8 @@ Privacy:
 - Nobody but its owner can see or change a wish list, not even an organizer or an admin.
 - Nobody is shown the points that a talk drew.
 - Points never decide whether a talk is placed. They only choose its slot, and rooms are given out without looking at them.
-- Someone who has ever entered a talk is shown no figure that comes from other people's points, even if they're an organizer.
+- Nobody is shown a figure that comes from other people's points, not even an organizer.
+- A build goes by every saved list, so an organizer can't leave one out and compare.
 
 The timetable:
 - Every talk appears exactly once, or is listed as unplaced.
@@ -54,7 +56,7 @@ Building:
 - A talk that's moved by hand is pinned. The one that it displaces gets its old place, unpinned, or is unplaced if it had none.
 - A disabled account's wishes still count, and its talks stay until an organizer withdraws them.
 - Points for a withdrawn talk go back to whoever gave them.
-- Organizers who have never entered a talk see the share of points that a build lost, to a whole percent, if at least 5 of the wish lists that it used name a placed talk. That goes when any talk is moved. All organizers see how many people have begun a list, and not who.
+- Organizers see how many people have begun a list, and not who.
 
 Routes:
 - If two talks in a slot have the same points, the route takes the one that was entered first.

@@ -5,6 +5,3 @@ pub const max_talks_each = 3
 
 // What each attendee has to spread over the talks.
 pub const point_budget = 100
-
-// A total over fewer wish lists than this would say too much about each of them.
-pub const min_lists_for_figures = 5

@@ -131,7 +131,6 @@ h2 { font-family: var(--font-heading); font-size: 1.4rem }
 .subject-6 { --tile: var(--tint-6); --tile-ink: var(--ink-6) }
 .whereabouts { display: flex; align-items: center; gap: 0.35rem; color: var(--primary-text); font-weight: 500 }
 .talk-dialog { width: 36rem; overflow-wrap: anywhere }
-.stats .no-figures { color: var(--muted-foreground); font-size: 1rem; font-weight: 400; letter-spacing: 0 }
 
 /* Moving a talk */
 .board .tile:disabled { opacity: 1 }

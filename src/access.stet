@@ -1,10 +1,10 @@
 // Who may see and do what. Queries and mutations get their rows from these functions, and don't
 // test the user themselves. An export that's only for organizers takes `Staff` instead.
 import calls
-import server/backend { Staff, User }
+import server/backend { User }
 import server/private_rows
 import ./roles { Role }
-import ./state { Report, Speaker, State, Talk, WishList }
+import ./state { Speaker, State, Talk, WishList }
 
 pub fn is_organizer(user: User) -> Bool { user.role >= Role.organizer.rank() }
 
@@ -49,11 +49,3 @@ pub spec fn saved_points(db: State, user_id: Str, talk_id: Str) -> state.Points?
 
 // Organizers can see it sooner, as a draft.
 pub fn may_see_timetable(db: State) -> Bool { db.stage is :published }
-
-// A speaker could work out their own talk's points from how the figures move when it does.
-pub fn report(db: State, staff: Staff) -> Report? {
-  claim if db.speakers.has(staff.id) { result is none }
-
-  if db.speakers.has(staff.id) { return none }
-  db.report?.read(private_rows.read_as(state.report_owner))
-}

@@ -20,7 +20,6 @@ export query choices(_: Staff, db: State, talk_id: Text) -> List<Choice> {
 
   // allow(lost-edit): The trials need nobody's points, and privacy.stet's proof needs them gone.
   bare.wish_lists = store.Table()
-  bare.report = none
   try_every_place(bare, talk_id)
 }
 

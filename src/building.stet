@@ -1,20 +1,20 @@
-// Builds the timetable, and reports how that went.
+// Builds the timetable. It reports no total or count of the wishes, since an organizer chooses
+// which talks are placed and where, and so could make any such figure be about one talk or one
+// person.
 part laying_out
 part planner_input
 
 import calls
 import server/backend { Staff }
-import server/private_rows { Private }
-import ../share/limits { min_lists_for_figures }
+import server/private_rows
 import ./placing
 import ./placing { Place }
 import ./planner/board { Problem, Request }
 import ./planner/clashes { Attendee, Interest }
 import ./planner/planner
-import ./planner/planner { Plan }
 import ./planner/seating
 import ./slots
-import ./state { Report, State, WishList }
+import ./state { State, WishList }
 
 // Pinned talks stay where they are, and the rest are placed afresh.
 export mutation build(_: Staff, edit db: State) {
@@ -47,7 +47,7 @@ pub fn rebuild(edit db: State) {
   // Each talk that isn't pinned gets the slot that the planner chooses from everyone's lists.
   spec all_slots = slots.ids(old db)
   spec everyone = audience_for(old db, queue, all_slots)
-  spec planned = planner.plan(problem_for(old db, queue, all_slots), everyone).slot_of
+  spec planned = planner.plan(problem_for(old db, queue, all_slots), everyone)
   claim if succeeds {
     every talk, it in queue {
       if it.pin is none and planned.get(talk) is some(some(slot)) {
@@ -74,7 +74,7 @@ pub fn rebuild(edit db: State) {
   slot_ids = slots.ids(db)
   audience = audience_for(db, candidates, slot_ids)
   problem = problem_for(db, candidates, slot_ids)
-  plan = planner.plan(problem, audience)
+  slot_of = planner.plan(problem, audience)
 
   // Where there's space, `seat` places some talk.
   prove every talk, it in candidates {
@@ -87,32 +87,5 @@ pub fn rebuild(edit db: State) {
     prove problem.talks[talk].may_use.get(slot) == true
   }
 
-  lay_out(edit db, candidates, slot_ids, slots_by_talk(candidates, slot_ids, plan.slot_of))
-  db.report = report_on(plan, audience).map(report => Private(state.report_owner, report))
+  lay_out(edit db, candidates, slot_ids, slots_by_talk(candidates, slot_ids, slot_of))
 }
-
-fn report_on(plan: Plan, audience: [Attendee]) -> Report? {
-  // A list that has only unplaced talks adds nothing to the totals, so it hides nobody else's. The
-  // 5 is written out, so that the limit can't be lowered unnoticed.
-  spec lists_used = audience.count(attendee => has_placed_wish(attendee, plan))
-  claim (result is none) == (lists_used < 5)
-  claim if result is some(report) { report.list_count == lists_used }
-
-  list_count = audience.count(attendee => clashes.points_at_stake([attendee], plan.slot_of) > 0)
-  if list_count < min_lists_for_figures { return none }
-  Report {
-    list_count,
-    percent_lost_before_swaps: percent(plan.lost_before_swaps, plan.at_stake),
-    percent_lost: percent(plan.lost, plan.at_stake),
-  }
-}
-
-spec fn has_placed_wish(attendee: Attendee, plan: Plan) -> Bool {
-  any wish in attendee.interests {
-    wish.points > 0 and plan.slot_of.get(wish.talk) is some(some(_))
-  }
-}
-
-fn percent(part: Int, whole: Int) -> Int { (100 * part + whole / 2) / whole }
-
-expect percent(1, 3) == 33 and percent(2, 3) == 67

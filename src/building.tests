@@ -260,26 +260,25 @@ test "a build leaves a talk out only if no free place would do, whatever the poi
 }
 
 // The planner and the routes share no code, so this checks all that the build counts.
-test "a build's figures are what people's routes add up to" (seed: u32) {
+test "the points that a build counts are what people's routes add up to" (seed: u32) {
   var rng = random.new(seed), db = State {}
   people = drawn_meeting(edit db, edit rng)
   give_drawn_points(edit db, people, edit rng)
   rebuild(edit db)
 
-  var lists = 0, heard = 0, missed = 0
+  var heard = 0, missed = 0
   for id in people {
     route = itinerary.mine(backend.fake_user(id), db) else panic("it's published")
-    hears = route.stops.sum(stop => stop.going_to?.points else 0)
-    misses = route.stops.sum(stop => stop.others.sum(offer => offer.points))
-    if hears + misses > 0 { lists += 1 }
-    heard += hears
-    missed += misses
+    heard += route.stops.sum(stop => stop.going_to?.points else 0)
+    missed += route.stops.sum(stop => stop.others.sum(offer => offer.points))
   }
 
-  report = db.report?.read(private_rows.read_as(state.report_owner))
-  expect (report is none) == (lists < 5)
-  if report is some(figures) {
-    expect figures.list_count == lists
-    expect F64(figures.percent_lost) == (F64(100 * missed) / F64(heard + missed)).round()
-  }
+  (candidates, slot_ids) = (in_order_of_priority(db), slots.ids(db))
+  audience = audience_for(db, candidates, slot_ids)
+  slot_of = candidates.map(it => {
+    Size.of(try slot_ids.find_where(id => db.placements.get(it.id)?.slot_id == id))
+  })
+
+  expect clashes.points_lost(audience, slot_of) == missed
+  expect clashes.points_at_stake(audience, slot_of) == heard + missed
 }

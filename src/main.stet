@@ -19,10 +19,9 @@ import ./privacy  // so that its proofs are checked
 import ./routes
 import ./state { database }
 
-// Only these functions can look inside a wish list, or at the figures from a build.
+// Only these functions can look inside a wish list.
 claim never uses private_rows.read_as except [
   access.own_wishes,
-  access.report,
   building.rebuild,
   state.State.rules,
 ]

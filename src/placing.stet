@@ -38,13 +38,9 @@ pub fn place(edit db: State, talk_id: Str, at: Place, is_pinned: Bool) {
   }
 
   db.placements.insert(talk_id, Placement { speaker_id, slot_id, room_id, is_pinned })
-  db.report = none
 }
 
-pub fn unplace(edit db: State, talk_id: Str) {
-  if db.placements.has(talk_id) { db.report = none }
-  db.placements.remove(talk_id)
-}
+pub fn unplace(edit db: State, talk_id: Str) { db.placements.remove(talk_id) }
 
 pub fn unplace_where(edit db: State, is_affected: fn(Placement) -> Bool) {
   claim every id: Text {
@@ -61,7 +57,6 @@ pub fn unplace_where(edit db: State, is_affected: fn(Placement) -> Bool) {
 
   affected =
     db.placements.all().keys().filter(id => db.placements.get(id) is some(at) and is_affected(at))
-  if not affected.is_empty() { db.report = none }
   remove_each(edit db.placements, affected)
 }
 

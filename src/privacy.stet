@@ -41,17 +41,16 @@ fn is_same<T, E>(one: State, other: State, ask: fn(State) -> T fails E) -> Proof
   proof_only(identical(first, second))
 }
 
-// Returns `db`, but with the wish lists and the figures that are in `secrets`.
+// Returns `db`, but with the wish lists that are in `secrets`.
 fn with_secrets_of(db: State, secrets: State) -> State {
   var other = copy db
   other.wish_lists = copy secrets.wish_lists
-  other.report = secrets.report
   other
 }
 
 pub type MemberQuery = my_name | my_times | my_route | my_wishes | overview | all_talks | published
 
-// Everyone else's wish list could be anything, or missing, and so could the figures from a build.
+// Everyone else's wish list could be anything, or missing.
 pub fn points_change_no_member_query(
   db: State,
   secrets: State,

@@ -4,8 +4,8 @@ part of privacy
 
 pub data Worlds { db: State, secrets: State, tx: Tx }
 
-// Whatever other people's lists and the figures are, a change gets the same reply, and saves the
-// same things. So it can't copy a secret to somewhere that's shown.
+// Whatever other people's lists are, a change gets the same reply, and saves the same things. So it
+// can't copy a secret to somewhere that's shown.
 fn Worlds.agree<T, E>(
   self,
   caller_id: Str,
@@ -24,7 +24,6 @@ fn Worlds.agree<T, E>(
       identical(first, second)
         and identical(but_for_secrets, other)
         and identical(one.wish_lists.row(caller_id), other.wish_lists.row(caller_id))
-        and (one.report is none or identical(one.report, @db.report))
     }
   )
 }

@@ -10,8 +10,7 @@ pub State is saved_state.Stored {
   // Who may change what, and when.
   fn rules(before: State, after: State, edit tx: saved_state.Tx) {
     // A new table won't compile until it's listed here.
-    State { meeting, stage, names, rooms, slots, talks, speakers, wish_lists, placements, report } =
-      after
+    State { meeting, stage, names, rooms, slots, talks, speakers, wish_lists, placements } = after
     is_organizer = tx.role >= Role.organizer.rank()
 
     only_own_name = names.all_changes(before.names, (member_id, _, _) => member_id == tx.user_id)
@@ -19,7 +18,6 @@ pub State is saved_state.Stored {
 
     same_setup = meeting == before.meeting
       and stage == before.stage
-      and (report == before.report or report is none)
       and rooms.all_changes(before.rooms, (_, _, _) => false)
       and slots.all_changes(before.slots, (_, _, _) => false)
     kept_setup =
@@ -111,7 +109,7 @@ pub State is saved_state.Stored {
       if before.has_real_places() { after.has_real_places() }
     }
 
-    // The figures from a build are hidden from whoever is recorded as a speaker.
+    // Only someone who's recorded as a speaker can rule out a time.
     are_recorded = speakers_are_recorded(before, after)
     kept_recorded = checks.keeps_rule("every talk's speaker is recorded", are_recorded)
     proved require kept_recorded

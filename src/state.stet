@@ -65,11 +65,6 @@ pub data WishList { points: Map<Text, Points> = Map() } where points.values().su
 // Where a talk is given. One that's pinned stays there when the timetable is rebuilt.
 pub data Placement { speaker_id: Text, slot_id: Text, room_id: Text, is_pinned: Bool = false }
 
-// How a build went. It's rounded, and has nothing about any one talk or person.
-pub data Report { list_count: Int, percent_lost_before_swaps: Int, percent_lost: Int }
-
-pub const report_owner = "organizers"
-
 pub type State {
   pub meeting: Meeting = Meeting {},
   pub stage: Stage = :preparing,
@@ -87,12 +82,9 @@ pub type State {
 
   // By talk id, so a talk can't be placed twice. One that has no row here is unplaced.
   pub placements: store.Table<Text, Placement> = store.Table(),
-
-  // It's dropped as soon as the placements differ from those that it's about.
-  pub report: Private<Report>? = none,
 }
 
-pub State is store.Tables
+pub State is store.Tables { removed = ["report"] }
 
 pub const database = saved_state.Database<State>.new()
 

@@ -53,9 +53,6 @@ test "only an organizer can set up the meeting" {
   expect broken_by("ann", db => db.slots.put("noon", hour_from(12 * 60))) == rule
   expect broken_by("ann", db => { db.stage = :published }) == rule
   expect broken_by("ann", db => { db.meeting.venue = "Elsewhere" }) == rule
-
-  report = Report { list_count: 5, percent_lost_before_swaps: 9, percent_lost: 0 }
-  expect broken_by("ann", db => { db.report = Private(report_owner, report) }) == rule
 }
 
 test "no two slots overlap" {

@@ -85,8 +85,24 @@ def enter_talks(speakers, slot_ids, chance):
 
 def give_points(speaker, number, talk_ids):
     others = [id for i, id in enumerate(talk_ids) if i % SPEAKERS != number]
-    for talk_id in random.Random(number).sample(others, 25):
+    wished = random.Random(number).sample(others, 25)
+    for talk_id in wished:
         speaker.call("wishes/give", talk_id=talk_id, points=4)
+    return wished
+
+
+def build(admin):
+    """Returns each talk's slot, by the talk's id."""
+    admin.timed("building/build")
+    return {it["talk_id"]: it["slot_id"] for it in admin.call("organizing/progress")["placed"]}
+
+
+def wishes_lost(slot_of, talk_ids, wish_lists, away):
+    lost = 0
+    for number, wished in enumerate(wish_lists):
+        busy = {slot_of[id] for id in talk_ids[number::SPEAKERS]} | set(away[f"Speaker {number}"])
+        lost += len(wished) - len({slot_of[id] for id in wished} - busy)
+    return lost
 
 
 def check(entries, away):
@@ -107,13 +123,16 @@ def run_meeting(pool):
     away = enter_talks(speakers, [slot["id"] for slot in admin.call("slots/list")], random.Random(1))
     admin.move_on()
     talk_ids = [talk["id"] for talk in admin.timed("talks/list")]
-    list(pool.map(lambda n: give_points(speakers[n], n, talk_ids), range(SPEAKERS)))
+    admin.move_on()
+    unswapped = build(admin)  # With no wishes yet, this is the first seating.
+    admin.call("organizing/go_back", seen=admin.call("organizing/progress"))
+    wish_lists = list(pool.map(lambda n: give_points(speakers[n], n, talk_ids), range(SPEAKERS)))
     admin.move_on()
 
-    admin.timed("building/build")
-    figures = admin.timed("drafts/current")["figures"]
-    print(figures)
-    assert figures["list_count"] == SPEAKERS and figures["lost"] < figures["lost_before_swaps"] / 2
+    before, after = (wishes_lost(it, talk_ids, wish_lists, away) for it in (unswapped, build(admin)))
+    print(f"{before} wishes are lost before swapping, and {after} after")
+    assert after < before / 2
+    check(admin.timed("drafts/current")["timetable"]["entries"], away)
     assert len(admin.timed("arranging/choices", talk_id=talk_ids[0])) == ROOMS * SLOTS
     admin.move_on()
     check(speakers[0].timed("timetable/published")["entries"], away)

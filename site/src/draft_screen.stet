@@ -3,7 +3,6 @@ import calls
 import icons { Icon }
 import widgets/dialog
 import widgets/toasts
-import ../../share/limits { min_lists_for_figures }
 import ../../share/stage { Stage }
 import ../../src/building
 import ../../src/drafts { Draft }
@@ -67,21 +66,5 @@ view Summary(draft: Draft) {
 
   <dl class="stats">
     <div><dt>"Talks placed"</dt><dd>"{@placed_count} of {@entries.size}"</dd></div>
-    if draft.figures is some(figures) {
-      <div><dt>"Points lost before swapping"</dt><dd>"{figures.lost_before_swaps}%"</dd></div>
-      <div><dt>"Points lost now"</dt><dd>"{figures.lost}%"</dd></div>
-      <div><dt>"Wish lists counted"</dt><dd>"{figures.list_count}"</dd></div>
-    } else {
-      <div>
-        <dt>"Points lost to clashes"</dt>
-        <dd class="no-figures">
-          if draft.is_speaker {
-            "Hidden from you, since you've entered a talk."
-          } else {
-            "Shown after a build from {min_lists_for_figures} or more wish lists, until a talk is moved."
-          }
-        </dd>
-      </div>
-    }
   </dl>
 }

@@ -1,7 +1,7 @@
 import random
 import ./board { Request }
-import ./clashes { drawn_audience, fan_of }
-import ./seating { drawn_problem, is_valid }
+import ./clashes { drawn_audience, fan_of, points_at_stake, points_lost }
+import ./seating { drawn_problem, is_valid, seat }
 
 // Each talk has its own speaker, who can make any slot.
 fn open_problem(talk_count: Size, slot_count: Size, room_count: Size) -> Problem {
@@ -13,32 +13,38 @@ fn open_problem(talk_count: Size, slot_count: Size, room_count: Size) -> Problem
   Problem { talks, slot_count, room_count }
 }
 
-test "a plan keeps the rules, and its figures are right" (seed: u32) {
+// The points that are lost before swapping, and after.
+fn losses(problem: Problem, audience: [Attendee]) -> (Int, Int) {
+  (points_lost(audience, seat(problem).slot_of), points_lost(audience, plan(problem, audience)))
+}
+
+test "a plan keeps the rules, and loses no more than the first seating" (seed: u32) {
   var rng = random.new(seed)
   problem = drawn_problem(edit rng)
   audience = drawn_audience(problem, edit rng)
   planned = plan(problem, audience)
-  expect is_valid(problem, planned.slot_of)
-  expect planned.lost == clashes.points_lost(audience, planned.slot_of)
-  expect 0 <= planned.lost <= planned.lost_before_swaps <= planned.at_stake
+  expect is_valid(problem, planned)
+  (before, after) = losses(problem, audience)
+  expect 0 <= after <= before <= points_at_stake(audience, planned)
 }
 
 test "four audiences who each want six talks all hear every one" {
   var rng = random.new(each(1, 2, 3)), talks = List.filled_by(24, talk => Size(talk))
   rng.shuffle(edit talks)
   audience = talks.chunks(6).map(track => fan_of(track.map(talk => (talk, Size(16)))))
-  planned = plan(open_problem(24, slot_count: 6, room_count: 4), audience)
-  expect planned.lost_before_swaps > 0 and planned.lost == 0
+  (before, after) = losses(open_problem(24, slot_count: 6, room_count: 4), audience)
+  expect before > 0 and after == 0
 }
 
 test "when one clash can't be avoided, it's the cheapest" {
   audience = [fan_of([(0, 50), (2, 30), (1, 20)]), fan_of([(1, 60), (2, 40)])]
-  planned = plan(open_problem(3, slot_count: 2, room_count: 2), audience)
-  expect planned.lost_before_swaps == 30 and planned.lost == 20
-  expect planned.slot_of[0] == planned.slot_of[1]
+  problem = open_problem(3, slot_count: 2, room_count: 2)
+  expect losses(problem, audience) == (30, 20)
+  planned = plan(problem, audience)
+  expect planned[0] == planned[1]
 }
 
 test "the last talk is left out, even if it's the only one that anyone wants" {
   planned = plan(open_problem(3, slot_count: 1, room_count: 2), [fan_of([(2, 100)])])
-  expect planned.slot_of == [0, 0, none]
+  expect planned == [0, 0, none]
 }
