@@ -114,3 +114,16 @@ test "a route is downloaded as a calendar, with just the talks that it goes to" 
       ]
   })
 }
+
+test "a printed route leaves out the points" with test_tabs {
+  play(() => {
+    (Cast { admin, .. }, di) = (fixed_four(), joined("di"))
+    for (title, points) in [("Primes", 21), ("Graphs", 46)] { wish_for(di, title, points) }
+    build_and_publish(admin)
+    tab = di.open_tab("/route")
+    tab.set_printing(true)
+    printed = tab.screen()
+    expect printed.contains("Graphs") and printed.contains("Clashes with Primes in Hall")
+    for points in ["21", "46", "67"] { expect not printed.contains(points) }
+  })
+}
