@@ -1,6 +1,7 @@
 // Each of these plays a scene twice, changing only a secret. The outsiders then call every query
 // and mutation, and the test fails if any reply differs.
 import calls { Seen }
+import test_tabs
 import server/scenarios { TestClient, anonymous, checkpoint }
 import server/two_worlds
 import ./account { joined, mailed_code }
@@ -123,4 +124,36 @@ test "attendees can't tell when a speaker is away, or what's in the draft" {
     try_hard_writes([bo, anonymous()], admin)
     go_to(admin, :planning)
   })
+}
+
+// Ann speaks and then is away, and Di has a clash, so between them they have every kind of stop
+// that shows points.
+test "no screen that offers to print shows how many points its reader gave" with test_tabs {
+  set_time_limit(5m)
+  play(() => {
+    (Cast { admin, ann, .. }, di) = (fixed_four(), joined("di"))
+    build_and_publish(admin)
+    for reader in [ann, di] {
+      printed = printouts(reader, [("Graphs", 46), ("Waves", 21), ("Knots", 7)])
+      expect not printed.is_empty()
+      expect printed == printouts(reader, [("Graphs", 3), ("Waves", 2), ("Knots", 1)])
+    }
+  })
+}
+
+// Gives these points, and prints each screen in the menu that has a button for that.
+fn printouts(reader: TestClient, given: [(Str, Int)]) -> List<Text> {
+  for (title, points) in given { wish_for(reader, title, points) }
+  tab = reader.open_tab("/")
+  var printed = List<Text>()
+  for link in tab.texts(test_tabs.css("nav[aria-label=Main] a")) {
+    tab.click(link)
+    if not tab.is_visible("Print") { continue }
+    tab.set_printing(true)
+    printed.push(tab.screen())
+    tab.set_printing(false)
+  }
+
+  tab.close()
+  printed
 }
