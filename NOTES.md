@@ -60,3 +60,4 @@ Building:
 
 Routes:
 - If two talks in a slot have the same points, the route takes the one that was entered first.
+- A printed route or timetable, and the calendar file, leave out the reader's points.

@@ -66,7 +66,7 @@ view Totals(route: Route) {
       <div>
         <dt>"Wishes you'll hear"</dt><dd>"{@heard.size} of {@heard.size + @missed.size}"</dd>
       </div>
-      <div><dt>"Points kept"</dt><dd>"{@kept} of {@given}"</dd></div>
+      <div class="own-points"><dt>"Points kept"</dt><dd>"{@kept} of {@given}"</dd></div>
     </dl>
   }
 }
@@ -120,24 +120,22 @@ view StopRow(stop: Stop, is_now: Bool) {
       <div class="card stop subject-{offer.talk.details.subject.hue}">
         <p class="row">
           <span class="whereabouts"><Icon name={icons.map_pin}/>{offer.room}</span>
-          <span class="badge end reason" class.primary={offer.talk.is_mine}>
-            if offer.talk.is_mine {
-              "You're speaking"
-            } else {
-              {offer.points.with_noun("point", "points")}
-            }
-          </span>
+          if offer.talk.is_mine {
+            <span class="badge end reason primary">"You're speaking"</span>
+          } else {
+            <span class="badge end reason own-points">{points_text(offer)}</span>
+          }
         </p>
         <TalkSummary talk={offer.talk}/>
         for missed in clashing(stop) key missed.talk.id {
-          <p class="clash">"Clashes with {describe(missed)}"</p>
+          <p class="clash">"Clashes with " <Missed offer={missed}/></p>
         }
       </div>
     } else if stop.is_away {
       <div class="stop">
         <p>"You can't make this slot."</p>
         for missed in clashing(stop) key missed.talk.id {
-          <p class="clash">"You'll miss {describe(missed)}"</p>
+          <p class="clash">"You'll miss " <Missed offer={missed}/></p>
         }
       </div>
     } else {
@@ -153,6 +151,9 @@ view StopRow(stop: Stop, is_now: Bool) {
   </li>
 }
 
-fn describe(offer: Offer) -> Text {
-  "{offer.talk.details.title} in {offer.room} ({offer.points.with_noun("point", "points")})"
+view Missed(offer: Offer) {
+  "{offer.talk.details.title} in {offer.room}"
+  <span class="own-points">" ({points_text(offer)})"</span>
 }
+
+fn points_text(offer: Offer) -> Text { offer.points.with_noun("point", "points") }
