@@ -23,6 +23,7 @@ fn Worlds.agree<T, E>(
     if identical(@secrets.wish_lists.row(caller_id), @db.wish_lists.row(caller_id)) {
       identical(first, second)
         and identical(but_for_secrets, other)
+        and identical(one_tx, other_tx)
         and identical(one.wish_lists.row(caller_id), other.wish_lists.row(caller_id))
     }
   )
