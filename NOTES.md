@@ -1,11 +1,13 @@
 # Notes
 
 ## Open questions
+- **Decide before release: which matters more, a speaker's route or the privacy of their list?** A build keeps the talks that a speaker wants away from their own talk and their ruled-out slots. So an organizer who pins the other talks and rebuilds can tell, a talk at a time, which ones a speaker wished for. In a trial, 7 builds named all 4 of one speaker's talks. The alternative is to give the planner lists with no owners, and then speakers would lose the wishes that happen to fall while they speak or are away. Until then, the first screen's promise that organizers can't see a list relies on their not trying this.
 - **May an organizer see a talk's points?** The brief hides them only from speakers. But organizers often speak, so here nobody sees them.
 - **May an organizer see how many points a build lost?** Here they don't. They choose which talks are placed and where, so even a rounded total can be made to show one talk's points, or what one speaker gave it.
 - **Should a disabled account's wishes count?** Here they do, so a false account's points can't be discarded. Otherwise an organizer could disable someone, rebuild, and read their list from what moves.
-- **How much may the timetable itself give away?** It's made from the wishes, so it can't hide them entirely: two talks that were kept apart may share an audience, and one that has a slot to itself may be popular. An organizer who rebuilds again and again, with talks pinned or with false accounts, could learn more in that way.
+- **How much may the timetable itself give away?** It's made from the wishes, so it can't hide them entirely: two talks that were kept apart may share an audience, and one that has a slot to itself may be popular. An organizer who rebuilds again and again, with talks pinned or with false accounts, could learn more in that way. So could one who builds just before and after a known person fills in their list.
 - **Who is left out when there are too many talks?** The brief doesn't say. Leaving out the least wanted would tell those speakers how popular they were, so points play no part in it.
+- **Should a pinned talk count as its speaker's first?** Here it doesn't. So in a full meeting, if an organizer puts Ann's second talk in place of her first and rebuilds, she gets both, and a later speaker loses their only one. The alternative is to put her other talks after everyone's first.
 - **Can a talk have two speakers?** Here it has one. Co-authors are named, and aren't scheduled.
 
 ## Rules that always hold

@@ -10,7 +10,7 @@ pub data Attendee {
 }
 
 // The points that were given to placed talks. Those for an unplaced talk count nowhere, since no
-// clash is to blame for them, and a figure that had them would show how popular it was.
+// clash is to blame for them.
 pub fn points_at_stake(audience: [Attendee], slot_of: [Size?]) -> Int {
   audience.sum(attendee => {
     attendee.interests.sum(it => if slot_of[it.talk] is none { 0 } else { it.points })
