@@ -9,6 +9,7 @@ import ./organizing { go_to, open_meeting }
 import ./talks { enter_talk, find_talk }
 import ./timetable { grid_titles }
 import ./wishes { wish_for }
+import ./rooms
 
 with scenarios
 
@@ -29,6 +30,13 @@ fn choices_for(admin: TestClient, title: Str) -> List<Choice> {
 }
 
 fn moving(choice: Choice) -> calls.ExportCall<()> { Server.arranging.move(Seen.of(choice.move)) }
+
+// Closes the wish lists, and pins a talk in the first room of the slot at this position in time.
+pub fn pin(admin: TestClient, title: Str, slot: Int) {
+  go_to(admin, :planning)
+  room_count = admin.send(Server.rooms.list()).size
+  admin.send(moving(choices_for(admin, title)[slot * room_count]))
+}
 
 test "an organizer swaps, unplaces and places talks, and is shown why some places won't do"
     with test_tabs {

@@ -7,6 +7,7 @@ import ../share/span { Span }
 import ../share/subject { Subject }
 import ./state { Speaker, Talk }
 import ./account { joined }
+import ./arranging { pin }
 import ./availability { rule_out }
 import ./main { play }
 import ./organizing { go_to, open_meeting }
@@ -47,6 +48,14 @@ pub fn listing(reader: TestClient) -> List<Text> {
     slot = shown.all_slots.first_where(it => it.id == place.slot_id) else panic("no such slot")
     room = shown.all_rooms.first_where(it => it.id == place.room_id) else panic("no such room")
     "{entry.talk.details.title} {slot.span.hours()} {room.name}"
+  })
+}
+
+// Each published slot's talks, in the order of entry.
+fn titles_by_slot(reader: TestClient) -> List<List<Text>> {
+  shown = reader.send(Server.timetable.published()) else panic("it isn't published")
+  shown.all_slots.map(slot => {
+    shown.entries.filter(it => it.place?.slot_id == slot.id).map(it => Text(it.talk.details.title))
   })
 }
 
@@ -94,6 +103,66 @@ test "a speaker's wishes are kept away from every talk that they give" {
     route = ann.send(Server.itinerary.mine()) else panic("it's published")
     heard = route.stops.map(stop => stop.going_to?.talk.details.title else "")
     expect heard.sorted() == ["One", "Two", "Waves"]
+  })
+}
+
+// Ann gives the talks whose titles begin with A, Bo B, Cy C and Di D. Ed, Flo and Gus don't speak.
+// Returns the organizer, and the others by their initial. Wish lists are open.
+fn lettered_talks(
+  titles: [Str],
+  room_count: Int,
+  slot_count: Int,
+) -> (TestClient, Map<Text, TestClient>) {
+  room_names: [Str] = ["Hall", "Annex", "Loft"]
+  admin = open_meeting(room_names[..room_count], slot_count: slot_count)
+  names: [Str] = ["Ann", "Bo", "Cy", "Di", "Ed", "Flo", "Gus"]
+  cast = Map.of(names, name => (Text(name.first_bytes(1)), joined(name.lower_ascii())))
+  for title in titles { _ = enter_talk(cast[title.first_bytes(1)], title) }
+  go_to(admin, :wishes)
+  (admin, cast)
+}
+
+// The timetable that's built if this person's is the only list, and has 100 points for talk B.
+fn built_for_fan_of_b(admin: TestClient, fan: TestClient) -> List<Text> {
+  go_to(admin, :wishes)
+  wish_for(fan, "B", 100)
+  build_and_publish(admin)
+  wish_for(fan, "B", 0)
+  listing(admin)
+}
+
+test "a build doesn't show that a talk is wanted by the speaker of a pinned one" {
+  play(() => {
+    (admin, cast) = lettered_talks(["A", "B", "C", "D"], room_count: 2, slot_count: 2)
+    pin(admin, "A", slot: 0)
+    pin(admin, "D", slot: 1)
+    for_ed = built_for_fan_of_b(admin, cast["E"])
+    expect built_for_fan_of_b(admin, cast["A"]) == for_ed
+    expect built_for_fan_of_b(admin, cast["D"]) == for_ed
+  })
+}
+
+test "a build doesn't show that a talk is wanted by a speaker who ruled out a slot" {
+  play(() => {
+    (admin, cast) = lettered_talks(["A", "B", "C"], room_count: 1, slot_count: 3)
+    pin(admin, "A", slot: 2)
+    rule_out(cast["A"], 0)
+    expect built_for_fan_of_b(admin, cast["A"]) == built_for_fan_of_b(admin, cast["E"])
+  })
+}
+
+test "a speaker's list counts in full, and their route still goes to their own talk" {
+  play(() => {
+    (admin, cast) = lettered_talks(["A", "B", "C", "D"], room_count: 2, slot_count: 2)
+    for title in ["B", "D"] { wish_for(cast["A"], title, 50) }
+    build_and_publish(admin)
+    by_slot = titles_by_slot(admin)
+    expect by_slot.all(here => here.has("B") != here.has("D"))
+
+    route = cast["A"].send(Server.itinerary.mine()) else panic("it's published")
+    expect route.stops.map(stop => Text(stop.going_to?.talk.details.title else "")) == by_slot.map(
+      here => Text(if here.has("A") { "A" } else if here.has("B") { "B" } else { "D" })
+    )
   })
 }
 
