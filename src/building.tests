@@ -3,6 +3,7 @@ import random
 import time
 import server/backend
 import server/scenarios { TestClient }
+import server/store
 import ../share/span { Span }
 import ../share/subject { Subject }
 import ./state { Speaker, Talk }
@@ -326,6 +327,38 @@ test "a build leaves a talk out only if no free place would do, whatever the poi
       }
     }
   }
+}
+
+// Gives each list to someone who's drawn from all who could have written it, and fills it in in
+// another order. There are enough newcomers to take them all.
+fn with_lists_redealt(db: State, people: [Text], edit rng: random.Rng) -> State {
+  var redealt = copy db
+  redealt.wish_lists = store.Table()
+  var takers = people + people.map(id => Text("new{id}"))
+  for owner in people {
+    var list = wishes.mine(backend.fake_user(owner), db)
+    rng.shuffle(edit list)
+    rng.shuffle(edit takers)
+    taker = takers.first_where(id => {
+      not redealt.wish_lists.has(id) and list.all(wish => db.may_be_wished_by(id, wish.talk_id))
+    }) else panic("a newcomer can take any list")
+
+    for wish in list {
+      wishes.give(backend.fake_user(taker), edit redealt, wish.talk_id, wish.points)
+    }
+  }
+
+  redealt
+}
+
+test "whose list is whose never changes the timetable" (seed: u32) {
+  var rng = random.new(seed), db = State {}
+  people = drawn_meeting(edit db, edit rng)
+  give_drawn_points(edit db, people, edit rng)
+  var redealt = with_lists_redealt(db, people, edit rng)
+  rebuild(edit db)
+  rebuild(edit redealt)
+  expect redealt.placements.all().to_list() == db.placements.all().to_list()
 }
 
 // The planner and the routes share no code, so this checks all that the build counts.

@@ -102,6 +102,25 @@ spec fn whole_audience(db: State, candidates: [Candidate], slot_ids: [Text]) -> 
   })
 }
 
+spec fn saved_lists(db: State) -> [WishList] {
+  db.wish_lists.entries().filter_map(((id, stored)) => stored.read(private_rows.read_as(id)))
+}
+
+// Give the same lists to different people, and the planner is told just the same.
+pub proof fn owners_are_hidden(
+  one: State,
+  other: State,
+  candidates: [Candidate],
+  slot_ids: [Text],
+) {
+  require is_permutation(saved_lists(one), saved_lists(other))
+
+  claim identical(
+    audience_for(one, candidates, slot_ids),
+    audience_for(other, candidates, slot_ids),
+  )
+}
+
 fn audience_for(db: State, candidates: [Candidate], slot_ids: [Text]) -> List<Attendee> {
   claim result == whole_audience(db, candidates, slot_ids)
 
