@@ -1,7 +1,6 @@
 # Notes
 
 ## Open questions
-- **Decide before release: which matters more, a speaker's route or the privacy of their list?** A build keeps the talks that a speaker wants away from their own talk and their ruled-out slots. So an organizer who pins the other talks and rebuilds can tell, a talk at a time, which ones a speaker wished for. In a trial, 7 builds named all 4 of one speaker's talks. The alternative is to give the planner lists with no owners, and then speakers would lose the wishes that happen to fall while they speak or are away. Until then, the first screen's promise that organizers can't see a list relies on their not trying this.
 - **May an organizer see a talk's points?** The brief hides them only from speakers. But organizers often speak, so here nobody sees them.
 - **May an organizer see how many points a build lost?** Here they don't. They choose which talks are placed and where, so even a rounded total can be made to show one talk's points, or what one speaker gave it.
 - **Should a disabled account's wishes count?** Here they do, so a false account's points can't be discarded. Otherwise an organizer could disable someone, rebuild, and read their list from what moves.
@@ -25,6 +24,7 @@ Privacy:
 - Points never decide whether a talk is placed. They only choose its slot, and rooms are given out without looking at them.
 - Nobody is shown a figure that comes from other people's points, not even an organizer.
 - A build goes by every saved list, so an organizer can't leave one out and compare.
+- Whose list is whose never changes the timetable, rooms included.
 
 The timetable:
 - Every talk appears exactly once, or is listed as unplaced.
@@ -52,7 +52,8 @@ Rooms and slots:
 - Removing a room or a slot, or ruling out a talk's slot, unplaces the talks there at once, even after publishing. Nobody is mailed about it.
 
 Building:
-- In each slot an attendee is taken to hear the talk that they gave most, and the points for the others are lost. They lose them all in a slot where they speak or are away.
+- In each slot an attendee is taken to hear the talk that they gave most, and the points for the others are lost.
+- Every list counts in full, as that of someone who doesn't speak and is never away. So a talk that a speaker wants may fall while they speak or are away.
 - If the talks don't all fit, pinned ones come first, then everyone's first talk before anyone's second, and then the order of entry.
 - A slot's talks fill the rooms in order of subject.
 - A talk that's moved by hand is pinned. The one that it displaces gets its old place, unpinned, or is unplaced if it had none.

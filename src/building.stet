@@ -31,8 +31,8 @@ pub fn rebuild(edit db: State) {
   claim if succeeds { placing.only_adds_sound(old db, db) }
   claim if succeeds { placing.keeps_pins(old db, db) }
 
-  // Of all that this calls, only `audience_for` can look at anyone's points.
-  claim never uses private_rows.read_as except [audience_for]
+  // Of all that this calls, only `saved_lists` can open anyone's list.
+  claim never uses private_rows.read_as except [saved_lists]
 
   // Points never decide who is left out. `seat` does, and it's given none.
   spec queue = in_order_of_priority(old db)
@@ -46,7 +46,7 @@ pub fn rebuild(edit db: State) {
 
   // Each talk that isn't pinned gets the slot that the planner chooses from everyone's lists.
   spec all_slots = slots.ids(old db)
-  spec everyone = audience_for(old db, queue, all_slots)
+  spec everyone = audience_for(saved_lists(old db), queue)
   spec planned = planner.plan(problem_for(old db, queue, all_slots), everyone)
   claim if succeeds {
     every talk, it in queue {
@@ -72,7 +72,7 @@ pub fn rebuild(edit db: State) {
 
   candidates = in_order_of_priority(db)
   slot_ids = slots.ids(db)
-  audience = audience_for(db, candidates, slot_ids)
+  audience = audience_for(saved_lists(db), candidates)
   problem = problem_for(db, candidates, slot_ids)
   slot_of = planner.plan(problem, audience)
 

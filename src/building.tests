@@ -76,37 +76,6 @@ test "talks that one person wants are kept apart, and out of slots that were rul
   })
 }
 
-test "a speaker's wishes are kept out of a slot that they can't make" {
-  play(() => {
-    (admin, ann, bo) = (open_meeting(slot_count: 3), joined("ann"), joined("bo"))
-    (_, _) = (enter_talk(ann, "Primes"), enter_talk(bo, "Waves"))
-    rule_out(ann, 1)
-    go_to(admin, :wishes)
-    wish_for(ann, "Waves", 10)
-    build_and_publish(admin)
-    expect listing(ann).map(line => Text(line.words().list()[1])).sorted()
-      == ["09:00–09:25", "10:00–10:25"]
-  })
-}
-
-test "a speaker's wishes are kept away from every talk that they give" {
-  play(() => {
-    (admin, ann, bo) = (open_meeting(slot_count: 3), joined("ann"), joined("bo"))
-    for title in ["One", "Two"] { _ = enter_talk(ann, title) }
-    _ = enter_talk(bo, "Waves")
-    _ = enter_talk(admin, "Knots")
-    go_to(admin, :wishes)
-    for (title, points) in [("Waves", 50), ("Knots", 10)] { wish_for(ann, title, points) }
-
-    // If Ann were taken to be free during one of her talks, Waves would go there to please Bo.
-    for title in ["Knots", each("One", "Two")] { wish_for(bo, title, 1) }
-    build_and_publish(admin)
-    route = ann.send(Server.itinerary.mine()) else panic("it's published")
-    heard = route.stops.map(stop => stop.going_to?.talk.details.title else "")
-    expect heard.sorted() == ["One", "Two", "Waves"]
-  })
-}
-
 // Ann gives the talks whose titles begin with A, Bo B, Cy C and Di D. Ed, Flo and Gus don't speak.
 // Returns the organizer, and the others by their initial. Wish lists are open.
 fn lettered_talks(
@@ -329,12 +298,19 @@ test "a build leaves a talk out only if no free place would do, whatever the poi
   }
 }
 
-// Gives each list to someone who's drawn from all who could have written it, and fills it in in
-// another order. There are enough newcomers to take them all.
-fn with_lists_redealt(db: State, people: [Text], edit rng: random.Rng) -> State {
+// People who don't speak and have no list, one for each of these.
+fn newcomers_for(people: [Text]) -> List<Text> { people.map(id => Text("new{id}")) }
+
+// Gives each person's list to a taker who's drawn from those who could have written it, and fills
+// it in in another order.
+fn with_lists_redealt(
+  db: State,
+  people: [Text],
+  take takers: List<Text>,
+  edit rng: random.Rng,
+) -> State {
   var redealt = copy db
   redealt.wish_lists = store.Table()
-  var takers = people + people.map(id => Text("new{id}"))
   for owner in people {
     var list = wishes.mine(backend.fake_user(owner), db)
     rng.shuffle(edit list)
@@ -355,28 +331,29 @@ test "whose list is whose never changes the timetable" (seed: u32) {
   var rng = random.new(seed), db = State {}
   people = drawn_meeting(edit db, edit rng)
   give_drawn_points(edit db, people, edit rng)
-  var redealt = with_lists_redealt(db, people, edit rng)
+  var redealt = with_lists_redealt(db, people, people + newcomers_for(people), edit rng)
   rebuild(edit db)
   rebuild(edit redealt)
   expect redealt.placements.all().to_list() == db.placements.all().to_list()
 }
 
 // The planner and the routes share no code, so this checks all that the build counts.
-test "the points that a build counts are what people's routes add up to" (seed: u32) {
+test "the points that a build counts are those of routes of people who don't speak" (seed: u32) {
   var rng = random.new(seed), db = State {}
   people = drawn_meeting(edit db, edit rng)
   give_drawn_points(edit db, people, edit rng)
   rebuild(edit db)
 
+  redealt = with_lists_redealt(db, people, newcomers_for(people), edit rng)
   var heard = 0, missed = 0
-  for id in people {
-    route = itinerary.mine(backend.fake_user(id), db) else panic("it's published")
+  for id in newcomers_for(people) {
+    route = itinerary.mine(backend.fake_user(id), redealt) else panic("it's published")
     heard += route.stops.sum(stop => stop.going_to?.points else 0)
     missed += route.stops.sum(stop => stop.others.sum(offer => offer.points))
   }
 
   (candidates, slot_ids) = (in_order_of_priority(db), slots.ids(db))
-  audience = audience_for(db, candidates, slot_ids)
+  audience = audience_for(saved_lists(db), candidates)
   slot_of = candidates.map(it => {
     Size.of(try slot_ids.find_where(id => db.placements.get(it.id)?.slot_id == id))
   })

@@ -1,4 +1,4 @@
-// Numbers the talks, slots and people for the planner.
+// Numbers the talks, slots and speakers for the planner, and gives it the lists with no owners.
 part of building
 
 // A talk that's to be placed. `turn` is how many talks its speaker entered before it.
@@ -93,85 +93,65 @@ fn problem_for(db: State, candidates: [Candidate], slot_ids: [Text]) -> Problem 
   Problem { talks, slot_count: slot_ids.size, room_count: db.rooms.size() }
 }
 
-// Every saved list counts once, if it names any talk. An organizer who could have one left out
-// would learn what's on it, by comparing two builds.
-spec fn whole_audience(db: State, candidates: [Candidate], slot_ids: [Text]) -> [Attendee] {
-  db.wish_lists.entries().filter_map(((id, stored)) => {
-    attendee = attendee_for(db, id, try stored.read(private_rows.read_as(id)), candidates, slot_ids)
-    if attendee.interests.is_empty() { none } else { some(attendee) }
-  })
-}
+// What's on each saved list, and not whose it is.
+fn saved_lists(db: State) -> List<WishList> {
+  // Every list counts once. An organizer who could have one left out would learn what's on it, by
+  // comparing two builds.
+  claim identical(
+    result,
+    db.wish_lists.entries().filter_map(((id, stored)) => stored.read(private_rows.read_as(id))),
+  )
 
-spec fn saved_lists(db: State) -> [WishList] {
-  db.wish_lists.entries().filter_map(((id, stored)) => stored.read(private_rows.read_as(id)))
+  var lists = List<WishList>()
+  for (id, stored) in db.wish_lists.all().to_list() {
+    lists.push(
+      stored.read(private_rows.read_as(id)) else panic("a list is kept under its owner's id")
+    )
+  }
+
+  lists
 }
 
 // Give the same lists to different people, and the planner is told just the same.
-pub proof fn owners_are_hidden(
-  one: State,
-  other: State,
-  candidates: [Candidate],
-  slot_ids: [Text],
-) {
-  require is_permutation(saved_lists(one), saved_lists(other))
+pub proof fn owners_are_hidden(one: [WishList], other: [WishList], candidates: [Candidate]) {
+  require is_permutation(one, other)
 
-  claim identical(
-    audience_for(one, candidates, slot_ids),
-    audience_for(other, candidates, slot_ids),
+  claim identical(audience_for(one, candidates), audience_for(other, candidates))
+
+  permutation_map(one, other, list => attendee_for(list, candidates))
+  sorts_alike(
+    one.map(list => attendee_for(list, candidates)),
+    other.map(list => attendee_for(list, candidates)),
   )
 }
 
-fn audience_for(db: State, candidates: [Candidate], slot_ids: [Text]) -> List<Attendee> {
-  claim result == whole_audience(db, candidates, slot_ids)
+proof fn sorts_alike(one: [Attendee], other: [Attendee]) {
+  require is_permutation(one, other)
 
-  var audience = List<Attendee>()
-  for (id, stored) in db.wish_lists.all().to_list() {
-    list = stored.read(private_rows.read_as(id)) else panic("a list is kept under its owner's id")
-    attendee = attendee_for(db, id, list, candidates, slot_ids)
-    if not attendee.interests.is_empty() { audience.push(attendee) }
-  }
-
-  audience
+  claim identical(one.sorted(), other.sorted())
 }
 
-fn attendee_for(
-  db: State,
-  id: Str,
-  list: WishList,
-  candidates: [Candidate],
-  slot_ids: [Text],
-) -> Attendee {
-  // The planner is told of every talk that they give, and every slot that they've ruled out.
-  claim every talk: Size {
-    result.own_talks.has(talk) == (candidates.get(talk)?.speaker_id == id)
-  }
+fn audience_for(lists: [WishList], candidates: [Candidate]) -> List<Attendee> {
+  claim is_permutation(result, lists.map(list => attendee_for(list, candidates)))
 
-  claim every slot: Size {
-    result.away_slots.has(slot) == (slot < slot_ids.size and db.is_away(id, slot_ids[slot]))
-  }
+  // The lists come in their owners' order, which the planner mustn't be able to go by.
+  lists.map(list => attendee_for(list, candidates)).sorted()
+}
 
-  // It's told of each wish for someone else's talk just once, with the points that they gave.
+fn attendee_for(list: WishList, candidates: [Candidate]) -> Attendee {
+  // The planner is told of each wish just once, with the points that were given.
   claim every wish: Interest {
     result.interests.has(wish)
       == (candidates.get(wish.talk) is some(candidate)
-        and candidate.speaker_id != id
         and list.points.get(candidate.id) == wish.points)
   }
 
   claim result.interests.all_distinct(wish => wish.talk)
 
-  var attendee = Attendee { interests: [] }
+  var interests = List<Interest>()
   for talk, candidate in candidates {
-    if candidate.speaker_id == id {
-      attendee.own_talks.push(talk)
-    } else if list.points.get(candidate.id) is some(points) {
-      attendee.interests.push(Interest { talk, points })
-    }
+    if list.points.get(candidate.id) is some(points) { interests.push(Interest { talk, points }) }
   }
 
-  for slot, slot_id in slot_ids {
-    if db.is_away(id, slot_id) { attendee.away_slots.push(slot) }
-  }
-
-  attendee
+  Attendee { interests }
 }
