@@ -136,6 +136,19 @@ test "a speaker's list counts in full, and their route still goes to their own t
   })
 }
 
+test "a much wanted talk isn't given a slot to itself, but the rival that costs least" {
+  play(() => {
+    (admin, cast) = lettered_talks(["A", "B", "C", "D"], room_count: 3, slot_count: 2)
+    for (fan, rival, points) in [("E", "B", 40), ("F", "C", 30), ("G", "D", 20)] {
+      wish_for(cast[fan], "A", 100 - points)
+      wish_for(cast[fan], rival, points)
+    }
+
+    build_and_publish(admin)
+    expect titles_by_slot(admin).map(here => here.join(" ")).sorted() == ["A D", "B C"]
+  })
+}
+
 test "with too many talks, second talks and then late ones are left out, however wanted" {
   play(() => {
     admin = open_meeting(["Hall"])
