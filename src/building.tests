@@ -311,6 +311,21 @@ test "a build leaves a talk out only if no free place would do, whatever the poi
   }
 }
 
+// Each slot's id, once for every talk that it has.
+fn slots_in_use(db: State) -> List<Text> {
+  db.placements.all().values().map(placed => placed.slot_id).sorted()
+}
+
+test "each slot has as many talks as it would if nobody had a list" (seed: u32) {
+  var rng = random.new(seed), db = State {}
+  people = drawn_meeting(edit db, edit rng)
+  var unwished = copy db
+  rebuild(edit unwished)
+  give_drawn_points(edit db, people, edit rng)
+  rebuild(edit db)
+  expect slots_in_use(db) == slots_in_use(unwished)
+}
+
 // People who don't speak and have no list, one for each of these.
 fn newcomers_for(people: [Text]) -> List<Text> { people.map(id => Text("new{id}")) }
 

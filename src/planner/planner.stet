@@ -1,5 +1,5 @@
 // Chooses a slot for each talk: first by seating them all, and then by swapping them.
-import ./board { Problem }
+import ./board { Problem, talks_at }
 import ./clashes { Attendee }
 import ./seating
 import ./swapping
@@ -10,6 +10,9 @@ pub fn plan(problem: Problem, audience: [Attendee]) -> List<Size?> {
   spec seated = seating.seat(problem).slot_of
   claim result.size == seated.size
   claim every talk in 0..seated.size { (result[talk] is none) == (seated[talk] is none) }
+
+  // So is how many talks each slot has, which anyone can count.
+  claim every slot in 0..problem.slot_count { talks_at(result, slot) == talks_at(seated, slot) }
 
   claim clashes.points_lost(audience, result) <= clashes.points_lost(audience, seated)
 

@@ -28,6 +28,18 @@ test "a plan keeps the rules, and loses no more than the first seating" (seed: u
   expect 0 <= after <= before <= points_at_stake(audience, planned)
 }
 
+test "if any talk can go anywhere, no slot has two more talks than another" (seed: u32) {
+  var rng = random.new(seed)
+  problem = open_problem(rng.below(13), slot_count: 1 + rng.below(5), room_count: rng.below(5))
+  var audience = drawn_audience(problem, edit rng)
+
+  // Whatever runs beside the first talk loses points, so it would pay to leave that alone.
+  for talk in 1..problem.talks.size { audience.push(fan_of([(0, 60), (talk, 40)])) }
+  planned = plan(problem, audience)
+  sizes = List.filled_by(problem.slot_count, slot => planned.count(at => at == slot)).sorted()
+  expect sizes[sizes.size - 1] <= sizes[0] + 1
+}
+
 test "four audiences who each want six talks all hear every one" {
   var rng = random.new(each(1, 2, 3)), talks = List.filled_by(24, talk => Size(talk))
   rng.shuffle(edit talks)
