@@ -4,7 +4,7 @@
 - **May an organizer see a talk's points?** The brief hides them only from speakers. But organizers often speak, so here nobody sees them.
 - **May an organizer see how many points a build lost?** Here they don't. They choose which talks are placed and where, so even a rounded total can be made to show one talk's points, or what one speaker gave it.
 - **Should a disabled account's wishes count?** Here they do, so a false account's points can't be discarded. Otherwise an organizer could disable someone, rebuild, and read their list from what moves.
-- **How much may the timetable itself give away?** It's made from the wishes, so it can't hide them entirely: two talks that were kept apart may share an audience, and one that has a slot to itself may be popular. An organizer who rebuilds again and again, with talks pinned or with false accounts, could learn more in that way. So could one who builds just before and after a known person fills in their list.
+- **How much may the timetable itself give away?** It's made from the wishes, so it can't hide them entirely: two talks that were kept apart may share an audience. An organizer who rebuilds again and again, with talks pinned or with false accounts, could learn more in that way. So could one who builds just before and after a known person fills in their list.
 - **Who is left out when there are too many talks?** The brief doesn't say. Leaving out the least wanted would tell those speakers how popular they were, so points play no part in it.
 - **Should a pinned talk count as its speaker's first?** Here it doesn't. So in a full meeting, if an organizer puts Ann's second talk in place of her first and rebuilds, she gets both, and a later speaker loses their only one. The alternative is to put her other talks after everyone's first.
 - **Can a talk have two speakers?** Here it has one. Co-authors are named, and aren't scheduled.
@@ -22,6 +22,7 @@ Privacy:
 - Nobody but its owner can see or change a wish list, not even an organizer or an admin.
 - Nobody is shown the points that a talk drew.
 - Points never decide whether a talk is placed. They only choose its slot, and rooms are given out without looking at them.
+- Points never decide how many talks a slot has. After a build, each has as many as it would if nobody had a list.
 - Nobody is shown a figure that comes from other people's points, not even an organizer.
 - A build goes by every saved list, so an organizer can't leave one out and compare.
 - Whose list is whose never changes the timetable, rooms included.
@@ -55,6 +56,7 @@ Building:
 - In each slot an attendee is taken to hear the talk that they gave most, and the points for the others are lost.
 - Every list counts in full, as that of someone who doesn't speak and is never away. So a talk that a speaker wants may fall while they speak or are away.
 - If the talks don't all fit, pinned ones come first, then everyone's first talk before anyone's second, and then the order of entry.
+- Where no talk is pinned, no slot is ruled out and nobody has two talks, a build gives the fullest slot at most one more talk than the emptiest. Moves by hand needn't keep to that.
 - A slot's talks fill the rooms in order of subject.
 - A talk that's moved by hand is pinned. The one that it displaces gets its old place, unpinned, or is unplaced if it had none.
 - A disabled account's wishes still count, and its talks stay until an organizer withdraws them.

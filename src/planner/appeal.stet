@@ -24,7 +24,7 @@ pub fn Appeal.average_fans(self) -> Int { @fans.sum(fans => fans.size) / max(1, 
 
 // How many more points are kept in a slot with `talk` than without it. `leaving` is one of the
 // slot's talks that doesn't count, such as the talk itself.
-pub fn Appeal.added_by(self, board: Board, talk: Size, slot: Size, leaving: Size?) -> Int {
+pub fn Appeal.added_by(self, board: Board, talk: Size, slot: Size, leaving: Size) -> Int {
   rivals = board.talks_in[slot].filter(rival => leaving != rival)
   var added = 0
   for fan in @fans[talk] {

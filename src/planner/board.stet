@@ -45,12 +45,18 @@ pub fn Board.put(edit self, talk: Size, slot: Size) {
   @talks_in[slot].push(talk)
 }
 
-// Moves a talk that's already placed.
-pub fn Board.shift(edit self, talk: Size, slot: Size) {
-  claim @places_same_talks(old self)
+// Gives each of two placed talks the other's slot.
+pub fn Board.trade(edit self, talk: Size, partner: Size) {
+  claim @places_same_talks(old self) and @fills_slots_like(old self)
 
-  if @slot_of[talk] is none { panic("only a placed talk can be shifted") }
-  @put(talk, slot)
+  (some(from), some(to)) =
+    (@slot_of[talk], @slot_of[partner]) else panic("only placed talks can trade")
+  @put(talk, to)
+  @put(partner, from)
+}
+
+pub spec fn Board.fills_slots_like(self, other: Board) -> Bool {
+  every slot in 0..@talks_in.size { talks_at(@slot_of, slot) == talks_at(other.slot_of, slot) }
 }
 
 pub spec fn Board.places_same_talks(self, other: Board) -> Bool {

@@ -11,7 +11,7 @@ test "each swap keeps the rules, and gains just what a full count says" (seed: u
   for _ in 0..20 {
     swap = draw_swap(problem, board, edit rng) else continue
     expected = points_lost(audience, board.slot_of) - points_gained(appeal, board, swap)
-    apply(edit board, swap)
+    board.trade(swap.talk, swap.partner)
     expect points_lost(audience, board.slot_of) == expected and is_valid(problem, board.slot_of)
   }
 }
