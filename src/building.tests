@@ -164,6 +164,34 @@ test "with too many talks, second talks and then late ones are left out, however
   })
 }
 
+// Builds a meeting that has one room, with these talks pinned in its first slots. Returns each
+// slot's talk.
+fn built_around(pinned: [Str], titles: [Str], slot_count: Int) -> List<Text> {
+  (admin, _) = lettered_talks(titles, room_count: 1, slot_count: slot_count)
+  for slot, title in pinned { pin(admin, title, slot) }
+  build_and_publish(admin)
+  titles_by_slot(admin).map(here => here.join(" "))
+}
+
+test "pinning a speaker's second talk doesn't cost another speaker their only one" {
+  play(() => {
+    expect built_around(["A2"], ["A1", "A2", "B"], slot_count: 2) == ["A2", "B"]
+  })
+}
+
+test "with two talks pinned, a speaker's next one is a third talk" {
+  play(() => {
+    expect built_around(["A2", "A3"], ["A1", "A2", "A3", "B1", "B2"], slot_count: 4)
+      == ["A2", "A3", "B1", "B2"]
+  })
+}
+
+test "a talk that a pin has made a second talk keeps its place in the order of entry" {
+  play(() => {
+    expect built_around(["A2"], ["A1", "B1", "B2", "A2"], slot_count: 3) == ["A2", "B1", "A1"]
+  })
+}
+
 test "rooms go by subject, and not by points or the order of entry" {
   play(() => {
     (admin, ann, bo) = (open_meeting(slot_count: 1), joined("ann"), joined("bo"))
