@@ -339,6 +339,33 @@ test "a build leaves a talk out only if no free place would do, whatever the poi
   }
 }
 
+// How many talks this one's speaker has in the timetable.
+fn share_of(db: State, talk_id: Str) -> Int {
+  speaker_id = db.talks.get(talk_id)?.speaker_id
+  db.placements.all().values().count(placed => placed.speaker_id == speaker_id)
+}
+
+// This goes only by the finished timetable, in which pinned talks count like any other. Ids sort in
+// the order of entry.
+test "nobody loses a place to a speaker with more talks, or as many and a later one" (seed: u32) {
+  var rng = random.new(seed), db = State {}
+  people = drawn_meeting(edit db, edit rng)
+  give_drawn_points(edit db, people, edit rng)
+  rebuild(edit db)
+
+  for (winner, placed) in db.placements.all().to_list() {
+    if placed.is_pinned { continue }
+    at = Place { slot_id: placed.slot_id, room_id: placed.room_id }
+    for loser in db.talks.all().keys().filter(id => not db.placements.has(id)) {
+      var trial = copy db
+      placing.unplace(edit trial, winner)
+      if (share_of(trial, loser), loser) < (share_of(trial, winner), winner) {
+        expect placing.place(edit trial, loser, at, is_pinned: false) fails _
+      }
+    }
+  }
+}
+
 // Each slot's id, once for every talk that it has.
 fn slots_in_use(db: State) -> List<Text> {
   db.placements.all().values().map(placed => placed.slot_id).sorted()
