@@ -6,7 +6,6 @@
 - **Should a disabled account's wishes count?** Here they do, so a false account's points can't be discarded. Otherwise an organizer could disable someone, rebuild, and read their list from what moves.
 - **How much may the timetable itself give away?** It's made from the wishes, so it can't hide them entirely: two talks that were kept apart may share an audience. An organizer who rebuilds again and again, with talks pinned or with false accounts, could learn more in that way. So could one who builds just before and after a known person fills in their list.
 - **Who is left out when there are too many talks?** The brief doesn't say. Leaving out the least wanted would tell those speakers how popular they were, so points play no part in it.
-- **Should a pinned talk count as its speaker's first?** Here it doesn't. So in a full meeting, if an organizer puts Ann's second talk in place of her first and rebuilds, she gets both, and a later speaker loses their only one. The alternative is to put her other talks after everyone's first.
 - **Can a talk have two speakers?** Here it has one. Co-authors are named, and aren't scheduled.
 
 ## Rules that always hold
@@ -32,6 +31,7 @@ The timetable:
 - No speaker is in two rooms at once.
 - No speaker is put in a slot that they ruled out.
 - No room has two talks at once, and no two slots overlap.
+- If the talks don't all fit, a speaker's pinned talks count toward their share.
 - Swapping never ends with more points lost than it began with.
 
 Wishes and routes:
@@ -55,7 +55,7 @@ Rooms and slots:
 Building:
 - In each slot an attendee is taken to hear the talk that they gave most, and the points for the others are lost.
 - Every list counts in full, as that of someone who doesn't speak and is never away. So a talk that a speaker wants may fall while they speak or are away.
-- If the talks don't all fit, pinned ones come first, then everyone's first talk before anyone's second, and then the order of entry.
+- If the talks don't all fit, pinned ones come first, then first talks, second talks and third talks, each in order of entry. A speaker's pinned talks count as their earliest, and their others follow in order of entry.
 - Where no talk is pinned, no slot is ruled out and nobody has two talks, a build gives the fullest slot at most one more talk than the emptiest. Moves by hand needn't keep to that.
 - A slot's talks fill the rooms in order of subject.
 - A talk that's moved by hand is pinned. The one that it displaces gets its old place, unpinned, or is unplaced if it had none.

@@ -1,7 +1,8 @@
 // Numbers the talks, slots and speakers for the planner, and gives it the lists with no owners.
 part of building
 
-// A talk that's to be placed. `turn` is how many talks its speaker entered before it.
+// A talk that's to be placed. Unless it's pinned, `turn` is how many of its speaker's talks come
+// before it: all that are pinned, and the others that were entered earlier.
 data Candidate { id: Text, speaker_id: Text, subject: Int, turn: Int, pin: Place? }
 
 // Pinned talks come first. Then everyone's first talk comes before anyone's second, and otherwise
@@ -24,16 +25,19 @@ fn in_order_of_priority(db: State) -> List<Candidate> {
 
   var candidates = List<Candidate>()
   saved = db.talks.all().to_list()
+  pinned = db.placements.all().values().filter(placed => placed.is_pinned)
   for done, (id, talk) in saved {
     // Ids are distinct in the table, and this carries that over, which makes the proof quicker.
     invariant candidates.size == done and every i in 0..done { candidates[i].id == saved[i].0 }
 
     is_pinned = db.placements.get(id)?.is_pinned == true
+    turn = pinned.count(placed => placed.speaker_id == talk.speaker_id)
+      + candidates.count(earlier => earlier.speaker_id == talk.speaker_id and earlier.pin is none)
     candidates.push(Candidate {
       id,
       speaker_id: talk.speaker_id,
       subject: Int(talk.subject),
-      turn: candidates.count(earlier => earlier.speaker_id == talk.speaker_id),
+      turn,
       pin: if is_pinned { placing.place_of(db, id) } else { none },
     })
   }
