@@ -1,12 +1,7 @@
 # Notes
 
 ## Open questions
-- **May an organizer see a talk's points?** The brief hides them only from speakers. But organizers often speak, so here nobody sees them.
-- **May an organizer see how many points a build lost?** Here they don't. They choose which talks are placed and where, so even a rounded total can be made to show one talk's points, or what one speaker gave it.
-- **Should a disabled account's wishes count?** Here they do, so a false account's points can't be discarded. Otherwise an organizer could disable someone, rebuild, and read their list from what moves.
-- **How much may the timetable itself give away?** It's made from the wishes, so it can't hide them entirely: two talks that were kept apart may share an audience. An organizer who rebuilds again and again, with talks pinned or with false accounts, could learn more in that way. So could one who builds just before and after a known person fills in their list.
-- **Who is left out when there are too many talks?** The brief doesn't say. Leaving out the least wanted would tell those speakers how popular they were, so points play no part in it.
-- **Can a talk have two speakers?** Here it has one. Co-authors are named, and aren't scheduled.
+There are none.
 
 ## Rules that always hold
 Who may see and do what:
@@ -19,14 +14,16 @@ Who may see and do what:
 
 Privacy:
 - Nobody but its owner can see or change a wish list, not even an organizer or an admin.
-- Nobody is shown the points that a talk drew.
-- Points never decide whether a talk is placed. They only choose its slot, and rooms are given out without looking at them.
+- Nobody is shown the points that a talk drew, not even an organizer.
+- Points never decide who is left out. They only choose a talk's slot, and rooms are given out without looking at them.
 - Points never decide how many talks a slot has. After a build, each has as many as it would if nobody had a list.
-- Nobody is shown a figure that comes from other people's points, not even an organizer.
-- A build goes by every saved list, so an organizer can't leave one out and compare.
+- Nobody is shown a figure that comes from other people's points. So organizers see none from a build, such as the points that it lost.
+- A build goes by every saved list, even a disabled account's, so an organizer can't leave one out and compare.
 - Whose list is whose never changes the timetable, rooms included.
+- The timetable is made from the wishes, so it can't hide them entirely. The owner accepts the limits that README.md gives, and nothing more need be built against them.
 
 The timetable:
+- A talk has one speaker. Co-authors are named, and aren't scheduled.
 - Every talk appears exactly once, or is listed as unplaced.
 - No speaker is in two rooms at once.
 - No speaker is put in a slot that they ruled out.
@@ -59,7 +56,7 @@ Building:
 - Where no talk is pinned, no slot is ruled out and nobody has two talks, a build gives the fullest slot at most one more talk than the emptiest. Moves by hand needn't keep to that.
 - A slot's talks fill the rooms in order of subject.
 - A talk that's moved by hand is pinned. The one that it displaces gets its old place, unpinned, or is unplaced if it had none.
-- A disabled account's wishes still count, and its talks stay until an organizer withdraws them.
+- A disabled account's talks stay until an organizer withdraws them.
 - Points for a withdrawn talk go back to whoever gave them.
 - Organizers see how many people have begun a list, and not who.
 
