@@ -2,6 +2,7 @@
 // which talks are placed and where, and so could make any such figure be about one talk or one
 // person.
 part laying_out
+part owners
 part planner_input
 
 import calls

@@ -60,13 +60,9 @@ fn lay_out(edit db: State, candidates: [Candidate], slot_ids: [Text], chosen: Ma
     }
 
     invariant every earlier in slot_ids[..done] {
-      every given in give_rooms(
-        candidates.filter(it => chosen.get(it.id) == earlier),
-        earlier,
-        room_ids,
-      ) {
-        places.has(given)
-      }
+      here = candidates.filter(it => chosen.get(it.id) == earlier)
+      given = give_rooms(here, earlier, room_ids)
+      serves_all(given, here) and every entry in given { places.has(entry) }
     }
 
     places.append(
@@ -80,8 +76,14 @@ fn lay_out(edit db: State, candidates: [Candidate], slot_ids: [Text], chosen: Ma
 // A slot's talks are in the rooms that `give_rooms` finds, which is told only who they are.
 spec fn has_given_rooms(db: State, candidates: [Candidate], slot_id: Text) -> Bool {
   here = candidates.filter(it => db.placements.row(it.id)?.slot_id == slot_id)
-  every (id, at) in give_rooms(here, slot_id, db.rooms.all().keys()) {
-    placing.place_of(db, id) == at
+  given = give_rooms(here, slot_id, db.rooms.all().keys())
+  serves_all(given, here) and every (id, at) in given { placing.place_of(db, id) == at }
+}
+
+// Each of these talks that isn't pinned is given a place.
+spec fn serves_all(given: [(Text, Place)], talks: [Candidate]) -> Bool {
+  every it in talks {
+    it.pin is not none or any entry in given { entry.0 == it.id }
   }
 }
 
@@ -94,9 +96,7 @@ fn give_rooms(chosen: [Candidate], slot_id: Str, room_ids: [Text]) -> List<(Text
     at.slot_id == slot_id and any it in chosen { it.id == id and it.pin is none }
   }
 
-  claim every it in chosen {
-    it.pin is not none or any given in result { given.0 == it.id }
-  }
+  claim serves_all(result, chosen)
 
   free_rooms = room_ids.filter(room_id => not chosen.any(it => it.pin?.room_id == room_id))
   unpinned = chosen.filter(it => it.pin is none).sorted_by(it => it.subject)

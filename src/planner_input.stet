@@ -116,25 +116,6 @@ fn saved_lists(db: State) -> List<WishList> {
   lists
 }
 
-// Give the same lists to different people, and the planner is told just the same.
-pub proof fn owners_are_hidden(one: [WishList], other: [WishList], candidates: [Candidate]) {
-  require is_permutation(one, other)
-
-  claim identical(audience_for(one, candidates), audience_for(other, candidates))
-
-  permutation_map(one, other, list => attendee_for(list, candidates))
-  sorts_alike(
-    one.map(list => attendee_for(list, candidates)),
-    other.map(list => attendee_for(list, candidates)),
-  )
-}
-
-proof fn sorts_alike(one: [Attendee], other: [Attendee]) {
-  require is_permutation(one, other)
-
-  claim identical(one.sorted(), other.sorted())
-}
-
 fn audience_for(lists: [WishList], candidates: [Candidate]) -> List<Attendee> {
   claim is_permutation(result, lists.map(list => attendee_for(list, candidates)))
 
