@@ -97,12 +97,9 @@ def build(admin):
     return {it["talk_id"]: it["slot_id"] for it in admin.call("organizing/progress")["placed"]}
 
 
-def wishes_lost(slot_of, talk_ids, wish_lists, away):
-    lost = 0
-    for number, wished in enumerate(wish_lists):
-        busy = {slot_of[id] for id in talk_ids[number::SPEAKERS]} | set(away[f"Speaker {number}"])
-        lost += len(wished) - len({slot_of[id] for id in wished} - busy)
-    return lost
+def wishes_lost(slot_of, wish_lists):
+    """A build counts each list as that of someone who doesn't speak and is never away."""
+    return sum(len(wished) - len({slot_of[id] for id in wished}) for wished in wish_lists)
 
 
 def check(entries, away):
@@ -129,7 +126,9 @@ def run_meeting(pool):
     wish_lists = list(pool.map(lambda n: give_points(speakers[n], n, talk_ids), range(SPEAKERS)))
     admin.move_on()
 
-    before, after = (wishes_lost(it, talk_ids, wish_lists, away) for it in (unswapped, build(admin)))
+    swapped = build(admin)
+    assert sorted(swapped.values()) == sorted(unswapped.values()), "points changed a slot's size"
+    before, after = (wishes_lost(it, wish_lists) for it in (unswapped, swapped))
     print(f"{before} wishes are lost before swapping, and {after} after")
     assert after < before / 2
     check(admin.timed("drafts/current")["timetable"]["entries"], away)
