@@ -1,7 +1,8 @@
 # Notes
 
 ## Open questions
-There are none.
+- Does an unplaced talk that isn't ticked count in a repair's order of priority? For now it does, as it would in a build. So if a speaker's first two talks are unplaced and only the second is ticked, that's still a second talk.
+- Should the Changes screen mark a withdrawn talk for those who had given it points? For now it does, and the mark stays after they've given those points to another talk.
 
 ## Rules that always hold
 Who may see and do what:
@@ -9,8 +10,8 @@ Who may see and do what:
 - Anyone who has joined may read the talks, enter their own, keep a wish list, and see the published timetable and their own route.
 - Only its speaker can enter or edit a talk. The speaker or an organizer can withdraw it.
 - Only a speaker can rule out their own time. Only they and the organizers see it.
-- Only an organizer can describe the meeting, set its rooms and slots, change its stage, and build or rearrange the timetable.
-- Only organizers see the timetable before it's published.
+- Only an organizer can describe the meeting, set its rooms and slots, change its stage, build, repair or rearrange the timetable, and announce changes.
+- Only organizers see the timetable before it's published, or the changes that are waiting. Members see announcements only while it's published.
 
 Privacy:
 - Nobody but its owner can see or change a wish list, not even an organizer or an admin.
@@ -20,6 +21,8 @@ Privacy:
 - Nobody is shown a figure that comes from other people's points. So organizers see none from a build, such as the points that it lost.
 - A build goes by every saved list, even a disabled account's, so an organizer can't leave one out and compare.
 - Whose list is whose never changes the timetable, rooms included.
+- A repair never goes by points.
+- No alert, repair or announcement shows a wish, a draft or a ruled-out time to someone who couldn't see it before. No mail shows another member's address.
 - The timetable is made from the wishes, so it can't hide them entirely. The owner accepts the limits that README.md gives, and nothing more need be built against them.
 
 The timetable:
@@ -30,6 +33,12 @@ The timetable:
 - No room has two talks at once, and no two slots overlap.
 - If the talks don't all fit, a speaker's pinned talks count toward their share.
 - Swapping never ends with more points lost than it began with.
+- A repair never unplaces a talk, moves a pinned one, or changes a slot before the one that was picked.
+
+Changes:
+- No change goes untold, and none is made up: the first published timetable, with every announced and waiting change applied in turn, is the timetable as it stands.
+- An announcement reads the same after later edits or removals, and is never erased.
+- Accepting a repair or announcing is refused if it's no longer just what the organizer was shown.
 
 Wishes and routes:
 - Nobody gives out more than 100 points, or gives any to their own talk.
@@ -41,13 +50,13 @@ Stages:
 - The call for talks needs a room and a slot, and publishing needs a placed talk.
 - Talks are entered only during the call. They can be edited or withdrawn at any time, and so can a speaker's times.
 - Points are given while wish lists are open, and again once the timetable is published. Then they change only one's own route, unless it's rebuilt.
-- The timetable is built only while planning. Talks can be moved by hand then, and after it's published.
+- The timetable is built only while planning. Talks can be moved by hand or by a repair then, and after it's published.
 
 Rooms and slots:
 - A meeting has up to 12 rooms, 80 slots and 400 talks, and a speaker up to 3 talks. Every room is open in every slot, and rooms have different names.
 - Times are those at the venue, with no time zone. A slot can't run past midnight, or be added on a day that's over everywhere.
 - A slot isn't edited, but removed and added again. A speaker's ruled-out time stays, and rules out any new slot that overlaps it.
-- Removing a room or a slot, or ruling out a talk's slot, unplaces the talks there at once, even after publishing. Nobody is mailed about it.
+- Removing a room or a slot, or ruling out a talk's slot, unplaces the talks there at once, even after publishing.
 
 Building:
 - In each slot an attendee is taken to hear the talk that they gave most, and the points for the others are lost.
@@ -59,6 +68,26 @@ Building:
 - A disabled account's talks stay until an organizer withdraws them.
 - Points for a withdrawn talk go back to whoever gave them.
 - Organizers see how many people have begun a list, and not who.
+
+Repairs:
+- An organizer ticks unplaced talks, and picks the first slot that may be touched. They see every move, and the ticked talks that won't fit. Nothing is saved until they accept, and nothing is pinned.
+- The ticked talks go one by one, in a build's order of priority, with all of a speaker's placed talks counting as their earliest.
+- Each takes a free place if its speaker can: at its announced time, or else in the slot with the fewest talks of its subject, then the fewest talks, then the earliest. It takes the first free room.
+- Otherwise unpinned talks move to make a place, or it stays unplaced if they can't. As few as possible of the talks that were placed before the repair end up somewhere else. One that the repair itself placed may move again.
+
+Announcements:
+- The timetable counts as announced when it's first published, which mails nobody. Publishing again announces nothing.
+- A meeting that was published before there were announcements counts as announced as it stood at the upgrade. One that was unpublished then counts from when it's next published.
+- A change waits for each talk whose day, times or room name differ from those last announced, including one that has gained or lost a place. A withdrawn talk is listed if it had an announced place, under its last title.
+- A change gives the title, the speaker, and the old and new places, but no reason. Changes are in the talks' order of entry.
+- An organizer announces all the waiting changes at once, and only while the timetable is published. The timetable and routes show a change at once, announced or not.
+- The Changes screen has every announcement, dated and newest first. It marks the reader's own talks, and those that are on their wish list now, or were when they were withdrawn.
+
+Mail:
+- Each member gets one mail for an announcement, with all of its changes and their own talks first.
+- When a speaker takes their talk out of the published timetable, by ruling out its slot or withdrawing it, each organizer and admin is mailed its title and old place. Nobody is mailed when an organizer removes a room or a slot, unplaces a talk or withdraws someone else's.
+- Disabled accounts, and invited people who haven't accepted, get neither mail. One that's still to be sent is dropped if its reader has been disabled, and so is an alert if they're no longer an organizer.
+- If the relay is down, the change is still saved, and its mail is tried until it goes, even after a restart.
 
 Routes:
 - If two talks in a slot have the same points, the route takes the one that was entered first.
