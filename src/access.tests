@@ -88,7 +88,7 @@ fn set_up_users(name: Str) -> Customer {
     staff: [copy admin, copy clerk],  // They may see every user's data.
     staff_only: [
       "/_calls/people/*", "/_calls/arranging/*", "/_calls/building/*", "/_calls/drafts/*",
-      "/_calls/organizing/*", "/_calls/rooms/*", "/_calls/slots/*",
+      "/_calls/organizing/*", "/_calls/rooms/*", "/_calls/slots/*", "/_calls/changes/*",
     ],
     refused: [(signed_out, "/_calls/account/my_name"), (clerk, only_for_admins)],
     leavers: [(leaver, admin.new_call(Server.people.set_disabled(leaver_id, true)))],

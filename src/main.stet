@@ -11,9 +11,11 @@ import server/config
 import server/earlier_pages
 import server/http
 import server/private_rows
+import server/rules
 import server/saved_state
 import ./access
 import ./building
+import ./changes
 import ./people
 import ./privacy  // so that its proofs are checked
 import ./routes
@@ -39,6 +41,9 @@ fn main() {
     // After a deploy, a returning visitor then downloads only what has changed in the scripts.
     earlier_pages.remember(edit page, database.upload_folder().path)
     people.add_first_admin()
+
+    // This is for a meeting that an older version published.
+    database.change(rules.no_caller(), (db, _) => changes.start_if_published(edit db))
 
     // Up to four cores serve requests. They share what's provided above, and each has its own
     // copy of anything that's created inside this call (stet doc SERVICE.cores).

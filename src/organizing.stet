@@ -3,6 +3,7 @@ import calls { Edit, Seen }
 import server/backend { Staff }
 import ../share/stage { Stage }
 import ./availability
+import ./changes
 import ./meeting
 import ./meeting { Details }
 import ./state { Meeting, State }
@@ -61,6 +62,7 @@ export mutation move_on(_: Staff, edit db: State, seen: Seen<Progress>) {
   }
 
   db.stage = next
+  changes.start_if_published(edit db)
 }
 
 // Nothing is erased by going back.

@@ -12,6 +12,7 @@ import ./account { UserName }
 import ./arranging
 import ./arranging { Move, Sighting }
 import ./availability
+import ./changes
 import ./drafts
 import ./itinerary
 import ./meeting
@@ -111,6 +112,7 @@ pub type StaffQuery =
   | submissions
   | all_rooms
   | all_slots
+  | waiting
 
 // An organizer learns just how many people have begun a list.
 pub fn points_change_no_staff_query(
@@ -131,5 +133,6 @@ pub fn points_change_no_staff_query(
     :submissions => is_same(db, other, it => organizing.submissions(staff, it))
     :all_rooms => is_same(db, other, it => rooms.list(staff, it))
     :all_slots => is_same(db, other, it => slots.list(staff, it))
+    :waiting => is_same(db, other, it => changes.waiting(staff, it))
   }
 }

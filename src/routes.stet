@@ -6,6 +6,7 @@ import ./account_mail
 import ./arranging
 import ./availability
 import ./building
+import ./changes
 import ./drafts
 import ./itinerary
 import ./meeting
@@ -32,6 +33,7 @@ pub fn add(edit router: backend.Router) {
   arranging.add_routes(edit router)
   availability.add_routes(edit router)
   building.add_routes(edit router)
+  changes.add_routes(edit router)
   drafts.add_routes(edit router)
   itinerary.add_routes(edit router)
   meeting.add_routes(edit router)

@@ -10,7 +10,20 @@ pub State is saved_state.Stored {
   // Who may change what, and when.
   fn rules(before: State, after: State, edit tx: saved_state.Tx) {
     // A new table won't compile until it's listed here.
-    State { meeting, stage, names, rooms, slots, talks, speakers, wish_lists, placements } = after
+    State {
+      meeting,
+      stage,
+      names,
+      rooms,
+      slots,
+      talks,
+      speakers,
+      wish_lists,
+      placements,
+      was_published,
+      announced,
+    } = after
+
     is_organizer = tx.role >= Role.organizer.rank()
 
     only_own_name = names.all_changes(before.names, (member_id, _, _) => member_id == tx.user_id)
@@ -70,6 +83,24 @@ pub State is saved_state.Stored {
     kept_arranging =
       tx.keeps_rule("only an organizer can arrange talks", only_unplaces_own or is_organizer)
     proved require kept_arranging
+
+    // An older version may have published it, and then `main` catches up.
+    starts_once = if was_published {
+      before.was_published or stage is :published
+    } else {
+      not before.was_published and (before.stage is :published or stage is not :published)
+    }
+
+    kept_start = tx.keeps_rule("changes count from the first publishing", starts_once)
+    proved require kept_start
+
+    all_told = announced.all_changes(before.announced, (id, was, now) => {
+      was?.place == now?.place
+        or (now?.place == after.whereabouts(id) and was_published and not before.was_published)
+    })
+
+    kept_told = tx.keeps_rule("a change doesn't stop waiting until it's announced", all_told)
+    proved require kept_told
   }
 
   // What's true of the saved data at all times.

@@ -11,6 +11,7 @@ import ../share/limits { point_budget }
 import ../share/span { Span }
 import ../share/stage { Stage }
 import ../share/subject { Subject }
+import ../share/whereabouts { Fate, Whereabouts }
 import ./away
 import ./roles { Role }
 
@@ -65,6 +66,19 @@ pub data WishList { points: Map<Text, Points> = Map() } where points.values().su
 // Where a talk is given. One that's pinned stays there when the timetable is rebuilt.
 pub data Placement { speaker_id: Text, slot_id: Text, room_id: Text, is_pinned: Bool = false }
 
+// A talk's place as it was last announced. Its speaker and title are for if it's withdrawn.
+pub data AnnouncedTalk { speaker_id: Text, title: Title, place: Whereabouts }
+
+// It has its own copy of every name, so that later edits and removals don't alter it.
+pub data Change {
+  talk_id: Text,
+  speaker_id: Text,
+  title: Title,
+  speaker: Text,
+  from: Whereabouts?,
+  to: Fate,
+}
+
 pub type State {
   pub meeting: Meeting = Meeting {},
   pub stage: Stage = :preparing,
@@ -82,6 +96,12 @@ pub type State {
 
   // By talk id, so a talk can't be placed twice. One that has no row here is unplaced.
   pub placements: store.Table<Text, Placement> = store.Table(),
+
+  // Whether the timetable has ever been published. Until then nothing counts as announced.
+  pub was_published: Bool = false,
+
+  // By talk id. One that has no row here has no announced place.
+  pub announced: store.Table<Text, AnnouncedTalk> = store.Table(),
 }
 
 pub State is store.Tables { removed = ["report"] }
@@ -114,6 +134,12 @@ pub fn State.may_be_wished_by(self, attendee_id: Str, talk_id: Str) -> Bool {
   claim if @talks.row(talk_id)?.speaker_id == attendee_id { not result }
 
   @talks.get(talk_id) is some(talk) and talk.speaker_id != attendee_id
+}
+
+// This is none for a talk that's unplaced or withdrawn.
+pub fn State.whereabouts(self, talk_id: Str) -> Whereabouts? {
+  placed = try @placements.get(talk_id)
+  Whereabouts { span: try @slots.get(placed.slot_id), room: try @rooms.get(placed.room_id) }
 }
 
 // Whether any talk's id and placement match.

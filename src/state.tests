@@ -31,7 +31,10 @@ fn hour_from(starts: Int) -> Span {
 
 // Returns the name of the rule that stops this edit, if any does.
 fn broken_by(user_id: Str, make_edit: fn(edit State)) -> Text? {
-  before = sample_state()
+  broken_from(sample_state(), user_id, make_edit)
+}
+
+fn broken_from(before: State, user_id: Str, make_edit: fn(edit State)) -> Text? {
   role = if user_id == "olga" { Role.organizer } else { Role.member }
   var after = copy before, tx = saved_state.fake_tx(user_id, Moment.epoch(), role.rank())
   make_edit(edit after)
@@ -145,4 +148,34 @@ test "a placement's talk, room and slot aren't removed" {
   expect broken_by("olga", db => db.talks.remove("primes")) == rule
   expect broken_by("olga", db => db.rooms.remove("hall")) == rule
   expect broken_by("olga", db => db.slots.remove("nine")) == rule
+}
+
+fn primes_at(starts: Int) -> AnnouncedTalk {
+  place = Whereabouts { span: hour_from(starts), room: "A room" }
+  AnnouncedTalk { speaker_id: "ann", title: "A talk", place }
+}
+
+// It's published with Primes announced for eight, so its move to nine is waiting.
+fn published_state() -> State {
+  var db = sample_state()
+  db.stage = :published
+  db.was_published = true
+  db.announced.put("primes", primes_at(8 * 60))
+  db
+}
+
+test "changes count from the first publishing" {
+  rule = "changes count from the first publishing"
+  expect broken_by("olga", db => { db.stage = :published }) == rule
+  expect broken_by("olga", db => { db.was_published = true }) == rule
+  expect broken_from(published_state(), "olga", db => { db.was_published = false }) == rule
+  expect broken_from(published_state(), "olga", db => { db.stage = :planning }) is none
+}
+
+test "a change doesn't stop waiting until it's announced" {
+  rule = "a change doesn't stop waiting until it's announced"
+  before = published_state()
+  expect broken_from(before, "olga", db => db.announced.put("primes", primes_at(9 * 60))) == rule
+  expect broken_from(before, "olga", db => db.announced.remove("primes")) == rule
+  expect broken_by("olga", db => { db = published_state() }) == rule
 }

@@ -5,6 +5,7 @@ import ../share/limits { max_talks_each }
 import ../share/subject { Subject }
 import ./access
 import ./account
+import ./changes
 import ./placing
 import ./state { Abstract, Byline, State, Title }
 
@@ -70,7 +71,9 @@ export mutation revise(
 
 export mutation withdraw(user: User, edit db: State, seen: Seen<Talk>) {
   id = seen.value.id
-  seen.check_unchanged(shown(db, user.id, id, access.talk(db, user, id, :withdraw)))
+  talk = access.talk(db, user, id, :withdraw)
+  seen.check_unchanged(shown(db, user.id, id, talk))
+  changes.keep_title(edit db, id, talk.title)
   placing.unplace(edit db, id)
   db.talks.remove(id)
 }

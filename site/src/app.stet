@@ -13,6 +13,7 @@ import ./speaking_screen
 import ./submissions_screen
 import ./timetable_screen
 import ./venue_screen
+import ./waiting_screen
 import ./welcome { Welcome }
 import ./wish_screen
 

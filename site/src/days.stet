@@ -2,6 +2,7 @@
 import locale
 import time
 import ../../share/span { Span }
+import ../../share/whereabouts { Whereabouts }
 import ../../src/placing { Place }
 import ../../src/slots { Slot }
 import ../../src/timetable { Timetable }
@@ -24,8 +25,10 @@ pub fn day_name(date: time.Date) -> Text {
 pub fn slot_name(span: Span) -> Text { "{day_name(span.day)}, {span.hours()}" }
 
 // As in "Monday, Mar 8, 09:00–09:30, Noether Hall".
+pub fn whereabouts_name(place: Whereabouts) -> Text { "{slot_name(place.span)}, {place.room}" }
+
 pub fn place_name(shown: Timetable, place: Place?) -> Text {
   slot = shown.all_slots.first_where(it => it.id == place?.slot_id) else return "Unplaced"
   room = shown.all_rooms.first_where(it => it.id == place?.room_id) else return "Unplaced"
-  "{slot_name(slot.span)}, {room.name}"
+  whereabouts_name(Whereabouts { span: slot.span, room: room.name })
 }

@@ -5,6 +5,7 @@ import widgets/dialog
 import widgets/toasts
 import ../../share/stage { Stage }
 import ../../src/building
+import ../../src/changes
 import ../../src/drafts { Draft }
 import ../../src/organizing { Progress }
 import ./draft_board { DraftBoard }
@@ -13,6 +14,7 @@ import ./layout { OrganizerLayout }
 view DraftScreen() at "/organize/timetable" in OrganizerLayout {
   live draft = await Server.drafts.current()
   live progress = await Server.organizing.progress()
+  live waiting = await Server.changes.waiting()
   live stage = @progress.stage
 
   <title>"Build the timetable"</title>
@@ -26,6 +28,13 @@ view DraftScreen() at "/organize/timetable" in OrganizerLayout {
     if @stage is :planning { <PlanningButtons progress={@progress}/> }
   </header>
   <Summary draft={@draft}/>
+  if not @waiting.is_empty() {
+    <p class="alert warning">
+      <a href="/organize/changes">
+        "{@waiting.size.with_noun("change hasn't", "changes haven't")} been announced"
+      </a>
+    </p>
+  }
   <DraftBoard draft={@draft} allows_moves={@stage.allows_moves()}/>
 }
 

@@ -64,6 +64,7 @@ pub view OrganizerLayout(children: view()) in Shell {
     <SubLink path="/organize/venue">"Rooms and slots"</SubLink>
     <SubLink path="/organize/talks">"Talks"</SubLink>
     <SubLink path="/organize/timetable">"Draft"</SubLink>
+    <SubLink path="/organize/changes">"Waiting changes"</SubLink>
     <SubLink path="/organize/people">"People"</SubLink>
   </nav>
   children()

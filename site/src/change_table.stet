@@ -1,0 +1,37 @@
+// A table of talks that have changed places.
+import fields
+import extra/data_table
+import ../../src/changes { Change }
+import ./days { whereabouts_name }
+
+data ChangeRow { id: Text, title: Text, speaker: Text, from: Text, to: Text }
+
+ChangeRow is fields.Fields
+
+const columns = [
+  data_table.column("title", "Talk", sortable: false, cell_class: "wrap"),
+  data_table.column("speaker", "Speaker", sortable: false, cell_class: "wrap"),
+  data_table.column("from", "From", sortable: false, cell_class: "wrap"),
+  data_table.column("to", "To", sortable: false, cell_class: "wrap"),
+]
+
+pub view ChangeTable(changes: List<Change>, label: Str) {
+  live rows = changes.map(row_for)
+  live table = data_table.table(@rows, row => row.id, columns, is_paged: false)
+
+  <data_table.Table table={@table} label={label} class="changes"/>
+}
+
+fn row_for(change: Change) -> ChangeRow {
+  ChangeRow {
+    id: change.talk_id,
+    title: change.title,
+    speaker: change.speaker,
+    from: change.from.map(whereabouts_name) else "no place",
+    to: match change.to {
+      :placed(place) => whereabouts_name(place)
+      :unplaced => "no place"
+      :withdrawn => "withdrawn"
+    },
+  }
+}
