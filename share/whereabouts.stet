@@ -5,3 +5,7 @@ pub data Whereabouts { span: Span, room: Text }
 
 // What has become of a talk.
 pub type Fate = placed(Whereabouts) | unplaced | withdrawn
+
+pub fn Fate.place(self) -> Whereabouts? {
+  if self is :placed(place) { place } else { none }
+}

@@ -5,6 +5,7 @@ import server/two_worlds
 import ./account { joined, signed_in }
 import ./availability { rule_out }
 import ./building { build_and_publish }
+import ./changes { rename_hall }
 import ./main { play }
 import ./organizing { go_to, open_meeting }
 import ./people { invited }
@@ -22,6 +23,7 @@ test "each route keeps users apart" with scenarios {
     :shared("/_calls/meeting/overview"),
     :shared("/_calls/talks/list"),
     :shared("/_calls/timetable/published"),
+    :shared_reply("/_calls/announcements/list"),
     :shared_reply("/_calls/itinerary/mine"),
     :shared_input("/_calls/wishes/give", "talk_id"),
   ])
@@ -59,6 +61,8 @@ fn with_meeting(scene: fn()) {
     admin = open_meeting(slot_count: 4)
     _ = enter_talk(admin, "Opening remarks")
     build_and_publish(admin)
+    rename_hall(admin)
+    admin.send(Server.changes.announce(Seen.of(admin.send(Server.changes.waiting()))))
     scene()
   })
 }
@@ -82,6 +86,7 @@ fn set_up_users(name: Str) -> Customer {
   go_to(admin, :wishes)
   wish_for(user, "A talk by left-{name}", 7)
   go_to(admin, :published)
+  rename_hall(admin)
 
   Customer {
     people: [user],

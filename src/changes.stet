@@ -1,6 +1,7 @@
 // How the timetable differs from the one that was last announced. That's found by comparing the
 // two, so no way of changing the timetable can forget to report itself.
-import server/backend { Staff }
+import calls { Seen }
+import server/backend { Staff, Tx }
 import server/store
 import ../share/whereabouts { Fate, Whereabouts }
 import ./account
@@ -14,6 +15,16 @@ pub fn shown(saved: state.Change) -> Change {
 }
 
 export query waiting(_: Staff, db: State) -> List<Change> { unannounced(db).map(shown) }
+
+// allow(mass-assignment): What was seen is only compared.
+export mutation announce(_: Staff, edit db: State, edit tx: Tx, seen: Seen<List<Change>>) {
+  if db.stage is not :published { fail calls.invalid("Publish the timetable first.") }
+  changes = unannounced(db)
+  seen.check_unchanged(changes.map(shown))
+  if changes.is_empty() { fail calls.invalid("No changes are waiting.") }
+  count_as_announced(edit db.announced, changes)
+  db.announcements.insert(db.announcements.size(), state.Announcement { at: tx.now, changes })
+}
 
 // In the talks' order of entry.
 pub fn unannounced(db: State) -> List<state.Change> {
@@ -48,12 +59,9 @@ pub fn start_if_published(edit db: State) {
 }
 
 // This is given only the table, so that privacy.stet's proof can see that it reads no other.
-pub fn count_as_announced(
-  edit announced: store.Table<Text, AnnouncedTalk>,
-  changes: [state.Change],
-) {
+fn count_as_announced(edit announced: store.Table<Text, AnnouncedTalk>, changes: [state.Change]) {
   for change in changes {
-    if change.to is :placed(place) {
+    if change.to.place() is some(place) {
       talk = AnnouncedTalk { speaker_id: change.speaker_id, title: change.title, place }
       announced.put(change.talk_id, talk)
     } else {

@@ -110,6 +110,10 @@ pub fn Pictured.picture(self) -> Text {
 
 pub fn Pictured.waiting(self) -> List<Text> { @admin.send(Server.changes.waiting()).map(in_brief) }
 
+pub fn Pictured.announce(self) {
+  @admin.send(Server.changes.announce(Seen.of(@admin.send(Server.changes.waiting()))))
+}
+
 // As in "A: Hall 1 to Annex 3".
 pub fn in_brief(change: Change) -> Text {
   to: Text = match change.to {

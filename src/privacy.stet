@@ -9,10 +9,12 @@ import calls { Edit, Seen }
 import server/backend { Staff, Tx, User }
 import ./account
 import ./account { UserName }
+import ./announcements
 import ./arranging
 import ./arranging { Move, Sighting }
 import ./availability
 import ./changes
+import ./changes { Change }
 import ./drafts
 import ./itinerary
 import ./meeting
@@ -49,7 +51,15 @@ fn with_secrets_of(db: State, secrets: State) -> State {
   other
 }
 
-pub type MemberQuery = my_name | my_times | my_route | my_wishes | overview | all_talks | published
+pub type MemberQuery =
+  | my_name
+  | my_times
+  | my_route
+  | my_wishes
+  | overview
+  | all_talks
+  | published
+  | announced
 
 // Everyone else's wish list could be anything, or missing.
 pub fn points_change_no_member_query(
@@ -70,6 +80,7 @@ pub fn points_change_no_member_query(
     :overview => is_same(db, other, it => meeting.overview(user, it))
     :all_talks => is_same(db, other, it => talks.list(user, it))
     :published => is_same(db, other, it => timetable.published(user, it))
+    :announced => is_same(db, other, it => announcements.list(user, it))
   }
 }
 
@@ -101,6 +112,7 @@ pub fn times_and_drafts_change_no_member_query(
     :overview => is_same(db, other, it => meeting.overview(user, it))
     :all_talks => is_same(db, other, it => talks.list(user, it))
     :published => is_same(db, other, it => timetable.published(user, it))
+    :announced => is_same(db, other, it => announcements.list(user, it))
   }
 }
 

@@ -8,6 +8,7 @@ import ./account { joined, mailed_code }
 import ./arranging { Sighting }
 import ./availability { rule_out, slot_id }
 import ./building { Cast, build_and_publish, four_talks }
+import ./changes { rename_hall }
 import ./itinerary { fixed_four }
 import ./main { play }
 import ./organizing { go_to }
@@ -19,7 +20,7 @@ import ./reset
 with scenarios
 
 // two_worlds can't make up arguments for these mutations, so each outsider tries them here, on
-// every talk and slot. The admin is only used to look up what to send.
+// every talk and slot. The admin looks up what to send, and gives them something to announce.
 pub fn try_hard_writes(outsiders: [TestClient], admin: TestClient) {
   timetable = admin.send(Server.drafts.current()).timetable
   for number, outsider in outsiders {
@@ -37,6 +38,9 @@ pub fn try_hard_writes(outsiders: [TestClient], admin: TestClient) {
     for slot in timetable.all_slots {
       _ = outsider.post_call(Server.availability.set_away(slot.id, false))
     }
+
+    rename_hall(admin)
+    _ = outsider.post_call(Server.changes.announce(Seen.of(admin.send(Server.changes.waiting()))))
 
     // It's a spare account's password, since a reset signs its owner out.
     (_, since) = (joined("spare{number}"), checkpoint())
@@ -123,6 +127,29 @@ test "attendees can't tell when a speaker is away, or what's in the draft" {
     go_to(admin, :wishes)
     try_hard_writes([bo, anonymous()], admin)
     go_to(admin, :planning)
+  })
+}
+
+// Primes loses its place, and Waves is withdrawn.
+test "an announcement doesn't show who wished for its talks, or for one that's withdrawn" {
+  set_time_limit(10m)
+  two_worlds.run(play, worlds => {
+    (Cast { admin, ann, bo, .. }, di) = (fixed_four(), joined("di"))
+    build_and_publish(admin)
+    (primes, waves) = (find_talk(di, "Primes").id, find_talk(di, "Waves").id)
+    outsiders = [copy admin, copy ann, copy bo]
+    _ = worlds.secretly_either(
+      owner: di,
+      outsiders: outsiders,
+      () => di.post_call(Server.wishes.give(primes, 90)),
+      () => di.post_call(Server.wishes.give(waves, 3)),
+    )
+
+    rule_out(ann, 0)
+    bo.send(Server.talks.withdraw(Seen.of(find_talk(bo, "Waves"))))
+    wish_for(di, "Graphs", 1)
+    try_hard_writes(outsiders, admin)
+    expect ann.send(Server.announcements.list())?.size == 1
   })
 }
 

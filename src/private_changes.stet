@@ -91,6 +91,13 @@ pub fn set_pinned(
   worlds.agree(staff.id, (db, _) => arranging.set_pinned(staff, edit db, seen, is_pinned))
 }
 
+pub fn announce(worlds: Worlds, staff: Staff, seen: Seen<List<Change>>) -> ProofOnly<Bool>
+    fails nothing {
+  claim result
+
+  worlds.agree(staff.id, (db, tx) => changes.announce(staff, edit db, edit tx, seen))
+}
+
 pub fn describe(worlds: Worlds, staff: Staff, details: Edit<Details>) -> ProofOnly<Bool>
     fails nothing {
   claim result

@@ -3,6 +3,7 @@ import server/backend
 import server/http
 import ./account
 import ./account_mail
+import ./announcements
 import ./arranging
 import ./availability
 import ./building
@@ -30,6 +31,7 @@ pub fn config() -> http.Config {
 // A file's add_routes serves its queries and mutations.
 pub fn add(edit router: backend.Router) {
   account.add_routes(edit router)
+  announcements.add_routes(edit router)
   arranging.add_routes(edit router)
   availability.add_routes(edit router)
   building.add_routes(edit router)

@@ -22,6 +22,7 @@ pub State is saved_state.Stored {
       placements,
       was_published,
       announced,
+      announcements,
     } = after
 
     is_organizer = tx.role >= Role.organizer.rank()
@@ -94,9 +95,33 @@ pub State is saved_state.Stored {
     kept_start = tx.keeps_rule("changes count from the first publishing", starts_once)
     proved require kept_start
 
+    only_added = announcements.all_changes(before.announcements, (number, was, _) => {
+      was is none and number == before.announcements.size() and is_organizer and stage is :published
+    })
+
+    kept_announcements = tx.keeps_rule(
+      "only an organizer announces, while it's published, and announcements never change",
+      only_added,
+    )
+    proved require kept_announcements
+
+    told = newly_told(before, after)
+    all_true = told.all(change => {
+      (from, to) = (before.announced.get(change.talk_id)?.place, change.to.place())
+      change.from == from
+        and from != to
+        and to == after.whereabouts(change.talk_id)
+        and to == announced.get(change.talk_id)?.place
+    })
+
+    kept_true = tx.keeps_rule("an announced change was waiting, and then isn't", all_true)
+    proved require kept_true
+
+    is_start = was_published and not before.was_published
     all_told = announced.all_changes(before.announced, (id, was, now) => {
       was?.place == now?.place
-        or (now?.place == after.whereabouts(id) and was_published and not before.was_published)
+        or told.any(change => change.talk_id == id)
+        or (is_start and now?.place == after.whereabouts(id))
     })
 
     kept_told = tx.keeps_rule("a change doesn't stop waiting until it's announced", all_told)
@@ -148,4 +173,11 @@ pub State is saved_state.Stored {
       after.records_every_speaker()
     }
   }
+}
+
+// The changes in the announcement that this change adds, if it adds one.
+fn newly_told(before: State, after: State) -> List<Change> {
+  number = before.announcements.size()
+  if before.announcements.has(number) { return [] }
+  after.announcements.get(number)?.changes else []
 }

@@ -60,8 +60,11 @@ pub data Speaker { away: List<Span> = [] }
 
 pub type Points = Int where 1 <= it <= point_budget
 
-// By talk id. It may still name talks that have been withdrawn, which count for nothing.
-pub data WishList { points: Map<Text, Points> = Map() } where points.values().sum() <= point_budget
+// By talk id. `points` may still name talks that have been withdrawn, which count for nothing.
+// Their ids go to `withdrawn` when the list is next saved, so that announcements go on marking
+// them.
+pub data WishList { points: Map<Text, Points> = Map(), withdrawn: List<Text> = [] }
+  where points.values().sum() <= point_budget
 
 // Where a talk is given. One that's pinned stays there when the timetable is rebuilt.
 pub data Placement { speaker_id: Text, slot_id: Text, room_id: Text, is_pinned: Bool = false }
@@ -78,6 +81,8 @@ pub data Change {
   from: Whereabouts?,
   to: Fate,
 }
+
+pub data Announcement { at: Moment, changes: List<Change> }
 
 pub type State {
   pub meeting: Meeting = Meeting {},
@@ -102,6 +107,8 @@ pub type State {
 
   // By talk id. One that has no row here has no announced place.
   pub announced: store.Table<Text, AnnouncedTalk> = store.Table(),
+
+  pub announcements: store.Table<Int, Announcement> = store.Table(),  // numbered from 0
 }
 
 pub State is store.Tables { removed = ["report"] }

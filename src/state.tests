@@ -179,3 +179,49 @@ test "a change doesn't stop waiting until it's announced" {
   expect broken_from(before, "olga", db => db.announced.remove("primes")) == rule
   expect broken_by("olga", db => { db = published_state() }) == rule
 }
+
+fn tell(edit db: State, from: Int, to: Int) {
+  AnnouncedTalk { speaker_id, title, place } = primes_at(to)
+  change = Change {
+    talk_id: "primes",
+    speaker_id,
+    title,
+    speaker: "Ann",
+    from: primes_at(from).place,
+    to: :placed(place),
+  }
+
+  number = db.announcements.size()
+  db.announcements.insert(number, Announcement { at: Moment.epoch(), changes: [change] })
+  db.announced.put("primes", primes_at(to))
+}
+
+test "only an organizer announces, while it's published, and announcements never change" {
+  rule = "only an organizer announces, while it's published, and announcements never change"
+  var before = published_state()
+  expect broken_from(before, "olga", db => tell(edit db, 8 * 60, 9 * 60)) is none
+  expect broken_from(before, "ann", db => tell(edit db, 8 * 60, 9 * 60)) == rule
+  expect broken_from(before, "olga", db => {
+    db.stage = :planning
+    tell(edit db, 8 * 60, 9 * 60)
+  }) == rule
+
+  tell(edit before, 8 * 60, 9 * 60)
+  blank = Announcement { at: Moment.epoch(), changes: [] }
+  expect broken_from(before, "olga", db => db.announcements.put(each(0, 2), blank)) == rule
+  expect broken_from(before, "olga", db => db.announcements.remove(0)) == rule
+}
+
+test "an announced change was waiting, and then isn't" {
+  rule = "an announced change was waiting, and then isn't"
+  var before = published_state()
+  expect broken_from(before, "olga", db => tell(edit db, 7 * 60, 9 * 60)) == rule
+  expect broken_from(before, "olga", db => tell(edit db, 8 * 60, 10 * 60)) == rule
+  expect broken_from(before, "olga", db => {
+    tell(edit db, 8 * 60, 9 * 60)
+    db.announced.put("primes", primes_at(8 * 60))
+  }) == rule
+
+  tell(edit before, 8 * 60, 9 * 60)
+  expect broken_from(before, "olga", db => tell(edit db, 9 * 60, 9 * 60)) == rule
+}

@@ -28,6 +28,12 @@ fn still_counting(db: State, user_id: Str, list: WishList) -> Map<Text, state.Po
   list.points.filter((talk_id, _) => db.may_be_wished_by(user_id, talk_id))
 }
 
+// The talks that they've given points, including those that have since been withdrawn.
+pub fn wished_ids(db: State, user: User) -> List<Text> {
+  list = access.own_wishes(db, user)
+  list.withdrawn + list.points.keys()
+}
+
 // The points that someone has given a talk, if it's still there and isn't their own.
 pub spec fn points_for(db: State, user_id: Str, talk_id: Str) -> Int {
   talk = db.talks.row(talk_id) else return 0
@@ -60,7 +66,8 @@ export mutation give(user: User, edit db: State, talk_id: Text, points: Int) {
     fail calls.forbidden("You can't give points to your own talk.")
   }
 
-  list = with_points(current(db, user), talk_id, points)
+  withdrawn = wished_ids(db, user).filter(id => not db.talks.has(id))
+  list = WishList { ..with_points(current(db, user), talk_id, points), withdrawn }
   prove every id, _ in list.points { db.may_be_wished_by(user.id, id) }
   db.wish_lists.put(user.id, Private(user.id, list))
 }

@@ -3,6 +3,7 @@ import calls { CallError }
 import site
 import ./layout { Layout }
 import ./account_screen
+import ./changes_screen
 import ./draft_screen
 import ./home_screen
 import ./organize_screen

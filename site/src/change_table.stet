@@ -15,11 +15,28 @@ const columns = [
   data_table.column("to", "To", sortable: false, cell_class: "wrap"),
 ]
 
-pub view ChangeTable(changes: List<Change>, label: Str) {
+// `mark` is drawn after each title, and is given the talk's id.
+pub view ChangeTable(changes: List<Change>, label: Str, mark: view(Text) = view(_) {}) {
   live rows = changes.map(row_for)
   live table = data_table.table(@rows, row => row.id, columns, is_paged: false)
 
-  <data_table.Table table={@table} label={label} class="changes"/>
+  <data_table.Table table={@table} label={label} class="changes">
+    // This draws every row, and not only those in view, so that they can be searched and printed.
+    view body() {
+      for index, row in @table.page key row.id {
+        <data_table.TableRow table={@table} index={index} row={row}>
+          view cell(change, field) {
+            if field == "title" {
+              "{change.title} "
+              mark(change.id)
+            } else {
+              {@table.cell_text(change, field)}
+            }
+          }
+        </data_table.TableRow>
+      }
+    }
+  </data_table.Table>
 }
 
 fn row_for(change: Change) -> ChangeRow {

@@ -39,6 +39,7 @@ pub view Shell(children: view()) in Layout {
         <NavLink section="wishes"><Icon name={icons.star}/>"Wish list"</NavLink>
         <NavLink section="timetable"><Icon name={icons.calendar_days}/>"Timetable"</NavLink>
         <NavLink section="route"><Icon name={icons.route}/>"My route"</NavLink>
+        <NavLink section="changes"><Icon name={icons.megaphone}/>"Changes"</NavLink>
         if @is_organizer {
           <NavLink section="organize"><Icon name={icons.sliders_horizontal}/>"Organize"</NavLink>
         }
