@@ -2,11 +2,14 @@
 // test the user themselves. An export that's only for organizers takes `Staff` instead.
 import calls
 import server/backend { User }
+import server/members { Member }
 import server/private_rows
 import ./roles { Role }
 import ./state { Speaker, State, Talk, WishList }
 
 pub fn is_organizer(user: User) -> Bool { user.role >= Role.organizer.rank() }
+
+pub fn gets_announcements(member: Member) -> Bool { not member.disabled and not member.invited }
 
 pub type TalkAction = revise | withdraw
 

@@ -5,6 +5,7 @@ import server/backend { Staff, Tx }
 import server/store
 import ../share/whereabouts { Fate, Whereabouts }
 import ./account
+import ./announcement_mail
 import ./state { AnnouncedTalk, State }
 
 pub data Change { key talk_id: Text, title: Text, speaker: Text, from: Whereabouts?, to: Fate }
@@ -23,7 +24,9 @@ export mutation announce(_: Staff, edit db: State, edit tx: Tx, seen: Seen<List<
   seen.check_unchanged(changes.map(shown))
   if changes.is_empty() { fail calls.invalid("No changes are waiting.") }
   count_as_announced(edit db.announced, changes)
-  db.announcements.insert(db.announcements.size(), state.Announcement { at: tx.now, changes })
+  number = db.announcements.size()
+  db.announcements.insert(number, state.Announcement { at: tx.now, changes })
+  announcement_mail.queue(edit tx, number)
 }
 
 // In the talks' order of entry.

@@ -3,6 +3,7 @@ import server/backend
 import server/http
 import ./account
 import ./account_mail
+import ./announcement_mail
 import ./announcements
 import ./arranging
 import ./availability
@@ -50,6 +51,7 @@ pub fn add(edit router: backend.Router) {
   backend.add_sign_out(edit router, database)
   router.background(() => account_mail.send_codes(database))
   router.background(() => account_mail.send_links(database))
+  router.background(() => announcement_mail.send_all())
 }
 
 // Says who sent each request.
