@@ -11,6 +11,10 @@ pub fn is_organizer(user: User) -> Bool { user.role >= Role.organizer.rank() }
 
 pub fn gets_announcements(member: Member) -> Bool { not member.disabled and not member.invited }
 
+pub fn gets_alerts(member: Member) -> Bool {
+  gets_announcements(member) and member.role >= Role.organizer.rank()
+}
+
 pub type TalkAction = revise | withdraw
 
 table may(action: TalkAction, is_speaker: Bool, is_organizing: Bool) -> Bool {

@@ -1,7 +1,8 @@
 // Speakers rule out the slots that they can't make.
 import calls
-import server/backend { User }
+import server/backend { Tx, User }
 import ./access
+import ./alerts
 import ./away
 import ./placing
 import ./slots
@@ -23,7 +24,7 @@ pub fn ruled_out(db: State, speaker_id: Str) -> List<Text> {
   db.slots.all().keys().filter(slot_id => db.is_away(speaker_id, slot_id))
 }
 
-export mutation set_away(user: User, edit db: State, slot_id: Text, is_away: Bool) {
+export mutation set_away(user: User, edit db: State, edit tx: Tx, slot_id: Text, is_away: Bool) {
   claim succeeds == ((old db).speakers.has(user.id) and (old db).slots.has(slot_id))
 
   // It saves their answer for this slot, and leaves alone each slot at another time.
@@ -48,6 +49,10 @@ export mutation set_away(user: User, edit db: State, slot_id: Text, is_away: Boo
   speaker.away = away.without(speaker.away, span)
   if is_away { speaker.away.push(span) }
   db.speakers.put(user.id, speaker)
+
+  if is_away and placing.talk_by(db, user.id, slot_id) is some(talk_id) {
+    alerts.queue(db, edit tx, talk_id, :ruled_out)
+  }
 
   // Their word outweighs the timetable, even one that's been published.
   missed = ruled_out(db, user.id)

@@ -19,6 +19,12 @@ pub fn talk_at(db: State, at: Place) -> Text? {
   db.placements.all().keys().first_where(talk_id => place_of(db, talk_id) == at)
 }
 
+// The talk that a speaker gives in a slot.
+pub fn talk_by(db: State, speaker_id: Str, slot_id: Str) -> Text? {
+  placed = db.placements.all().to_list()
+  placed.first_where(((_, at)) => at.speaker_id == speaker_id and at.slot_id == slot_id)?.0
+}
+
 // Places a talk that's unplaced, or says why it can't go there.
 pub fn place(edit db: State, talk_id: Str, at: Place, is_pinned: Bool) {
   speaker_id =

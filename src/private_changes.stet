@@ -51,7 +51,7 @@ pub fn revise(worlds: Worlds, user: User, id: Text, details: Edit<TalkDetails>) 
 pub fn withdraw(worlds: Worlds, user: User, seen: Seen<Talk>) -> ProofOnly<Bool> fails nothing {
   claim result
 
-  worlds.agree(user.id, (db, _) => talks.withdraw(user, edit db, seen))
+  worlds.agree(user.id, (db, tx) => talks.withdraw(user, edit db, edit tx, seen))
 }
 
 pub fn give(worlds: Worlds, user: User, id: Text, points: Int) -> ProofOnly<Bool> fails nothing {
@@ -64,7 +64,7 @@ pub fn set_away(worlds: Worlds, user: User, id: Text, is_away: Bool) -> ProofOnl
     fails nothing {
   claim result
 
-  worlds.agree(user.id, (db, _) => availability.set_away(user, edit db, id, is_away))
+  worlds.agree(user.id, (db, tx) => availability.set_away(user, edit db, edit tx, id, is_away))
 }
 
 pub fn move(worlds: Worlds, staff: Staff, seen: Seen<Move>) -> ProofOnly<Bool> fails nothing {

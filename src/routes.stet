@@ -3,6 +3,7 @@ import server/backend
 import server/http
 import ./account
 import ./account_mail
+import ./alerts
 import ./announcement_mail
 import ./announcements
 import ./arranging
@@ -51,6 +52,7 @@ pub fn add(edit router: backend.Router) {
   backend.add_sign_out(edit router, database)
   router.background(() => account_mail.send_codes(database))
   router.background(() => account_mail.send_links(database))
+  router.background(() => alerts.send_all())
   router.background(() => announcement_mail.send_all())
 }
 

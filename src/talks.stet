@@ -5,6 +5,7 @@ import ../share/limits { max_talks_each }
 import ../share/subject { Subject }
 import ./access
 import ./account
+import ./alerts
 import ./changes
 import ./placing
 import ./state { Abstract, Byline, State, Title }
@@ -69,10 +70,11 @@ export mutation revise(
   details
 }
 
-export mutation withdraw(user: User, edit db: State, seen: Seen<Talk>) {
+export mutation withdraw(user: User, edit db: State, edit tx: Tx, seen: Seen<Talk>) {
   id = seen.value.id
   talk = access.talk(db, user, id, :withdraw)
   seen.check_unchanged(shown(db, user.id, id, talk))
+  if talk.speaker_id == user.id { alerts.queue(db, edit tx, id, :withdrawn) }
   changes.keep_title(edit db, id, talk.title)
   placing.unplace(edit db, id)
   db.talks.remove(id)
