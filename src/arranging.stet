@@ -89,6 +89,6 @@ fn check_sighting(db: State, seen: Seen<Sighting>) {
   seen.check_unchanged(Sighting { talk_id, place: placing.place_of(db, talk_id) })
 }
 
-fn check_stage(db: State) {
+pub fn check_stage(db: State) {
   if not db.stage.allows_moves() { fail calls.invalid("Close the wish lists first.") }
 }

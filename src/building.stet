@@ -14,6 +14,7 @@ import ./planner/board { Problem, Request }
 import ./planner/clashes { Attendee, Interest }
 import ./planner/planner
 import ./planner/seating
+import ./priority
 import ./slots
 import ./state { State, WishList }
 

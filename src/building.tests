@@ -277,7 +277,7 @@ test "a build is saved whole or not at all, even if the server crashes" {
 }
 
 // A small, crowded meeting, in which some talks are pinned. Returns everyone's id.
-fn drawn_meeting(edit db: State, edit rng: random.Rng) -> List<Text> {
+pub fn drawn_meeting(edit db: State, edit rng: random.Rng) -> List<Text> {
   people = List.filled_by(8, number => Text("person{number}"))
   for room in 0..1 + rng.below(3) { db.rooms.insert("room{room}", "Room {room}") }
   for slot in 0..1 + rng.below(4) {

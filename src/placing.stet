@@ -80,6 +80,26 @@ pub fn replace_unpinned(edit db: State, places: [(Text, Place)]) {
   for (talk_id, at) in places { place(edit db, talk_id, at, is_pinned: false) }
 }
 
+// Gives these talks these places. A repair's search isn't trusted to leave alone the pinned talks,
+// and the slots before `first_slot_id`.
+pub fn move_unpinned(edit db: State, places: [(Text, Place)], first_slot_id: Str) {
+  for (talk_id, to) in places {
+    was_fixed = db.placements.get(talk_id) is some(was)
+      and (was.is_pinned or is_earlier(db, was.slot_id, first_slot_id))
+    if was_fixed or is_earlier(db, to.slot_id, first_slot_id) {
+      panic("a repair leaves pinned talks and earlier slots alone")
+    }
+  }
+
+  remove_each(edit db.placements, places.map(((talk_id, _)) => talk_id))
+  for (talk_id, to) in places { place(edit db, talk_id, to, is_pinned: false) }
+}
+
+fn is_earlier(db: State, slot_id: Str, other_id: Str) -> Bool {
+  (some(slot), some(other)) = (db.slots.get(slot_id), db.slots.get(other_id)) else return false
+  (slot.day.day_number(), slot.starts) < (other.day.day_number(), other.starts)
+}
+
 // The same talks are pinned, in the same places.
 pub spec fn keeps_pins(before: State, after: State) -> Bool {
   every id: Text {

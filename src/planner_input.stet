@@ -25,14 +25,13 @@ fn in_order_of_priority(db: State) -> List<Candidate> {
 
   var candidates = List<Candidate>()
   saved = db.talks.all().to_list()
-  pinned = db.placements.all().values().filter(placed => placed.is_pinned)
+  pinned_ids = db.placements.all().to_list().filter(((_, at)) => at.is_pinned).map(((id, _)) => id)
   for done, (id, talk) in saved {
     // Ids are distinct in the table, and this carries that over, which makes the proof quicker.
     invariant candidates.size == done and every i in 0..done { candidates[i].id == saved[i].0 }
 
     is_pinned = db.placements.get(id)?.is_pinned == true
-    turn = pinned.count(placed => placed.speaker_id == talk.speaker_id)
-      + candidates.count(earlier => earlier.speaker_id == talk.speaker_id and earlier.pin is none)
+    turn = priority.turn_of(id, talk.speaker_id, db.talks, pinned_ids)
     candidates.push(Candidate {
       id,
       speaker_id: talk.speaker_id,

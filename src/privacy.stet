@@ -22,6 +22,8 @@ import ./meeting { Details }
 import ./organizing
 import ./organizing { Progress }
 import ./people
+import ./repairs
+import ./repairs { Repair }
 import ./roles { Role }
 import ./rooms
 import ./rooms { Room, RoomName }
@@ -125,6 +127,7 @@ pub type StaffQuery =
   | all_rooms
   | all_slots
   | waiting
+  | repair(ticked: List<Text>, first_slot_id: Text)
 
 // An organizer learns just how many people have begun a list.
 pub fn points_change_no_staff_query(
@@ -146,5 +149,6 @@ pub fn points_change_no_staff_query(
     :all_rooms => is_same(db, other, it => rooms.list(staff, it))
     :all_slots => is_same(db, other, it => slots.list(staff, it))
     :waiting => is_same(db, other, it => changes.waiting(staff, it))
+    :repair(ticked, first) => is_same(db, other, it => repairs.preview(staff, it, ticked, first))
   }
 }

@@ -91,6 +91,12 @@ pub fn set_pinned(
   worlds.agree(staff.id, (db, _) => arranging.set_pinned(staff, edit db, seen, is_pinned))
 }
 
+pub fn repair(worlds: Worlds, staff: Staff, seen: Seen<Repair>) -> ProofOnly<Bool> fails nothing {
+  claim result
+
+  worlds.agree(staff.id, (db, _) => repairs.accept(staff, edit db, seen))
+}
+
 pub fn announce(worlds: Worlds, staff: Staff, seen: Seen<List<Change>>) -> ProofOnly<Bool>
     fails nothing {
   claim result

@@ -15,6 +15,7 @@ import ./itinerary
 import ./meeting
 import ./organizing
 import ./people
+import ./repairs
 import ./reset
 import ./rooms
 import ./slots
@@ -43,6 +44,7 @@ pub fn add(edit router: backend.Router) {
   meeting.add_routes(edit router)
   organizing.add_routes(edit router)
   people.add_routes(edit router)
+  repairs.add_routes(edit router)
   reset.add_routes(edit router)
   rooms.add_routes(edit router)
   slots.add_routes(edit router)
