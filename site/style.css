@@ -146,6 +146,11 @@ h2 { font-family: var(--font-heading); font-size: 1.4rem }
   .held-bar { bottom: 4.5rem }
 }
 
+/* Repairs and changes */
+.repair-dialog { width: 54rem; overflow-wrap: anywhere }
+.repair-dialog form { max-width: none }
+.wont-fit ul { margin: 0; padding: 0; list-style: none }
+
 /* The route, as stops along a line */
 .route { max-width: 54rem; padding: 0; list-style: none }
 .route > li { position: relative; display: grid; grid-template-columns: 6.5rem 1fr; gap: 0 2.25rem; margin: 0; padding-block: 0.4rem; break-inside: avoid }

@@ -1,9 +1,11 @@
 import calls { Seen }
 import random
 import tasks
+import test_tabs { css }
 import server/scenarios { checkpoint }
 import ./account { joined }
 import ./building { drawn_meeting }
+import ./changes { table_rows }
 import ./mailing { mailed }
 import ./main { play }
 import ./organizing { go_to }
@@ -197,6 +199,56 @@ test "of two repairs that want one place at once, only one goes" {
 
     expect replies.count(reply => reply.status() == 200) == 1
     expect meeting.picture() == if replies[0].status() == 200 { "A | B" } else { "A | C" }
+  })
+}
+
+test "an organizer ticks talks, picks a slot, reads the moves, and cancels or accepts"
+    with test_tabs {
+  play(() => {
+    meeting = published("A | B | C", unplaced: ["D"])
+    for (speaker, slot) in [("A", 1), ("A", 3), ("B", 1)] { meeting.rule_out(speaker, slot) }
+    tab = meeting.admin.open_tab("/organize/timetable")
+    tab.click("Repair")
+    expect tab.is_disabled("Show the moves")
+    tab.click("Select A")
+    tab.type("First slot that it may touch", "Monday, Mar 8, 09:30–09:55")
+    tab.click("Show the moves")
+    expect tab.texts(css(".wont-fit li")) == ["“A” won't fit."]
+    expect tab.is_visible("This repair makes 0 moves") and not tab.is_visible("Accept")
+
+    tab.click("Back")
+    tab.click("Select D")
+    tab.type("First slot that it may touch", "Monday, Mar 8, 09:00–09:25")
+    tab.click("Show the moves")
+    expect tab.texts(css(".wont-fit li")) == ["“D” won't fit."]
+    expect table_rows(tab, within: "dialog") == [
+      "A / a / no place / Monday, Mar 8, 09:30–09:55, Hall",
+      "B / b / Monday, Mar 8, 09:30–09:55, Hall / Monday, Mar 8, 10:00–10:25, Hall",
+      "C / c / Monday, Mar 8, 10:00–10:25, Hall / Monday, Mar 8, 09:00–09:25, Hall",
+    ]
+
+    is_accepted = each(true, false)
+    tab.click(if is_accepted { "Accept" } else { "Cancel" })
+    expect meeting.picture() == if is_accepted { "C | A | B" } else { "– | B | C" }
+    expect tab.count(css(".repair-dialog")) == 0
+  })
+}
+
+test "the page says so if a repair is no longer what's shown, and can ask again" with test_tabs {
+  play(() => {
+    meeting = published("A B | C D | E –")
+    meeting.rule_out("A", 1)
+    tab = meeting.admin.open_tab("/organize/timetable")
+    for label in ["Repair", "Select A", "Show the moves"] { tab.click(label) }
+    meeting.move("B", "Annex", 3)
+    tab.click("Accept")
+    expect tab.screen().contains("this has changed since you saw it")
+    expect meeting.picture() == "– – | C D | E B"
+
+    for label in ["Back", "Show the moves"] { tab.click(label) }
+    expect tab.is_visible("This repair makes 2 moves")
+    tab.click("Accept")
+    expect tab.is_visible("5 of 5") and not tab.is_visible("Repair")
   })
 }
 

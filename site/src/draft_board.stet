@@ -8,9 +8,11 @@ import ../../src/talks { Talk }
 import ../../src/timetable { Entry }
 import ./days { place_name }
 import ./grid { Grid, Tile }
+import ./repair_dialog { RepairDialog }
 
 pub view DraftBoard(draft: Draft, allows_moves: Bool) {
   var held_id: Text? = none
+  var is_repairing = false
   live entries = draft.timetable.entries
   live unplaced = @entries.filter(entry => entry.place is none)
   live held = @entries.first_where(entry => allows_moves and entry.talk.id == @held_id)
@@ -24,7 +26,14 @@ pub view DraftBoard(draft: Draft, allows_moves: Bool) {
   <div class="stack board" on.keydown.escape={@held_id = none}>
     if not @unplaced.is_empty() {
       <section class="stack unplaced">
-        <h2>"Unplaced talks"</h2>
+        <div class="row">
+          <h2>"Unplaced talks"</h2>
+          if allows_moves and not draft.timetable.all_slots.is_empty() {
+            <button class="end" on.click={@is_repairing = true}>
+              <Icon name={icons.wrench}/>"Repair"
+            </button>
+          }
+        </div>
         <div class="tiles">
           for entry in @unplaced key entry.talk.id {
             <Tile
@@ -63,6 +72,7 @@ pub view DraftBoard(draft: Draft, allows_moves: Bool) {
       <HeldBar key={entry.talk.id} entry={entry} is_pinned={is_pinned} on.done={@held_id = none}/>
     }
   </div>
+  if @is_repairing { <RepairDialog shown={draft.timetable} on.close={@is_repairing = false}/> }
 }
 
 // A place that the held talk could go to, or the reason that it can't.

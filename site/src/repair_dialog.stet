@@ -1,0 +1,92 @@
+// Where an organizer asks for a repair, sees what it would do, and accepts it.
+import calls { Seen }
+import fields
+import extra/data_table
+import widgets/dialog
+import widgets/toasts
+import ../../src/repairs { Repair }
+import ../../src/timetable { Timetable }
+import ./change_table { ChangeTable }
+import ./days { slot_name }
+
+data UnplacedRow { id: Text, title: Text, speaker: Text }
+
+UnplacedRow is fields.Fields
+
+const columns = [
+  data_table.column("title", "Talk", sortable: false, cell_class: "wrap"),
+  data_table.column("speaker", "Speaker", sortable: false, cell_class: "wrap"),
+]
+
+pub view RepairDialog(shown: Timetable, on.close) {
+  live rows = shown.entries.filter(it => it.place is none).map(it => {
+    UnplacedRow { id: it.talk.id, title: it.talk.details.title, speaker: it.talk.speaker }
+  })
+
+  live table = data_table.table(@rows, row => row.id, columns, is_paged: false, selectable: true)
+  live ticked = @table.selected_rows().map(row => row.id)
+  var first_slot_id: Text = shown.all_slots.first()?.id else ""
+
+  // It doesn't follow later changes, so what's accepted is what was read.
+  var offer: Repair? = none
+
+  <dialog.Dialog class="repair-dialog" aria-label="Repair the timetable" on.close={on.close()}>
+    if @offer is some(repair) {
+      <Offer repair={repair} on.back={@offer = none} on.close={on.close()}/>
+    } else {
+      <form on.submit={@offer = await Server.repairs.preview(@ticked, @first_slot_id)}>
+        <hgroup>
+          <h2>"Repair the timetable"</h2>
+          <p>"Tick the talks to fit in. Others only move if they must, and pinned ones never do."</p>
+        </hgroup>
+        <data_table.Table table={@table} label="Unplaced talks" empty="Every talk has a place.">
+          view body() {
+            for index, row in @table.page key row.id {
+              <data_table.TableRow table={@table} index={index} row={row}/>
+            }
+          }
+        </data_table.Table>
+        <label>
+          "First slot that it may touch"
+          <select value={edit @first_slot_id}>
+            for slot in shown.all_slots {
+              <option value={slot.id}>{slot_name(slot.span)}</option>
+            }
+          </select>
+        </label>
+        <footer>
+          <button type="button" on.click={on.close()}>"Cancel"</button>
+          <button class="primary" disabled={@ticked.is_empty()}>"Show the moves"</button>
+        </footer>
+      </form>
+    }
+  </dialog.Dialog>
+}
+
+view Offer(repair: Repair, on.back, on.close) {
+  <form
+    on.submit={
+      await Server.repairs.accept(Seen.of(repair))
+      toasts.show("The timetable has been repaired.", kind: :success)
+      await on.close()
+    }
+  >
+    <hgroup>
+      <h2>"This repair makes {repair.moves.size.with_noun("move", "moves")}"</h2>
+      <p>"Nothing has been saved yet."</p>
+    </hgroup>
+    if not repair.moves.is_empty() { <ChangeTable changes={repair.moves} label="Moves"/> }
+    if not repair.wont_fit.is_empty() {
+      <div class="alert warning wont-fit">
+        <ul>
+          for talk in repair.wont_fit { <li>"“{talk.title}” won't fit."</li> }
+        </ul>
+      </div>
+    }
+    <footer>
+      <button type="button" autofocus on.click={on.back()}>"Back"</button>
+      <button type="button" on.click={on.close()}>"Cancel"</button>
+      if not repair.moves.is_empty() { <button class="primary">"Accept"</button> }
+    </footer>
+  </form>
+}
