@@ -16,7 +16,16 @@ h1 { font-size: 2rem }
 h2 { font-family: var(--font-heading); font-size: 1.4rem }
 .flow section:not(.card) { padding-top: 0.75rem; border-top: 0 }
 
-.subnav { display: flex; gap: 1.5rem; overflow-x: auto; border-bottom: 1px solid var(--border) }
+/* The links wouldn't otherwise fit in a tablet's bar. */
+@media (48rem <= width < 66rem) {
+  .shell > header nav svg { display: none }
+}
+@media (48rem <= width < 56rem) {
+  .brand { font-size: 0 }
+  .brand svg { font-size: 1.15rem }
+}
+
+.subnav { display: flex; flex-wrap: wrap; gap: 0 1.5rem; border-bottom: 1px solid var(--border) }
 .subnav a { padding-block: 0.5rem; color: var(--muted-foreground); font-weight: 500; text-decoration: none; white-space: nowrap }
 .subnav a:hover { color: var(--foreground) }
 .subnav a[aria-current] { color: var(--primary-text); box-shadow: inset 0 -2px var(--primary-text) }
@@ -149,6 +158,7 @@ h2 { font-family: var(--font-heading); font-size: 1.4rem }
 /* Repairs and changes */
 .repair-dialog { width: 54rem; overflow-wrap: anywhere }
 .repair-dialog form { max-width: none }
+.changes td .badge { margin: 0 0.25rem }
 .wont-fit ul { margin: 0; padding: 0; list-style: none }
 
 /* The route, as stops along a line */
