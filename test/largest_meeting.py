@@ -1,16 +1,42 @@
 #!/usr/bin/env python3
-"""Takes the built server through the largest meeting that it allows, and checks the timetable."""
+"""Takes the built server through the largest meeting that it allows, and checks the timetable.
+
+Then it repairs that and announces the changes, with 1,000 members.
+"""
+import contextlib
+import email.policy
 import json
 import os
 import random
-import re
+import socketserver
 import subprocess
+import threading
 import time
 import urllib.request
+from collections import defaultdict
 from concurrent.futures import ThreadPoolExecutor
 
-ROOMS, SLOTS, TALKS, SPEAKERS = 12, 80, 400, 134
+ROOMS, SLOTS, TALKS, SPEAKERS, MEMBERS = 12, 80, 400, 134, 1000
 PASSWORD = "a-long-password"
+inboxes = defaultdict(list)  # by address
+
+
+class Relay(socketserver.StreamRequestHandler):
+    """Takes any mail, and puts it in `inboxes`."""
+
+    def handle(self):
+        with contextlib.suppress(ConnectionResetError):  # The server doesn't wait for a goodbye.
+            self.converse()
+
+    def converse(self):
+        self.wfile.write(b"220 ready\r\n")
+        for line in self.rfile:
+            if line.startswith(b"RCPT"):
+                address = line.split(b"<")[1].split(b">")[0].decode()
+            elif line.startswith(b"DATA"):
+                self.wfile.write(b"354 go on\r\n")
+                inboxes[address].append(b"".join(iter(self.rfile.__next__, b".\r\n")))
+            self.wfile.write(b"221 bye\r\n" if line.startswith(b"QUIT") else b"250 ok\r\n")
 
 
 class Person:
@@ -31,7 +57,9 @@ class Person:
     def timed(self, export, **arguments):
         began = time.monotonic()
         result = self.call(export, **arguments)
-        print(f"{export} took {time.monotonic() - began:.2f} s")
+        seconds = time.monotonic() - began
+        print(f"{export} took {seconds:.2f} s")
+        assert seconds < 2 or not export.startswith(("repairs/", "changes/"))
         return result
 
     def move_on(self):
@@ -39,27 +67,33 @@ class Person:
 
 
 def wait_for(attempt):
-    for _ in range(600):
+    for _ in range(6000):
         try:
             return attempt()
         except (OSError, LookupError):
-            time.sleep(0.1)
+            time.sleep(0.01)
     return attempt()
 
 
-def mailed_code(email):
-    # Other requests may log between a mail's lines.
-    with open("server.log") as log:
-        mail = "".join(line for line in log if " mail: " in line)
-    return re.findall(f'"{re.escape(email)}": .*\\n.*mail: +(\\S+)\\n', mail)[0]
+def mail_text(address, number):
+    mail = email.message_from_bytes(inboxes[address][number], policy=email.policy.default)
+    return mail.get_content()
 
 
 def join(number):
-    person, email = Person(), f"speaker{number}@example.com"
-    details = {"name": f"Speaker {number}", "email": email, "password": PASSWORD}
+    person, address = Person(), f"speaker{number}@example.com"
+    details = {"name": f"Speaker {number}", "email": address, "password": PASSWORD}
     person.call("account/join", **details)
-    person.call("account/join", code=wait_for(lambda: mailed_code(email)), **details)
+    person.call("account/join", code=wait_for(lambda: mail_text(address, 0).split()[0]), **details)
     return person
+
+
+def invite(admin, number):
+    """One IP address is only sent 600 codes to join in an hour."""
+    address = f"speaker{number}@example.com"
+    admin.call("people/invite", name=f"Listener {number}", email=address, role="member")
+    link = wait_for(lambda: mail_text(address, 0).split()[0])
+    Person().call("reset/set_password", code=link.split("#")[1], password=PASSWORD)
 
 
 def set_up(admin):
@@ -112,6 +146,31 @@ def check(entries, away):
     assert not any(slot_id in away[speaker] for speaker, slot_id in bookings)
 
 
+def repair_without(admin, room_count):
+    """Removes that many rooms, and repairs the timetable. Returns how many talks won't fit."""
+    for room in admin.call("rooms/list")[:room_count]:
+        admin.call("rooms/remove", seen=room)
+    shown = admin.call("drafts/current")["timetable"]
+    ticked = [it["talk"]["id"] for it in shown["entries"] if not it.get("place")]
+    repair = admin.timed("repairs/preview", ticked=ticked, first_slot_id=shown["all_slots"][0]["id"])
+    admin.timed("repairs/accept", seen=repair)
+    print(f"{len(ticked)} talks were ticked, and {len(repair['moves'])} moved")
+    return len(repair["wont_fit"])
+
+
+def announce(admin, speakers):
+    waiting = admin.timed("changes/waiting")
+    assert len(waiting) == TALKS
+    inboxes.clear()
+    admin.timed("changes/announce", seen=waiting)
+    assert speakers[0].timed("announcements/list")[0]["changes"] == waiting
+    for address in ["admin@example.com"] + [f"speaker{n}@example.com" for n in range(MEMBERS - 1)]:
+        wait_for(lambda: inboxes[address][0])
+    assert sum(map(len, inboxes.values())) == MEMBERS
+    text = mail_text("speaker7@example.com", 0)
+    assert text.count("From: ") == TALKS and text.index("“Talk 275”") < text.index("“Talk 0”")
+
+
 def run_meeting(pool):
     admin = Person()
     wait_for(lambda: admin.call("account/sign_in", email="admin@example.com", password=PASSWORD))
@@ -137,8 +196,24 @@ def run_meeting(pool):
     check(speakers[0].timed("timetable/published")["entries"], away)
     assert len(speakers[0].timed("itinerary/mine")["stops"]) == SLOTS
 
+    list(pool.map(lambda n: invite(admin, n), range(SPEAKERS, MEMBERS - 1)))
+    assert repair_without(admin, 7) == 0  # The five rooms that are left are then just full.
+    check(admin.call("timetable/published")["entries"], away)
+    announce(admin, speakers)
+    assert repair_without(admin, 2) == TALKS - 3 * SLOTS
 
-settings = {"ADMIN_EMAIL": "admin@example.com", "ADMIN_PASSWORD": PASSWORD, "SMTP": "log"}
+
+relay = socketserver.ThreadingTCPServer(("127.0.0.1", 0), Relay)
+relay.daemon_threads = True
+relay.socket.listen(64)
+threading.Thread(target=relay.serve_forever, daemon=True).start()
+settings = {
+    "ADMIN_EMAIL": "admin@example.com",
+    "ADMIN_PASSWORD": PASSWORD,
+    "SMTP": f"127.0.0.1:{relay.server_address[1]}",
+    "MAIL_FROM": "app@example.com",
+    "SITE_URL": os.environ["URL"],
+}
 with open("server.log", "w") as log, ThreadPoolExecutor(4) as pool:
     server = subprocess.Popen(
         [os.environ["PROGRAM"]], env={**os.environ, **settings}, stdout=log, stderr=log
