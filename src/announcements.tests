@@ -1,7 +1,9 @@
 import calls { Edit, Seen }
+import random
 import tasks
 import test_tabs { css }
 import server/scenarios { TestClient, becomes_true, move_clock }
+import ../share/whereabouts { Whereabouts }
 import ./account { joined }
 import ./changes { table_rows }
 import ./main { play }
@@ -11,6 +13,10 @@ import ./wishes { wish_for }
 import ./rooms
 import ./slots
 import ./availability
+import ./timetable
+import ./drafts
+import ./repairs
+import ./building
 
 with scenarios
 
@@ -144,6 +150,70 @@ test "if two organizers announce while a talk drops out, each change is told onc
 
     told = read_by(meeting.admin) else panic("it's published")
     expect told + meeting.waiting() == ["A: Hall 1 to Hall 2", "B: Annex 1 to no place"]
+  })
+}
+
+// Each placed talk's day, times and room name, by its id, as a member sees them.
+fn places_seen_by(reader: TestClient) -> Map<Text, Whereabouts> {
+  shown = reader.send(Server.timetable.published()) else panic("it's published")
+  var places = Map<Text, Whereabouts>()
+  for entry in shown.entries {
+    slot = shown.all_slots.first_where(it => it.id == entry.place?.slot_id) else continue
+    room = shown.all_rooms.first_where(it => it.id == entry.place?.room_id) else continue
+    places[entry.talk.id] = Whereabouts { span: slot.span, room: room.name }
+  }
+
+  places
+}
+
+// Does one thing that may change the timetable or what's announced, or may be refused.
+fn take_drawn_step(meeting: Pictured, edit rng: random.Rng) {
+  admin = copy meeting.admin
+  shown = admin.send(Server.drafts.current()).timetable
+  talk = shown.entries.get(rng.below(max(shown.entries.size, 1)))?.talk else return
+  (title, slot) = (talk.details.title, 1 + rng.below(shown.all_slots.size))
+  room = copy shown.all_rooms[rng.below(shown.all_rooms.size)]
+  match rng.below(13) {
+    0 | 1 => meeting.move(title, room.name, slot)
+    2 => meeting.rule_out(title, slot)
+    3 => meeting.withdraw(title)
+    4 => meeting.rename_room(room.name, ["Hall", "Annex", "Loft"][rng.below(3)])
+    5 => if shown.all_rooms.size > 1 { admin.send(Server.rooms.remove(Seen.of(room))) }
+    6 => if shown.all_slots.size > 1 { admin.send(Server.slots.remove(meeting.slot_id(slot))) }
+    7 => admin.send(Server.slots.add(slots.session(8, 9 + rng.below(3), 1)))
+    8 => {
+      ticked = shown.entries.map(entry => entry.talk.id)
+      repair = admin.send(Server.repairs.preview(ticked, meeting.slot_id(slot)))
+      admin.send(Server.repairs.accept(Seen.of(repair)))
+    }
+    9 => {
+      go_to(admin, :planning)
+      admin.send(Server.building.build())
+      go_to(admin, :published)
+    }
+    else => meeting.announce()
+  }
+}
+
+test "the first timetable, with every change applied in turn, is the one that stands" (seed: u32) {
+  set_time_limit(2m)
+  play(() => {
+    meeting = published("A B | C – | D E", unplaced: ["F"])
+    var rng = random.new(seed), replayed = places_seen_by(meeting.speakers["F"])
+    for _ in 0..15 {
+      take_drawn_step(meeting, edit rng) catch e { expect e.kind is :invalid }
+    }
+
+    // There's nothing for a member to read if a build has left nothing to publish.
+    announced = meeting.admin.send(Server.announcements.list()) else return
+    waiting = meeting.admin.send(Server.changes.waiting())
+    for change in announced.reversed().flat_map(it => it.changes) + waiting {
+      expect change.from == replayed.get(change.talk_id) and change.from != change.to.place()
+      _ = replayed.swap_remove(change.talk_id)
+      if change.to is :placed(place) { replayed[change.talk_id] = place }
+    }
+
+    expect replayed == places_seen_by(meeting.speakers["F"])
   })
 }
 
