@@ -5,14 +5,14 @@ import server/backend { User }
 import server/members { Member }
 import server/private_rows
 import ./roles { Role }
-import ./state { Speaker, State, Talk, WishList }
+import ./state { Speaker, State, Talk, Topic, WishList }
 
 pub fn is_organizer(user: User) -> Bool { user.role >= Role.organizer.rank() }
 
-pub fn gets_announcements(member: Member) -> Bool { not member.disabled and not member.invited }
-
-pub fn gets_alerts(member: Member) -> Bool {
-  gets_announcements(member) and member.role >= Role.organizer.rank()
+// Announcements go to every member, and alerts to every organizer.
+pub fn is_mailed(member: Member, topic: Topic) -> Bool {
+  is_active = not member.disabled and not member.invited
+  is_active and (topic is :announcement(_) or member.role >= Role.organizer.rank())
 }
 
 pub type TalkAction = revise | withdraw

@@ -51,7 +51,7 @@ export mutation set_away(user: User, edit db: State, edit tx: Tx, slot_id: Text,
   db.speakers.put(user.id, speaker)
 
   if is_away and placing.talk_by(db, user.id, slot_id) is some(talk_id) {
-    alerts.queue(db, edit tx, talk_id, :ruled_out)
+    alerts.raise(edit db, edit tx, talk_id, :ruled_out)
   }
 
   // Their word outweighs the timetable, even one that's been published.

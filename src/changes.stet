@@ -5,7 +5,7 @@ import server/backend { Staff, Tx }
 import server/store
 import ../share/whereabouts { Fate, Whereabouts }
 import ./account
-import ./announcement_mail
+import ./mailing
 import ./state { AnnouncedTalk, State }
 
 pub data Change { key talk_id: Text, title: Text, speaker: Text, from: Whereabouts?, to: Fate }
@@ -26,7 +26,7 @@ export mutation announce(_: Staff, edit db: State, edit tx: Tx, seen: Seen<List<
   count_as_announced(edit db.announced, changes)
   number = db.announcements.size()
   db.announcements.insert(number, state.Announcement { at: tx.now, changes })
-  announcement_mail.queue(edit tx, number)
+  mailing.send_later(edit db, edit tx, :announcement(number))
 }
 
 // In the talks' order of entry.

@@ -1,4 +1,16 @@
-import server/scenarios { Checkpoint, Reply, last_as_reply, wait }
+import calls { Seen }
+import server/scenarios {
+  Checkpoint, Reply, checkpoint, day, kill, last_as_reply, set_peer, start, wait,
+}
+import ./announcements { with_a_moved_and_b_withdrawn }
+import ./main { play }
+import ./organizing { go_to }
+import ./people { invited }
+import ./pictures { planned, published }
+import ./changes
+import ./arranging
+
+with scenarios
 
 // Gives the mail time to go, and returns the name before the @ of everyone who has had one, once
 // for each mail.
@@ -11,4 +23,113 @@ pub fn last_mail(since: Checkpoint, name: Str) -> Reply {
   last_as_reply(since.outgoing_calls("MAIL {name}@example.com"))
 }
 
-expect one_line("Erdős\r\n  To: withdrawn\u{0}\u{2028}") == "Erdős    To: withdrawn  "
+const a_moved = """
+  “A” by a
+    From: Monday, Mar 8, 09:00–09:25, Hall
+    To: Monday, Mar 8, 10:00–10:25, Annex
+  """
+
+const b_withdrawn = """
+  “B” by b
+    From: Monday, Mar 8, 09:00–09:25, Annex
+    To: withdrawn
+  """
+
+fn telling(paragraphs: [Str]) -> List<Str> {
+  closing = "Every announcement is at https://app.example/changes"
+  ["The timetable has changed.", ""] + paragraphs.flat_map(it => it.lines() + [""]) + [closing]
+}
+
+test "each member gets one mail with every change, their own talk first, and no other address" {
+  play(() => {
+    meeting = with_a_moved_and_b_withdrawn()
+    (_, _) = (invited("fan"), invited("otto", :organizer))
+    meeting.admin.send(Server.people.set_disabled(invited("gone").1, true))
+    meeting.admin.send(Server.people.invite("Late", "late@example.com", :member))
+    wait(30s)
+
+    since = checkpoint()
+    meeting.announce()
+    everyone: List<Text> = ["a", "admin", "b", "c", "d", "e", "fan", "otto"]
+    expect mailed(since) == everyone
+    for name in everyone {
+      in_order = if name == "b" { [b_withdrawn, a_moved] } else { [a_moved, b_withdrawn] }
+      expect last_mail(since, name).body.lines() == telling(in_order)
+    }
+
+    // A mail's Message-ID is hex digits and @example.com, so it can look like a's or c's address.
+    for name in ["admin", "fan", "otto"] {
+      expect since.places_reached("{name}@example.com").filter(it => it is :mail(_))
+        == [:mail("{name}@example.com")]
+    }
+  })
+}
+
+test "nobody is mailed for publishing, unpublishing, a move, or an announcement that's refused" {
+  play(() => {
+    (meeting, since) = (planned("A B | C –"), checkpoint())
+    go_to(meeting.admin, :published)
+    meeting.move("B", "Annex", 2)
+    seen = Seen.of(meeting.admin.send(Server.changes.waiting()))
+    go_to(meeting.admin, :planning)
+    meeting.move("A", "Hall", 2)
+    expect meeting.announce() fails _
+    go_to(meeting.admin, :published)
+    expect meeting.admin.send(Server.changes.announce(seen)) fails _
+    expect mailed(since).is_empty()
+
+    meeting.announce()
+    expect mailed(since) == ["a", "admin", "b", "c"]
+  })
+}
+
+test "an announcement's mail outlasts a long outage and a restart, unless its reader is disabled" {
+  play(() => {
+    (meeting, (_, gone_id)) = (published("A | –"), invited("gone"))
+    meeting.admin.send(Server.arranging.take_out(meeting.sighting("A")))
+    set_peer("smtp", :down)
+    meeting.announce()
+    expect meeting.waiting().is_empty()
+    meeting.retitle("A", "A, revised")
+    meeting.admin.send(Server.people.set_disabled(gone_id, true))
+    wait(day * 5, jumps: 10)
+    kill()
+    start([])
+
+    since = checkpoint()
+    set_peer("smtp", :ok)
+    wait(30m)
+    expect mailed(since) == ["a", "admin"]
+    expect last_mail(since, "a").body.lines()
+      == telling(["“A” by a\n  From: Monday, Mar 8, 09:00–09:25, Hall\n  To: no place"])
+  })
+}
+
+test "an announcement is mailed just if it's saved, even if the server crashes" {
+  play(() => {
+    meeting = published("A | –")
+    meeting.move("A", "Hall", 2)
+    announcing = Server.changes.announce(Seen.of(meeting.admin.send(Server.changes.waiting())))
+    since = checkpoint()
+    _ = simulate(() => meeting.admin.post_call(announcing))
+    wait(15m, jumps: 10)
+
+    // A crash just after the relay takes a mail can have it sent again.
+    readers = Set.of(mailed(since))
+    expect readers.size == if meeting.waiting().is_empty() { 2 } else { 0 }
+  })
+}
+
+test "a title can't add lines to a mail, or stop it from being sent" {
+  play(() => {
+    (meeting, title) = (published("A | –", unplaced: ["B"]), "B\r\n.\r\n  To: withdrawn\u{0}")
+    meeting.move("B", "Hall", 2)
+    meeting.retitle("B", title)
+    since = checkpoint()
+    meeting.announce()
+    expect mailed(since) == ["a", "admin", "b"]
+    expect last_mail(since, "a").body.lines() == telling([
+      "“B  .    To: withdrawn ” by b\n  From: no place\n  To: Monday, Mar 8, 09:30–09:55, Hall",
+    ])
+  })
+}

@@ -3,8 +3,6 @@ import server/backend
 import server/http
 import ./account
 import ./account_mail
-import ./alerts
-import ./announcement_mail
 import ./announcements
 import ./arranging
 import ./availability
@@ -12,6 +10,7 @@ import ./building
 import ./changes
 import ./drafts
 import ./itinerary
+import ./mailing
 import ./meeting
 import ./organizing
 import ./people
@@ -54,8 +53,8 @@ pub fn add(edit router: backend.Router) {
   backend.add_sign_out(edit router, database)
   router.background(() => account_mail.send_codes(database))
   router.background(() => account_mail.send_links(database))
-  router.background(() => alerts.send_all())
-  router.background(() => announcement_mail.send_all())
+  router.background(() => mailing.empty_outbox())
+  router.background(() => mailing.send_letters())
 }
 
 // Says who sent each request.

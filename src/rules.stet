@@ -23,6 +23,7 @@ pub State is saved_state.Stored {
       was_published,
       announced,
       announcements,
+      outbox: _,
     } = after
 
     is_organizer = tx.role >= Role.organizer.rank()

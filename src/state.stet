@@ -3,6 +3,7 @@
 part invariants
 part rules
 
+import json { Json }
 import server/members
 import server/private_rows { Private }
 import server/saved_state
@@ -84,6 +85,18 @@ pub data Change {
 
 pub data Announcement { at: Moment, changes: List<Change> }
 
+// An alert has its own text, since its talk or place may be gone by the time that it's sent.
+pub type Topic = alert(Text) | announcement(Int)
+
+pub Topic is Json
+
+pub data Mailing { at: Moment, topic: Topic }
+pub data MailingIndexes { due: store.Due }
+
+pub MailingIndexes is store.Indexes<Text, Mailing> {
+  fn add_keys(edit self, _id: Text, mailing: Mailing) { @due.add(mailing.at) }
+}
+
 pub type State {
   pub meeting: Meeting = Meeting {},
   pub stage: Stage = :preparing,
@@ -109,6 +122,9 @@ pub type State {
   pub announced: store.Table<Text, AnnouncedTalk> = store.Table(),
 
   pub announcements: store.Table<Int, Announcement> = store.Table(),  // numbered from 0
+
+  // Mail that hasn't yet been addressed to its readers.
+  pub outbox: store.Table<Text, Mailing, store.InMemory, MailingIndexes> = store.Table(),
 }
 
 pub State is store.Tables { removed = ["report"] }

@@ -72,7 +72,9 @@ pub view DraftBoard(draft: Draft, allows_moves: Bool) {
       <HeldBar key={entry.talk.id} entry={entry} is_pinned={is_pinned} on.done={@held_id = none}/>
     }
   </div>
-  if @is_repairing { <RepairDialog shown={draft.timetable} on.close={@is_repairing = false}/> }
+  if @is_repairing {
+    <RepairDialog shown={draft.timetable} on.close={@is_repairing = false}/>
+  }
 }
 
 // A place that the held talk could go to, or the reason that it can't.

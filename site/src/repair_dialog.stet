@@ -37,7 +37,9 @@ pub view RepairDialog(shown: Timetable, on.close) {
       <form on.submit={@offer = await Server.repairs.preview(@ticked, @first_slot_id)}>
         <hgroup>
           <h2>"Repair the timetable"</h2>
-          <p>"Tick the talks to fit in. Others only move if they must, and pinned ones never do."</p>
+          <p>
+            "Tick the talks to fit in. Others only move if they must, and pinned ones never do."
+          </p>
         </hgroup>
         <data_table.Table table={@table} label="Unplaced talks" empty="Every talk has a place.">
           view body() {
