@@ -7,5 +7,7 @@ pub data Whereabouts { span: Span, room: Text }
 pub type Fate = placed(Whereabouts) | unplaced | withdrawn
 
 pub fn Fate.place(self) -> Whereabouts? {
+  claim if result is some(it) { self == :placed(it) } else { self is :unplaced | :withdrawn }
+
   if self is :placed(place) { place } else { none }
 }

@@ -2,7 +2,7 @@
 import server/backend { Tx }
 import ./mail_texts
 import ./mailing
-import ./state { State }
+import ./state { State, Topic }
 
 pub table Cause | news: Str {
   ruled_out     | "is unplaced, since its speaker has ruled out its slot"
@@ -14,5 +14,6 @@ pub table Cause | news: Str {
 pub fn raise(edit db: State, edit tx: Tx, talk_id: Str, cause: Cause) {
   if db.stage is not :published { return }
   (some(talk), some(place)) = (db.talks.get(talk_id), db.whereabouts(talk_id)) else return
-  mailing.send_later(edit db, edit tx, :alert(mail_texts.departure(talk.title, cause.news, place)))
+  topic = Topic.alert(mail_texts.departure(talk.title, cause.news, place))
+  mailing.send_later(edit db.outbox, edit tx, topic)
 }

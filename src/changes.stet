@@ -11,14 +11,39 @@ import ./state { AnnouncedTalk, State }
 pub data Change { key talk_id: Text, title: Text, speaker: Text, from: Whereabouts?, to: Fate }
 
 pub fn shown(saved: state.Change) -> Change {
+  claim result.talk_id == saved.talk_id and result.from == saved.from and result.to == saved.to
+
   state.Change { talk_id, title, speaker, from, to, .. } = saved
   Change { talk_id, title, speaker, from, to }
 }
 
-export query waiting(_: Staff, db: State) -> List<Change> { unannounced(db).map(shown) }
+export query waiting(_: Staff, db: State) -> List<Change> {
+  claim if succeeds { result.all_distinct(sent => sent.talk_id) }
+  claim if succeeds {
+    every id: Text {
+      (db.was_published and has_changed(db, id)) == any sent in result { sent.talk_id == id }
+    }
+  }
+
+  claim if succeeds {
+    every sent in result {
+      sent.from == db.announced.row(sent.talk_id)?.place
+        and sent.to.place() == db.whereabouts(sent.talk_id)
+    }
+  }
+
+  unannounced(db).map(shown)
+}
 
 // allow(mass-assignment): What was seen is only compared.
 export mutation announce(_: Staff, edit db: State, edit tx: Tx, seen: Seen<List<Change>>) {
+  // It saves just the changes that were waiting, as the organizer saw them, and then none is.
+  claim if succeeds {
+    db.announcements.row((old db).announcements.size())?.changes == unannounced(old db)
+      and seen.value == unannounced(old db).map(shown)
+      and is_all_announced(db)
+  }
+
   if db.stage is not :published { fail calls.invalid("Publish the timetable first.") }
   changes = unannounced(db)
   seen.check_unchanged(changes.map(shown))
@@ -26,17 +51,54 @@ export mutation announce(_: Staff, edit db: State, edit tx: Tx, seen: Seen<List<
   count_as_announced(edit db.announced, changes)
   number = db.announcements.size()
   db.announcements.insert(number, state.Announcement { at: tx.now, changes })
-  mailing.send_later(edit db, edit tx, :announcement(number))
+  mailing.send_later(edit db.outbox, edit tx, :announcement(number))
 }
 
 // In the talks' order of entry.
-pub fn unannounced(db: State) -> List<state.Change> {
+fn unannounced(db: State) -> List<state.Change> {
+  // None is made up, none is listed twice, and none is missed.
+  claim every change in result { db.was_published and is_waiting(db, change) }
+  claim result.all_distinct(change => change.talk_id)
+  claim every id: Text {
+    if db.was_published and has_changed(db, id) {
+      any change in result { change.talk_id == id }
+    }
+  }
+
   if not db.was_published { return [] }
   withdrawn = db.announced.all().keys().filter(id => not db.talks.has(id))
-  (db.talks.all().keys() + withdrawn).sorted().filter_map(id => change_for(db, id))
+  var ids = db.talks.all().keys() + withdrawn
+  prove ids.all_distinct(id => id)
+  ids.sort()
+  prove ids.all_distinct(id => id)
+  prove every id: Text {
+    if has_changed(db, id) { ids.has(id) }
+  }
+
+  ids.filter_map(id => change_for(db, id))
+}
+
+// The talk, which may have been withdrawn, isn't where it was last announced to be.
+spec fn has_changed(db: State, talk_id: Str) -> Bool {
+  db.announced.row(talk_id)?.place != db.whereabouts(talk_id)
+}
+
+pub spec fn is_all_announced(db: State) -> Bool {
+  every id: Text { not has_changed(db, id) }
+}
+
+// It leads from the talk's announced place to where that is now.
+spec fn is_waiting(db: State, change: state.Change) -> Bool {
+  has_changed(db, change.talk_id)
+    and change.from == db.announced.row(change.talk_id)?.place
+    and change.to.place() == db.whereabouts(change.talk_id)
+    and (change.to is :withdrawn) == not db.talks.has(change.talk_id)
 }
 
 fn change_for(db: State, talk_id: Str) -> state.Change? {
+  claim (result is not none) == has_changed(db, talk_id)
+  claim if result is some(change) { change.talk_id == talk_id and is_waiting(db, change) }
+
   (announced, now) = (db.announced.get(talk_id), db.whereabouts(talk_id))
   if announced?.place == now { return none }
   (speaker_id, title, to) = if db.talks.get(talk_id) is some(talk) {
@@ -56,6 +118,8 @@ fn change_for(db: State, talk_id: Str) -> state.Change? {
 
 // The timetable counts as announced when it's first published.
 pub fn start_if_published(edit db: State) {
+  claim if db.was_published and not (old db).was_published { is_all_announced(db) }
+
   if db.was_published or db.stage is not :published { return }
   db.was_published = true
   count_as_announced(edit db.announced, unannounced(db))
@@ -63,6 +127,12 @@ pub fn start_if_published(edit db: State) {
 
 // This is given only the table, so that privacy.stet's proof can see that it reads no other.
 fn count_as_announced(edit announced: store.Table<Text, AnnouncedTalk>, changes: [state.Change]) {
+  proved require changes.all_distinct(change => change.talk_id)
+  claim every change in changes { announced.row(change.talk_id)?.place == change.to.place() }
+  claim every id: Text {
+    announced.row(id) == (old announced).row(id) or any change in changes { change.talk_id == id }
+  }
+
   for change in changes {
     if change.to.place() is some(place) {
       talk = AnnouncedTalk { speaker_id: change.speaker_id, title: change.title, place }
@@ -74,7 +144,10 @@ fn count_as_announced(edit announced: store.Table<Text, AnnouncedTalk>, changes:
 }
 
 // A withdrawn talk is listed under its last title, which may not be the one that was announced.
-pub fn keep_title(edit db: State, talk_id: Str, title: state.Title) {
-  announced = db.announced.get(talk_id) else return
-  db.announced.put(talk_id, AnnouncedTalk { ..announced, title })
+pub fn keep_title(edit announced: store.Table<Text, AnnouncedTalk>, id: Str, title: state.Title) {
+  claim every any_id: Text {
+    announced.row(any_id)?.place == (old announced).row(any_id)?.place
+  }
+
+  if announced.get(id) is some(talk) { announced.put(id, AnnouncedTalk { ..talk, title }) }
 }

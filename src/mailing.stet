@@ -13,10 +13,10 @@ import ./access
 import ./account_mail
 import ./mail_settings { Mailer }
 import ./mail_texts
-import ./state { Mailing, State, Topic, database }
+import ./state { Mailing, Outbox, State, Topic, database }
 
-pub fn send_later(edit db: State, edit tx: Tx, topic: Topic) {
-  db.outbox.insert(tx.new_id(), Mailing { at: tx.now, topic })
+pub fn send_later(edit outbox: Outbox, edit tx: Tx, topic: Topic) {
+  outbox.insert(tx.new_id(), Mailing { at: tx.now, topic })
 }
 
 data Letter { member_id: Text, topic: Topic }

@@ -51,6 +51,8 @@ export mutation describe(_: Staff, edit db: State, change: Edit<Details>) -> Det
 }
 
 export mutation move_on(_: Staff, edit db: State, seen: Seen<Progress>) {
+  claim if db.was_published and not (old db).was_published { changes.is_all_announced(db) }
+
   seen.check_unchanged(progress_of(db))
   next = db.stage.next() else fail calls.invalid("The timetable is already published.")
   if next is :talks and (db.rooms.size() == 0 or db.slots.size() == 0) {

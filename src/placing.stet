@@ -68,6 +68,10 @@ pub fn unplace_where(edit db: State, is_affected: fn(Placement) -> Bool) {
 
 // This is given only the table, so that privacy.stet's proof can see that it reads no other.
 fn remove_each(edit placements: store.Table<Text, Placement>, talk_ids: [Text]) {
+  claim every id: Text {
+    placements.row(id) == if talk_ids.has(id) { none } else { (old placements).row(id) }
+  }
+
   for talk_id in talk_ids { placements.remove(talk_id) }
 }
 
@@ -83,6 +87,10 @@ pub fn replace_unpinned(edit db: State, places: [(Text, Place)]) {
 // Gives these talks these places. A repair's search isn't trusted to leave alone the pinned talks,
 // and the slots before `first_slot_id`.
 pub fn move_unpinned(edit db: State, places: [(Text, Place)], first_slot_id: Str) {
+  claim if succeeds {
+    only_adds_sound(old db, db) and only_repairs(old db, db, first_slot_id)
+  }
+
   for (talk_id, to) in places {
     was_fixed = db.placements.get(talk_id) is some(was)
       and (was.is_pinned or is_earlier(db, was.slot_id, first_slot_id))
@@ -92,12 +100,44 @@ pub fn move_unpinned(edit db: State, places: [(Text, Place)], first_slot_id: Str
   }
 
   remove_each(edit db.placements, places.map(((talk_id, _)) => talk_id))
-  for (talk_id, to) in places { place(edit db, talk_id, to, is_pinned: false) }
+  for done, (talk_id, to) in places {
+    invariant only_adds_sound(old db, db)
+    invariant every (id, at) in places[..done] {
+      db.placements.row(id) is some(placed)
+        and placed.slot_id == at.slot_id
+        and placed.room_id == at.room_id
+        and not placed.is_pinned
+    }
+
+    invariant every id: Text {
+      db.placements.row(id) == (old db).placements.row(id)
+        or any listed in places { listed.0 == id }
+    }
+
+    place(edit db, talk_id, to, is_pinned: false)
+  }
+}
+
+// No talk is unplaced, the same ones are pinned where they were, and the slots before
+// `first_slot_id` have the same talks in the same rooms.
+pub spec fn only_repairs(before: State, after: State, first_slot_id: Str) -> Bool {
+  keeps_pins(before, after) and every id: Text {
+    (was, now) = (before.placements.row(id), after.placements.row(id))
+    was == now
+      or (now is some(to)
+        and not is_earlier(before, to.slot_id, first_slot_id)
+        and if was is some(from) { not is_earlier(before, from.slot_id, first_slot_id) })
+  }
 }
 
 fn is_earlier(db: State, slot_id: Str, other_id: Str) -> Bool {
+  // The claim and the check both call this, so only this claim would notice a mistake in it.
+  claim if db.slots.row(slot_id) is some(one) and db.slots.row(other_id) is some(two) {
+    result == (one.day < two.day or (one.day == two.day and one.starts < two.starts))
+  }
+
   (some(slot), some(other)) = (db.slots.get(slot_id), db.slots.get(other_id)) else return false
-  (slot.day.day_number(), slot.starts) < (other.day.day_number(), other.starts)
+  (slot.day, slot.starts) < (other.day, other.starts)
 }
 
 // The same talks are pinned, in the same places.

@@ -1,8 +1,7 @@
 // Numbers the talks, slots and speakers for the planner, and gives it the lists with no owners.
 part of building
 
-// A talk that's to be placed. Unless it's pinned, `turn` is how many of its speaker's talks come
-// before it: all that are pinned, and the others that were entered earlier.
+// A talk that's to be placed. `turn` is from priority.stet, with the pinned talks as settled.
 data Candidate { id: Text, speaker_id: Text, subject: Int, turn: Int, pin: Place? }
 
 // Pinned talks come first. Then everyone's first talk comes before anyone's second, and otherwise

@@ -86,7 +86,8 @@ pub fn points_change_no_member_query(
   }
 }
 
-// Nor does a member learn when anyone else is away, or anything of a draft.
+// Nor does a member learn when anyone else is away, or anything of a draft or of which changes are
+// waiting.
 pub fn times_and_drafts_change_no_member_query(
   db: State,
   secrets: State,
@@ -100,7 +101,13 @@ pub fn times_and_drafts_change_no_member_query(
 
   // allow(lost-edit): Nothing here is saved.
   other.speakers = copy secrets.speakers
-  if db.stage is not :published { other.placements = copy secrets.placements }
+  other.announced = copy secrets.announced
+  other.outbox = copy secrets.outbox
+  if db.stage is not :published {
+    other.placements = copy secrets.placements
+    other.announcements = copy secrets.announcements
+  }
+
   proof filter_same(
     db.slots.all().keys(),
     id => db.is_away(user.id, id),

@@ -29,15 +29,19 @@ export query preview(_: Staff, db: State, ticked: List<Text>, first_slot_id: Tex
 
 // allow(mass-assignment): What was seen only says what to plan, and is then compared.
 export mutation accept(_: Staff, edit db: State, seen: Seen<Repair>) {
+  claim if succeeds { placing.only_repairs(old db, db, seen.value.first_slot_id) }
+
   Repair { first_slot_id, moves, wont_fit } = seen.value
   ticked =
     moves.filter(it => it.from is none).map(it => it.talk_id) + wont_fit.map(it => it.talk_id)
-  planned = plan(without_wishes(db), ticked, first_slot_id)
+  var bare = without_wishes(db)
+  planned = plan(bare, ticked, first_slot_id)
   seen.check_unchanged(planned.shown)
-  placing.move_unpinned(edit db, planned.places, first_slot_id)
+  placing.move_unpinned(edit bare, planned.places, first_slot_id)
+  db.placements = bare.placements
 }
 
-// A repair never goes by points.
+// A repair works on this copy, so that it can't go by points.
 fn without_wishes(db: State) -> State {
   var bare = copy db
   bare.wish_lists = store.Table()

@@ -2,7 +2,7 @@ import calls { Seen }
 import random
 import tasks
 import test_tabs { css }
-import server/scenarios { checkpoint }
+import server/scenarios { checkpoint, power_loss, start }
 import ./account { joined }
 import ./building { drawn_meeting }
 import ./changes { table_rows }
@@ -57,6 +57,9 @@ test "talks move along to make a place, unless one is pinned or in too early a s
     expect preview_of(meeting).moves.map(in_brief)
       == ["A: no place to Hall 2", "B: Hall 2 to Hall 3", "C: Hall 3 to Hall 1"]
     expect repaired(meeting) == "C | A | B"
+    power_loss()
+    start([])
+    expect meeting.picture() == "C | A | B"
   })
 }
 

@@ -97,6 +97,8 @@ pub MailingIndexes is store.Indexes<Text, Mailing> {
   fn add_keys(edit self, _id: Text, mailing: Mailing) { @due.add(mailing.at) }
 }
 
+pub type Outbox = store.Table<Text, Mailing, store.InMemory, MailingIndexes>
+
 pub type State {
   pub meeting: Meeting = Meeting {},
   pub stage: Stage = :preparing,
@@ -124,7 +126,7 @@ pub type State {
   pub announcements: store.Table<Int, Announcement> = store.Table(),  // numbered from 0
 
   // Mail that hasn't yet been addressed to its readers.
-  pub outbox: store.Table<Text, Mailing, store.InMemory, MailingIndexes> = store.Table(),
+  pub outbox: Outbox = store.Table(),
 }
 
 pub State is store.Tables { removed = ["report"] }
@@ -161,6 +163,17 @@ pub fn State.may_be_wished_by(self, attendee_id: Str, talk_id: Str) -> Bool {
 
 // This is none for a talk that's unplaced or withdrawn.
 pub fn State.whereabouts(self, talk_id: Str) -> Whereabouts? {
+  // The rules and the code both call this, so only this claim would notice a mistake in it.
+  claim if @talks.has(talk_id)
+      and @placements.row(talk_id) is some(at)
+      and @slots.row(at.slot_id) is some(span)
+      and @rooms.row(at.room_id) is some(room) {
+    result == Whereabouts { span, room }
+  } else {
+    result is none
+  }
+
+  if not @talks.has(talk_id) { return none }
   placed = try @placements.get(talk_id)
   Whereabouts { span: try @slots.get(placed.slot_id), room: try @rooms.get(placed.room_id) }
 }

@@ -75,7 +75,7 @@ export mutation withdraw(user: User, edit db: State, edit tx: Tx, seen: Seen<Tal
   talk = access.talk(db, user, id, :withdraw)
   seen.check_unchanged(shown(db, user.id, id, talk))
   if talk.speaker_id == user.id { alerts.raise(edit db, edit tx, id, :withdrawn) }
-  changes.keep_title(edit db, id, talk.title)
+  changes.keep_title(edit db.announced, id, talk.title)
   placing.unplace(edit db, id)
   db.talks.remove(id)
 }

@@ -1,5 +1,5 @@
 // Where an organizer asks for a repair, sees what it would do, and accepts it.
-import calls { Seen }
+import calls
 import fields
 import extra/data_table
 import widgets/dialog
@@ -66,9 +66,11 @@ pub view RepairDialog(shown: Timetable, on.close) {
 }
 
 view Offer(repair: Repair, on.back, on.close) {
+  live decision = calls.deciding_on(repair)
+
   <form
     on.submit={
-      await Server.repairs.accept(Seen.of(repair))
+      await Server.repairs.accept(@decision.seen)
       toasts.show("The timetable has been repaired.", kind: :success)
       await on.close()
     }
