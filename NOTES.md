@@ -1,8 +1,7 @@
 # Notes
 
 ## Open questions
-- Does an unplaced talk that isn't ticked count in a repair's order of priority? For now it does, as it would in a build. So if a speaker's first two talks are unplaced and only the second is ticked, that's still a second talk.
-- Should the Changes screen mark a withdrawn talk for those who had given it points? For now it does, and the mark stays after they've given those points to another talk.
+- What should a shift do if it would carry a talk into a time that its speaker has ruled out? The ticket has talks go with their slots, but no speaker is ever put in such a time. For now the whole shift is refused, naming each of those talks, and the organizer can move or unplace them and shift again. It could instead go through and unplace them.
 
 ## Rules that always hold
 Who may see and do what:
@@ -10,7 +9,7 @@ Who may see and do what:
 - Anyone who has joined may read the talks, enter their own, keep a wish list, and see the published timetable and their own route.
 - Only its speaker can enter or edit a talk. The speaker or an organizer can withdraw it.
 - Only a speaker can rule out their own time. Only they and the organizers see it.
-- Only an organizer can describe the meeting, set its rooms and slots, change its stage, build, repair or rearrange the timetable, and announce changes.
+- Only an organizer can describe the meeting, set its rooms and slots, shift slots, change its stage, build, repair or rearrange the timetable, and announce changes.
 - Only organizers see the timetable before it's published, or the changes that are waiting. Members see announcements only while it's published.
 
 Privacy:
@@ -34,11 +33,13 @@ The timetable:
 - If the talks don't all fit, a speaker's pinned talks count toward their share.
 - Swapping never ends with more points lost than it began with.
 - A repair never unplaces a talk, moves a pinned one, or changes a slot before the one that was picked.
+- A shift happens whole or not at all.
+- A shift never changes a slot's length, the slots' order, an earlier slot or another day.
 
 Changes:
 - No change goes untold, and none is made up: the first published timetable, with every announced and waiting change applied in turn, is the timetable as it stands.
 - An announcement reads the same after later edits or removals, and is never erased.
-- Accepting a repair or announcing is refused if it's no longer just what the organizer was shown.
+- Accepting a repair or a shift, or announcing, is refused if it's no longer just what the organizer was shown.
 
 Wishes and routes:
 - Nobody gives out more than 100 points, or gives any to their own talk.
@@ -55,8 +56,16 @@ Stages:
 Rooms and slots:
 - A meeting has up to 12 rooms, 80 slots and 400 talks, and a speaker up to 3 talks. Every room is open in every slot, and rooms have different names.
 - Times are those at the venue, with no time zone. A slot can't run past midnight, or be added on a day that's over everywhere.
-- A slot isn't edited, but removed and added again. A speaker's ruled-out time stays, and rules out any new slot that overlaps it.
+- Only a shift changes a slot's times. A speaker's ruled-out time stays where it is by the clock, and rules out any new or shifted slot that overlaps it.
+- Removing a slot, or ruling it out or in, is refused if it has been shifted since it was shown.
 - Removing a room or a slot, or ruling out a talk's slot, unplaces the talks there at once, even after publishing.
+
+Shifts:
+- An organizer shifts a slot, with all the later slots of its day, by 1 to 240 whole minutes, later or earlier. That works at every stage, and on any day, even one that's over.
+- The slots keep the gaps between them. Talks go with their slots, and keep their rooms and pins.
+- The organizer first sees each shifted slot's old and new times, and nothing is saved until they accept.
+- A shift is refused, saying why, if a slot would overlap or pass an earlier one, or leave its day, or if a talk would be in a time that its speaker has ruled out. Slots may touch, start at 00:00 and end at 24:00.
+- Its changes wait to be announced like any others, and nobody is mailed until then.
 
 Building:
 - In each slot an attendee is taken to hear the talk that they gave most, and the points for the others are lost.
@@ -71,7 +80,8 @@ Building:
 
 Repairs:
 - An organizer ticks unplaced talks, and picks the first slot that may be touched. They see every move, and the ticked talks that won't fit. Nothing is saved until they accept, and nothing is pinned.
-- The ticked talks go one by one, in a build's order of priority, with all of a speaker's placed talks counting as their earliest.
+- Each talk to tick is shown with its last announced place, or "no place".
+- The ticked talks go one by one, in a build's order of priority, with all of a speaker's placed talks counting as their earliest. An unticked talk counts in that order too, so a second talk is still a second talk if it's ticked alone.
 - Each takes a free place if its speaker can: at its announced time, or else in the slot with the fewest talks of its subject, then the fewest talks, then the earliest. It takes the first free room.
 - Otherwise unpinned talks move to make a place, or it stays unplaced if they can't. As few as possible of the talks that were placed before the repair end up somewhere else. One that the repair itself placed may move again.
 
@@ -81,7 +91,7 @@ Announcements:
 - A change waits for each talk whose day, times or room name differ from those last announced, including one that has gained or lost a place. A withdrawn talk is listed if it had an announced place, under its last title.
 - A change gives the title, the speaker, and the old and new places, but no reason. Changes are in the talks' order of entry.
 - An organizer announces all the waiting changes at once, and only while the timetable is published. The timetable and routes show a change at once, announced or not.
-- The Changes screen has every announcement, dated and newest first. It marks the reader's own talks, and those that are on their wish list now, or were when they were withdrawn.
+- The Changes screen has every announcement, dated and newest first. It marks the reader's own talks, and those that are on their wish list now, or were when they were withdrawn. That mark stays after the points have gone to another talk.
 
 Mail:
 - Each member gets one mail for an announcement, with all of its changes and their own talks first.
