@@ -2,6 +2,7 @@
 // the Annex in slot 1, and C in the Hall and a free Annex in slot 2. A third room is the Loft.
 import calls { Seen }
 import server/scenarios { TestClient }
+import ../share/stage { Stage }
 import ../share/subject { Subject }
 import ../share/whereabouts { Whereabouts }
 import ./account { joined }
@@ -12,6 +13,7 @@ import ./drafts
 import ./organizing { go_to, open_meeting }
 import ./placing
 import ./rooms
+import ./slots { session }
 import ./talks { TalkDetails, find_talk }
 
 // A talk's speaker goes by its first letter, so a@example.com gives A1 and A2.
@@ -22,8 +24,28 @@ const room_names: [Str] = ["Hall", "Annex", "Loft"]
 // The talks are entered in alphabetical order, and aren't pinned. They're all algebra, except those
 // in `geometry`.
 pub fn planned(picture: Str, unplaced: [Str] = [], geometry: [Str] = []) -> Pictured {
-  rows = picture.split('|').list().map(row => row.trim().split(' ').list())
+  rows = rows_of(picture)
   admin = open_meeting(room_names[..rows[0].size], slot_count: rows.size)
+  filled(admin, rows, unplaced, geometry)
+}
+
+// Monday has slots at 09:00, 09:30, 10:00 and 14:00, and Tuesday one at 09:00. Only D is pinned.
+pub fn two_days(stage: Stage = :published) -> Pictured {
+  admin = open_meeting(slot_count: 3)
+  for later in [session(9, 9, 1), session(8, 14, 1)] { admin.send(Server.slots.add(later)) }
+  meeting = filled(admin, rows_of(two_days_picture), [], [])
+  meeting.set_pinned("D", true)
+  go_to(admin, stage)
+  meeting
+}
+
+pub const two_days_picture = "A B | C D | E – | F – | G –"
+
+fn rows_of(picture: Str) -> List<List<Str>> {
+  picture.split('|').list().map(row => row.trim().split(' ').list())
+}
+
+fn filled(admin: TestClient, rows: [List<Str>], unplaced: [Str], geometry: [Str]) -> Pictured {
   titles = rows.flat_map(row => row.filter(title => title != "–")) + unplaced
   var speakers = Map<Text, TestClient>()
   for title in titles.sorted() {

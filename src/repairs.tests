@@ -10,7 +10,7 @@ import ./mailing { mailed }
 import ./main { play }
 import ./organizing { go_to }
 import ./people { invited }
-import ./pictures { Pictured, in_brief, planned, published }
+import ./pictures { Pictured, in_brief, planned, published, two_days }
 import ./slots { session }
 import ./talks { find_talk }
 import ./wishes { wish_for }
@@ -234,6 +234,47 @@ test "an organizer ticks talks, picks a slot, reads the moves, and cancels or ac
     tab.click(if is_accepted { "Accept" } else { "Cancel" })
     expect meeting.picture() == if is_accepted { "C | A | B" } else { "– | B | C" }
     expect tab.count(css(".repair-dialog")) == 0
+  })
+}
+
+// Opens the dialog, and reads each talk's title, speaker and announced place.
+fn talks_to_tick(meeting: Pictured) -> List<Text> {
+  tab = meeting.admin.open_tab("/organize/timetable")
+  tab.click("Repair")
+  tab.texts(css("dialog tbody .wrap")).chunks(3).map(cells => cells.join(" / "))
+}
+
+test "once a room is lost, each talk to tick is shown with its announced place" with test_tabs {
+  play(() => {
+    meeting = two_days()
+    meeting.admin.send(Server.rooms.remove(Seen.of(meeting.room("Hall"))))
+    expect talks_to_tick(meeting) == [
+      "A / a / Monday, Mar 8, 09:00–09:25, Hall",
+      "C / c / Monday, Mar 8, 09:30–09:55, Hall",
+      "E / e / Monday, Mar 8, 10:00–10:25, Hall",
+      "F / f / Monday, Mar 8, 14:00–14:25, Hall",
+      "G / g / Tuesday, Mar 9, 09:00–09:25, Hall",
+    ]
+  })
+}
+
+test "a talk to tick is shown with its last announced place, and not one that was never told"
+    with test_tabs {
+  play(() => {
+    meeting = planned("A | B | – | –", unplaced: ["C"])
+    meeting.rule_out("B", 2)
+    expect talks_to_tick(meeting) == ["B / b / no place", "C / c / no place"]
+
+    go_to(meeting.admin, :published)
+    meeting.move("A", "Hall", 2)
+    meeting.announce()
+    for (title, slot) in [("A", 3), ("C", 4)] {
+      meeting.move(title, "Hall", slot)
+      meeting.rule_out(title, slot)
+    }
+
+    expect talks_to_tick(meeting)
+      == ["A / a / Monday, Mar 8, 09:30–09:55, Hall", "B / b / no place", "C / c / no place"]
   })
 }
 

@@ -3,6 +3,7 @@
 import calls
 import icons { Icon }
 import ../../src/arranging { Choice, Sighting }
+import ../../src/changes { Change }
 import ../../src/drafts { Draft }
 import ../../src/talks { Talk }
 import ../../src/timetable { Entry }
@@ -10,7 +11,7 @@ import ./days { place_name }
 import ./grid { Grid, Tile }
 import ./repair_dialog { RepairDialog }
 
-pub view DraftBoard(draft: Draft, allows_moves: Bool) {
+pub view DraftBoard(draft: Draft, waiting: List<Change>, allows_moves: Bool) {
   var held_id: Text? = none
   var is_repairing = false
   live entries = draft.timetable.entries
@@ -73,7 +74,7 @@ pub view DraftBoard(draft: Draft, allows_moves: Bool) {
     }
   </div>
   if @is_repairing {
-    <RepairDialog shown={draft.timetable} on.close={@is_repairing = false}/>
+    <RepairDialog shown={draft.timetable} waiting={waiting} on.close={@is_repairing = false}/>
   }
 }
 

@@ -35,7 +35,7 @@ view DraftScreen() at "/organize/timetable" in OrganizerLayout {
       </a>
     </p>
   }
-  <DraftBoard draft={@draft} allows_moves={@stage.allows_moves()}/>
+  <DraftBoard draft={@draft} waiting={@waiting} allows_moves={@stage.allows_moves()}/>
 }
 
 table guidance(stage: Stage) -> Str {

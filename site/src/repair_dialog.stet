@@ -4,23 +4,32 @@ import fields
 import extra/data_table
 import widgets/dialog
 import widgets/toasts
+import ../../src/changes { Change }
 import ../../src/repairs { Repair }
 import ../../src/timetable { Timetable }
 import ./change_table { ChangeTable }
-import ./days { slot_name }
+import ./days { slot_name, whereabouts_name }
 
-data UnplacedRow { id: Text, title: Text, speaker: Text }
+data UnplacedRow { id: Text, title: Text, speaker: Text, announced: Text }
 
 UnplacedRow is fields.Fields
 
 const columns = [
   data_table.column("title", "Talk", sortable: false, cell_class: "wrap"),
   data_table.column("speaker", "Speaker", sortable: false, cell_class: "wrap"),
+  data_table.column("announced", "Announced place", sortable: false, cell_class: "wrap"),
 ]
 
-pub view RepairDialog(shown: Timetable, on.close) {
+// If an unplaced talk has an announced place, a change from there is in `waiting`.
+pub view RepairDialog(shown: Timetable, waiting: List<Change>, on.close) {
   live rows = shown.entries.filter(it => it.place is none).map(it => {
-    UnplacedRow { id: it.talk.id, title: it.talk.details.title, speaker: it.talk.speaker }
+    announced = waiting.first_where(change => change.talk_id == it.talk.id)?.from
+    UnplacedRow {
+      id: it.talk.id,
+      title: it.talk.details.title,
+      speaker: it.talk.speaker,
+      announced: announced.map(whereabouts_name) else "no place",
+    }
   })
 
   live table = data_table.table(@rows, row => row.id, columns, is_paged: false, selectable: true)
