@@ -94,7 +94,7 @@ fn set_up_users(name: Str) -> Customer {
     staff_only: [
       "/_calls/people/*", "/_calls/arranging/*", "/_calls/building/*", "/_calls/drafts/*",
       "/_calls/organizing/*", "/_calls/rooms/*", "/_calls/slots/*", "/_calls/changes/*",
-      "/_calls/repairs/*",
+      "/_calls/repairs/*", "/_calls/shifts/*",
     ],
     refused: [(signed_out, "/_calls/account/my_name"), (clerk, only_for_admins)],
     leavers: [(leaver, admin.new_call(Server.people.set_disabled(leaver_id, true)))],

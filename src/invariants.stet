@@ -28,11 +28,15 @@ fn speakers_can_come(before: State, after: State) -> Bool {
     )
   })
 
-  none_retimed = after.slots.all_changes(before.slots, (_, old_span, new_span) => {
-    old_span is none or new_span is none
+  shifted_to_free_time = after.slots.all_changes(before.slots, (id, old_span, new_span) => {
+    old_span is none
+      or new_span is none
+      or not after.has_placed(
+        (_, placed) => placed.slot_id == id and after.is_away(placed.speaker_id, id)
+      )
   })
 
-  placed_in_free_time and none_left_behind and none_retimed
+  placed_in_free_time and none_left_behind and shifted_to_free_time
 }
 
 fn placements_are_real(before: State, after: State) -> Bool {

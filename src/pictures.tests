@@ -13,6 +13,7 @@ import ./drafts
 import ./organizing { go_to, open_meeting }
 import ./placing
 import ./rooms
+import ./shifts { Direction, Request, Shift }
 import ./slots { session }
 import ./talks { TalkDetails, find_talk }
 
@@ -118,6 +119,17 @@ pub fn Pictured.withdraw(self, title: Str) {
 pub fn Pictured.rename_room(self, name: Str, new_name: Str) {
   room = @room(name)
   _ = @admin.send(Server.rooms.rename(room.id, calls.Edit.of(room.name, new_name)))
+}
+
+// A negative number of minutes is earlier.
+pub fn Pictured.preview_shift(self, slot: Int, minutes: Int) -> Shift {
+  direction = if minutes < 0 { Direction.earlier } else { Direction.later }
+  request = Request { slot_id: @slot_id(slot), minutes: minutes.abs(), direction }
+  @admin.send(Server.shifts.preview(request))
+}
+
+pub fn Pictured.shift(self, slot: Int, minutes: Int) {
+  @admin.send(Server.shifts.accept(Seen.of(@preview_shift(slot, minutes))))
 }
 
 pub fn Pictured.picture(self) -> Text {

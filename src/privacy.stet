@@ -27,6 +27,8 @@ import ./repairs { Repair }
 import ./roles { Role }
 import ./rooms
 import ./rooms { Room, RoomName }
+import ./shifts
+import ./shifts { Request, Shift }
 import ./slots
 import ./slots { Session }
 import ./state { State, WishList }
@@ -135,6 +137,7 @@ pub type StaffQuery =
   | all_slots
   | waiting
   | repair(ticked: List<Text>, first_slot_id: Text)
+  | shift(request: Request)
 
 // An organizer learns just how many people have begun a list.
 pub fn points_change_no_staff_query(
@@ -157,5 +160,6 @@ pub fn points_change_no_staff_query(
     :all_slots => is_same(db, other, it => slots.list(staff, it))
     :waiting => is_same(db, other, it => changes.waiting(staff, it))
     :repair(ticked, first) => is_same(db, other, it => repairs.preview(staff, it, ticked, first))
+    :shift(request) => is_same(db, other, it => shifts.preview(staff, it, request))
   }
 }

@@ -97,6 +97,12 @@ pub fn repair(worlds: Worlds, staff: Staff, seen: Seen<Repair>) -> ProofOnly<Boo
   worlds.agree(staff.id, (db, _) => repairs.accept(staff, edit db, seen))
 }
 
+pub fn shift(worlds: Worlds, staff: Staff, seen: Seen<Shift>) -> ProofOnly<Bool> fails nothing {
+  claim result
+
+  worlds.agree(staff.id, (db, _) => shifts.accept(staff, edit db, seen))
+}
+
 pub fn announce(worlds: Worlds, staff: Staff, seen: Seen<List<Change>>) -> ProofOnly<Bool>
     fails nothing {
   claim result

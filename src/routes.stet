@@ -17,6 +17,7 @@ import ./people
 import ./repairs
 import ./reset
 import ./rooms
+import ./shifts
 import ./slots
 import ./state { database }
 import ./talks
@@ -46,6 +47,7 @@ pub fn add(edit router: backend.Router) {
   repairs.add_routes(edit router)
   reset.add_routes(edit router)
   rooms.add_routes(edit router)
+  shifts.add_routes(edit router)
   slots.add_routes(edit router)
   talks.add_routes(edit router)
   timetable.add_routes(edit router)

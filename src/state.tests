@@ -131,6 +131,8 @@ test "no speaker is in a slot that they ruled out" {
     db.slots.remove("ten")
     db.slots.put("nine", hour_from(10 * 60))
   }) == rule
+
+  expect broken_by("olga", db => db.slots.put("nine", hour_from(8 * 60))) is none
 }
 
 test "a placement's talk, speaker, room and slot are real" {
