@@ -83,6 +83,7 @@ h2 { font-family: var(--font-heading); font-size: 1.4rem }
 .away-chip[aria-pressed=true] svg { color: inherit }
 .away-chip[aria-pressed=true] span { text-decoration: line-through }
 .session-form { max-width: none; padding-top: 1rem; border-top: 1px solid var(--border) }
+.shift-dialog { width: 32rem; font-variant-numeric: tabular-nums }
 
 /* Talks */
 .talk-list { display: grid; gap: 0.5rem; padding: 0; list-style: none }

@@ -1,5 +1,5 @@
 import tasks
-import test_tabs { css }
+import test_tabs { BrowserTab, css }
 import server/scenarios { checkpoint, move_clock, power_loss, start }
 import ../share/stage { Stage }
 import ./account { joined, signed_in }
@@ -236,5 +236,70 @@ test "if two organizers accept one shift at once, the slots move once" {
     accepting = Server.shifts.accept(Seen.of(meeting.preview_shift(2, 15)))
     replies = simulate(only: [], () => tasks.map_index(2, _ => meeting.admin.post_call(accepting)))
     expect replies.count(reply => reply.status() == 200) == 1 and hours(meeting) == running_late
+  })
+}
+
+fn dialog_for_slot_2(meeting: Pictured) -> BrowserTab {
+  tab = meeting.admin.open_tab("/organize/venue")
+  tab.click("Shift slots")
+  tab.type("First slot to shift", "Monday, Mar 8, 09:30–09:55")
+  tab
+}
+
+fn old_and_new(tab: BrowserTab) -> List<Text> {
+  tab.texts(css("dialog tbody tr > *")).chunks(2).map(cells => cells.join(" to "))
+}
+
+test "an organizer picks a slot, reads the old and new times, and cancels or accepts"
+    with test_tabs {
+  play(() => {
+    meeting = two_days()
+    tab = dialog_for_slot_2(meeting)
+    tab.type("Minutes", "15")
+    tab.click("Show the new times")
+    expect tab.is_visible("15 minutes later on Monday, Mar 8")
+    expect old_and_new(tab)
+      == ["09:30–09:55 to 09:45–10:10", "10:00–10:25 to 10:15–10:40", "14:00–14:25 to 14:15–14:40"]
+
+    (button, expected) = each(("Accept", running_late), ("Cancel", at_first))
+    tab.click(button)
+    expect tab.count(css(".shift-dialog")) == 0 and hours(meeting) == expected
+    expect tab.texts(css(".slot-chip span")).join(" ") == expected
+  })
+}
+
+test "the page says why a shift is refused, and can ask again" with test_tabs {
+  play(() => {
+    meeting = two_days()
+    tab = dialog_for_slot_2(meeting)
+    tab.type("Later or earlier", "Earlier")
+    for (minutes, reason) in [
+      ("0", "Choose from 1 to 240 minutes."),
+      ("241", "Choose from 1 to 240 minutes."),
+      ("6", "09:24–09:49 would overlap the slot at 09:00–09:25."),
+    ] {
+      tab.type("Minutes", minutes)
+      tab.click("Show the new times")
+      expect tab.screen().contains(reason) and not tab.is_visible("Accept")
+    }
+
+    tab.type("Minutes", "5")
+    tab.click("Show the new times")
+    meeting.shift(4, 10)
+    tab.click("Accept")
+    expect tab.screen().contains("this has changed since you saw it")
+
+    for label in ["Back", "Show the new times"] { tab.click(label) }
+    expect old_and_new(tab)
+      == ["09:30–09:55 to 09:25–09:50", "10:00–10:25 to 09:55–10:20", "14:10–14:35 to 14:05–14:30"]
+    tab.click("Accept")
+    expect hours(meeting) == "09:00–09:25 09:25–09:50 09:55–10:20 14:05–14:30 09:00–09:25"
+  })
+}
+
+test "there's nothing to shift until there's a slot" with test_tabs {
+  play(() => {
+    tab = signed_in("admin").open_tab("/organize/venue")
+    expect tab.is_visible("Time slots") and not tab.is_visible("Shift slots")
   })
 }

@@ -4,10 +4,20 @@ import widgets/dialog
 import ../../src/slots { Slot }
 import ./days { by_day, day_name, slot_name }
 import ./layout { Field }
+import ./shift_dialog { ShiftDialog }
 
 pub view SlotList(all_slots: [Slot]) {
+  var is_shifting = false
+
   <section class="card stack wide">
-    <h2>"Time slots"</h2>
+    <div class="row">
+      <h2>"Time slots"</h2>
+      if not all_slots.is_empty() {
+        <button class="end" on.click={@is_shifting = true}>
+          <Icon name={icons.clock}/>"Shift slots"
+        </button>
+      }
+    </div>
     if all_slots.is_empty() {
       <p class="empty">"A slot holds one talk in each room. Add them a session at a time."</p>
     }
@@ -21,6 +31,7 @@ pub view SlotList(all_slots: [Slot]) {
     }
     <SessionForm/>
   </section>
+  if @is_shifting { <ShiftDialog all_slots={all_slots} on.close={@is_shifting = false}/> }
 }
 
 view SlotChip(slot: Slot) {
