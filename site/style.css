@@ -159,6 +159,9 @@ h2 { font-family: var(--font-heading); font-size: 1.4rem }
 /* Repairs and changes */
 .repair-dialog { width: 54rem; overflow-wrap: anywhere }
 .repair-dialog form { max-width: none }
+@media (width < 48rem) {
+  .repair-dialog table, .repair-dialog .wrap { min-width: 0 }
+}
 .changes td .badge { margin: 0 0.25rem }
 .wont-fit ul { margin: 0; padding: 0; list-style: none }
 
