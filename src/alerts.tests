@@ -9,7 +9,6 @@ import ./pictures { published }
 import ./talks { find_talk }
 import ./arranging
 import ./rooms
-import ./slots
 import ./availability
 
 with scenarios
@@ -66,7 +65,7 @@ test "there's no alert for what an organizer does, an unplaced talk or a draft" 
     admin.send(Server.talks.withdraw(Seen.of(find_talk(admin, "A"))))
     admin.send(Server.arranging.take_out(meeting.sighting("B")))
     admin.send(Server.rooms.remove(Seen.of(meeting.room("Loft"))))
-    admin.send(Server.slots.remove(meeting.slot_id(3)))
+    meeting.remove_slot(3)
     meeting.rule_out("H", 1)
     meeting.withdraw("H")
     meeting.speakers["D"].send(Server.availability.set_away(meeting.slot_id(2), false))

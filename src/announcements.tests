@@ -100,7 +100,7 @@ test "an announcement reads the same after later edits and removals" {
     _ = meeting.speakers["A"].send(Server.account.rename(Edit.of("a", "Ada")))
     meeting.rename_room("Hall", "Aula")
     meeting.admin.send(Server.rooms.remove(Seen.of(meeting.room("Annex"))))
-    meeting.admin.send(Server.slots.remove(meeting.slot_id(2)))
+    meeting.remove_slot(2)
     meeting.withdraw("A, revised")
     expect readers.map(reader => reader.send(Server.announcements.list())) == first
 
@@ -179,7 +179,7 @@ fn take_drawn_step(meeting: Pictured, edit rng: random.Rng) {
     3 => meeting.withdraw(title)
     4 => meeting.rename_room(room.name, ["Hall", "Annex", "Loft"][rng.below(3)])
     5 => if shown.all_rooms.size > 1 { admin.send(Server.rooms.remove(Seen.of(room))) }
-    6 => if shown.all_slots.size > 1 { admin.send(Server.slots.remove(meeting.slot_id(slot))) }
+    6 => if shown.all_slots.size > 1 { meeting.remove_slot(slot) }
     7 => admin.send(Server.slots.add(slots.session(8, 9 + rng.below(3), 1)))
     8 => {
       ticked = shown.entries.map(entry => entry.talk.id)

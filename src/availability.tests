@@ -4,7 +4,7 @@ import server/scenarios { TestClient }
 import ./account { joined }
 import ./main { play }
 import ./organizing { open_meeting }
-import ./slots { Session, session }
+import ./slots { Session, remove_slot, session }
 import ./talks { enter_talk, find_talk }
 
 with scenarios
@@ -58,7 +58,7 @@ test "a time stays ruled out when the organizer replaces its slot" {
     _ = enter_talk(ann, "Primes")
     rule_out(ann, 0)
     old_id = slot_id(ann, 0)
-    admin.send(Server.slots.remove(old_id))
+    remove_slot(admin, 0)
     admin.send(Server.slots.add(Session { ..session(8, 9, 3), minutes: 15, gap: 0 }))
     expect hours_ruled_out(ann) == ["09:00–09:15", "09:15–09:30"]
     expect ann.send(Server.availability.set_away(old_id, false)) fails e

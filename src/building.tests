@@ -232,7 +232,7 @@ test "a talk is unplaced when its slot is ruled out or removed, or its room is" 
       == ["Primes unplaced", "Waves 09:30–09:55 Hall", "Graphs 09:00–09:25 Annex"]
 
     admin.send(Server.rooms.remove(Seen.of(admin.send(Server.rooms.list())[0])))
-    admin.send(Server.slots.remove(admin.send(Server.slots.list())[0].id))
+    slots.remove_slot(admin, 0)
     expect listing(bo)
       == ["Primes unplaced", "Waves unplaced", "Graphs unplaced", "Knots 09:30–09:55 Annex"]
 

@@ -42,7 +42,7 @@ test "nothing waits for a new title, or a talk that's back at the same time in t
     meeting.retitle("C", "C, revised")
     expect meeting.waiting().is_empty()
 
-    meeting.admin.send(Server.slots.remove(meeting.slot_id(3)))
+    meeting.remove_slot(3)
     expect meeting.waiting() == ["E: Hall 3 to no place"]
     meeting.admin.send(Server.slots.add(session(8, 10, 1)))
     meeting.move("E", "Hall", 3)

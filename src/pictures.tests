@@ -78,6 +78,8 @@ pub fn published(picture: Str, unplaced: [Str] = [], geometry: [Str] = []) -> Pi
 // Slots are numbered from 1 here.
 pub fn Pictured.slot_id(self, slot: Int) -> Text { availability.slot_id(@admin, slot - 1) }
 
+pub fn Pictured.remove_slot(self, slot: Int) { slots.remove_slot(@admin, slot - 1) }
+
 pub fn Pictured.room(self, name: Str) -> rooms.Room {
   @admin.send(Server.rooms.list()).first_where(it => it.name == name) else panic("no such room")
 }

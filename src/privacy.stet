@@ -30,7 +30,7 @@ import ./rooms { Room, RoomName }
 import ./shifts
 import ./shifts { Request, Shift }
 import ./slots
-import ./slots { Session }
+import ./slots { Session, Slot }
 import ./state { State, WishList }
 import ./talks
 import ./talks { Talk, TalkDetails }

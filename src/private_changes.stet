@@ -157,10 +157,11 @@ pub fn add_slots(worlds: Worlds, staff: Staff, session: Session) -> ProofOnly<Bo
   worlds.agree(staff.id, (db, tx) => slots.add(staff, edit db, edit tx, session))
 }
 
-pub fn remove_slot(worlds: Worlds, staff: Staff, id: Text) -> ProofOnly<Bool> fails nothing {
+pub fn remove_slot(worlds: Worlds, staff: Staff, seen: Seen<Slot>) -> ProofOnly<Bool>
+    fails nothing {
   claim result
 
-  worlds.agree(staff.id, (db, _) => slots.remove(staff, edit db, id))
+  worlds.agree(staff.id, (db, _) => slots.remove(staff, edit db, seen))
 }
 
 pub fn withdraw_invitation(worlds: Worlds, staff: Staff, id: Text) -> ProofOnly<Bool>

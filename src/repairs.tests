@@ -107,7 +107,7 @@ test "the announced time is the last one, and may be that of a slot that's been 
     meeting = published("A | – | –")
     meeting.move("A", "Hall", 3)
     meeting.announce()
-    meeting.admin.send(Server.slots.remove(meeting.slot_id(3)))
+    meeting.remove_slot(3)
     meeting.admin.send(Server.slots.add(session(8, 10, 1)))
     expect repaired(meeting) == "– | – | A" and meeting.waiting().is_empty()
   })
@@ -172,7 +172,7 @@ test "a repair is refused if it's out of date, made up, too early, or not an org
         "That didn't go through"
       }
       3 => {
-        meeting.admin.send(Server.slots.remove(shown.first_slot_id))
+        meeting.remove_slot(1)
         "That slot has been"
       }
       4 => {

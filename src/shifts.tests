@@ -1,6 +1,6 @@
 import tasks
 import test_tabs { BrowserTab, css }
-import server/scenarios { checkpoint, move_clock, power_loss, start }
+import server/scenarios { checkpoint, move_clock, power_loss, start, wait }
 import ../share/stage { Stage }
 import ./account { joined, signed_in }
 import ./changes { Change }
@@ -174,7 +174,7 @@ test "a shift is refused if it's no longer just what was shown, or is made up" {
         expect hours(meeting) == "09:00–09:25 09:30–09:55 10:00–10:25 14:10–14:35 09:00–09:25"
       }
       1 => meeting.admin.send(Server.slots.add(session(8, 16, 1)))
-      2 => meeting.admin.send(Server.slots.remove(meeting.slot_id(3)))
+      2 => meeting.remove_slot(3)
       else => shown.moves[2].to = shown.moves[2].from
     }
 
@@ -301,5 +301,22 @@ test "there's nothing to shift until there's a slot" with test_tabs {
   play(() => {
     tab = signed_in("admin").open_tab("/organize/venue")
     expect tab.is_visible("Time slots") and not tab.is_visible("Shift slots")
+  })
+}
+
+test "a slot isn't removed if it has been shifted since it was shown" with test_tabs {
+  play(() => {
+    meeting = two_days()
+    seen = Seen.of(meeting.admin.send(Server.slots.list())[1])
+    tab = meeting.admin.open_tab("/organize/venue")
+    tab.click("Remove Monday, Mar 8, 09:30–09:55")
+    meeting.shift(2, 15)
+    wait(5s)
+    tab.click("Remove")
+    expect meeting.admin.send(Server.slots.remove(seen)) fails e and e.code == "changed_elsewhere"
+    expect hours(meeting) == running_late and meeting.picture() == two_days_picture
+
+    for label in ["Remove Monday, Mar 8, 09:45–10:10", "Remove"] { tab.click(label) }
+    expect meeting.picture() == "A B | E – | F – | G –"
   })
 }

@@ -1,5 +1,5 @@
 // The time slots, which organizers add and remove. Every room is open in every slot.
-import calls
+import calls { Seen }
 import time
 import server/backend { Staff, Tx }
 import server/store
@@ -89,8 +89,11 @@ fn add_slot(edit saved: store.Table<Text, Span>, id: Str, span: Span) {
   saved.insert(id, span)
 }
 
-// A slot's time is never edited, so its id is enough to say what the organizer saw.
-export mutation remove(_: Staff, edit db: State, id: Text) {
+// allow(mass-assignment): What was seen is only compared.
+export mutation remove(_: Staff, edit db: State, seen: Seen<Slot>) {
+  id = seen.value.id
+  span = db.slots.get(id) else return
+  seen.check_unchanged(Slot { id, span })
   placing.unplace_where(edit db, placement => placement.slot_id == id)
   db.slots.remove(id)
 }

@@ -1,5 +1,5 @@
 import test_tabs { css }
-import server/scenarios { wait }
+import server/scenarios { TestClient, wait }
 import ./account { joined, signed_in }
 import ./main { play }
 import ./rooms
@@ -15,6 +15,11 @@ pub fn session(day: Int, hour: Int, count: SlotCount) -> Session {
     minutes: 25,
     gap: 5,
   }
+}
+
+// Removes the slot at this position in time.
+pub fn remove_slot(organizer: TestClient, position: Int) {
+  organizer.send(Server.slots.remove(Seen.of(organizer.send(Server.slots.list())[position])))
 }
 
 test "slots are listed by day and time, whatever order they were added in" with test_tabs {

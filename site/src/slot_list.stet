@@ -1,4 +1,5 @@
 // The organizer's list of time slots, and the form that adds them.
+import calls
 import icons { Icon }
 import widgets/dialog
 import ../../src/slots { Slot }
@@ -31,16 +32,19 @@ pub view SlotList(all_slots: [Slot]) {
     }
     <SessionForm/>
   </section>
-  if @is_shifting { <ShiftDialog all_slots={all_slots} on.close={@is_shifting = false}/> }
+  if @is_shifting {
+    <ShiftDialog all_slots={all_slots} on.close={@is_shifting = false}/>
+  }
 }
 
 view SlotChip(slot: Slot) {
+  live decision = calls.deciding_on(slot)
   live name = slot_name(slot.span)
 
   fn remove() {
     detail = "Any talks that are in it will be listed as unplaced."
     if await dialog.confirm("Remove {@name}?", detail, accept: "Remove", is_destructive: true) {
-      await Server.slots.remove(slot.id)
+      await Server.slots.remove(@decision.seen)
     }
   }
 
