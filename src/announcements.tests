@@ -138,7 +138,8 @@ test "if two organizers announce while a talk drops out, each change is told onc
     meeting = published("A B | – –")
     meeting.move("A", "Hall", 2)
     announcing = Server.changes.announce(Seen.of(meeting.admin.send(Server.changes.waiting())))
-    ruling_out = Server.availability.set_away(meeting.slot_id(1), true)
+    first = meeting.admin.send(Server.slots.list())[0]
+    ruling_out = Server.availability.set_away(first.id, Seen.of(first.span), true)
     _ = simulate(
       only: [],
       () => tasks.all(

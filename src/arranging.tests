@@ -20,7 +20,7 @@ fn published_four() -> Cast {
   rule_out(cast.bo, 0)
   rule_out(cast.admin, 0)
   build_and_publish(cast.admin)
-  cast.admin.send(Server.availability.set_away(availability.slot_id(cast.admin, 0), false))
+  availability.rule_out(cast.admin, 0, is_away: false)
   cast
 }
 

@@ -1,6 +1,7 @@
 // Speakers rule out the slots that they can't make.
-import calls
+import calls { Seen }
 import server/backend { Tx, User }
+import ../share/span { Span }
 import ./access
 import ./alerts
 import ./away
@@ -24,8 +25,17 @@ pub fn ruled_out(db: State, speaker_id: Str) -> List<Text> {
   db.slots.all().keys().filter(slot_id => db.is_away(speaker_id, slot_id))
 }
 
-export mutation set_away(user: User, edit db: State, edit tx: Tx, slot_id: Text, is_away: Bool) {
-  claim succeeds == ((old db).speakers.has(user.id) and (old db).slots.has(slot_id))
+// A speaker answers for the times that they saw, which a shift may since have changed.
+// allow(mass-assignment): What was seen is only compared.
+export mutation set_away(
+  user: User,
+  edit db: State,
+  edit tx: Tx,
+  slot_id: Text,
+  seen: Seen<Span>,
+  is_away: Bool,
+) {
+  claim succeeds == ((old db).speakers.has(user.id) and (old db).slots.row(slot_id) == seen.value)
 
   // It saves their answer for this slot, and leaves alone each slot at another time.
   claim if succeeds { db.is_away(user.id, slot_id) == is_away }
@@ -46,6 +56,7 @@ export mutation set_away(user: User, edit db: State, edit tx: Tx, slot_id: Text,
 
   var speaker = access.own_speaker_row(db, user)
   span = db.slots.get(slot_id) else fail calls.not_found("That slot has been removed.")
+  seen.check_unchanged(span)
   speaker.away = away.without(speaker.away, span)
   if is_away { speaker.away.push(span) }
   db.speakers.put(user.id, speaker)

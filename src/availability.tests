@@ -14,8 +14,9 @@ pub fn slot_id(speaker: TestClient, position: Int) -> Text {
   speaker.send(Server.availability.mine()).all_slots[position].id
 }
 
-pub fn rule_out(speaker: TestClient, position: Int) {
-  speaker.send(Server.availability.set_away(slot_id(speaker, position), true))
+pub fn rule_out(speaker: TestClient, position: Int, is_away: Bool = true) {
+  slot = speaker.send(Server.availability.mine()).all_slots[position]
+  speaker.send(Server.availability.set_away(slot.id, Seen.of(slot.span), is_away))
 }
 
 fn hours_ruled_out(speaker: TestClient) -> List<Text> {
@@ -57,14 +58,14 @@ test "a time stays ruled out when the organizer replaces its slot" {
     (admin, ann) = (open_meeting(slot_count: 1), joined("ann"))
     _ = enter_talk(ann, "Primes")
     rule_out(ann, 0)
-    old_id = slot_id(ann, 0)
+    gone = admin.send(Server.slots.list())[0]
     remove_slot(admin, 0)
     admin.send(Server.slots.add(Session { ..session(8, 9, 3), minutes: 15, gap: 0 }))
     expect hours_ruled_out(ann) == ["09:00–09:15", "09:15–09:30"]
-    expect ann.send(Server.availability.set_away(old_id, false)) fails e
+    expect ann.send(Server.availability.set_away(gone.id, Seen.of(gone.span), false)) fails e
       and e.message == "That slot has been removed."
 
-    ann.send(Server.availability.set_away(slot_id(ann, 0), false))
+    rule_out(ann, 0, is_away: false)
     expect hours_ruled_out(ann) == ["09:15–09:30"]
   })
 }

@@ -7,6 +7,7 @@ part private_changes
 import calls { CallError }
 import calls { Edit, Seen }
 import server/backend { Staff, Tx, User }
+import ../share/span { Span }
 import ./account
 import ./account { UserName }
 import ./announcements

@@ -6,7 +6,7 @@ import server/scenarios { TestClient, anonymous, checkpoint }
 import server/two_worlds
 import ./account { joined, mailed_code }
 import ./arranging { Sighting }
-import ./availability { rule_out, slot_id }
+import ./availability { rule_out }
 import ./building { Cast, build_and_publish, four_talks }
 import ./changes { rename_hall }
 import ./itinerary { fixed_four }
@@ -36,7 +36,7 @@ pub fn try_hard_writes(outsiders: [TestClient], admin: TestClient) {
     }
 
     for slot in timetable.all_slots {
-      _ = outsider.post_call(Server.availability.set_away(slot.id, false))
+      _ = outsider.post_call(Server.availability.set_away(slot.id, Seen.of(slot.span), false))
     }
 
     rename_hall(admin)
@@ -112,12 +112,12 @@ test "attendees can't tell when a speaker is away, or what's in the draft" {
   set_time_limit(10m)
   two_worlds.run(play, worlds => {
     Cast { admin, ann, bo, .. } = four_talks()
-    (early, late) = (slot_id(ann, 0), slot_id(ann, 1))
+    [early, late] = ann.send(Server.availability.mine()).all_slots else panic("there are two")
     _ = worlds.secretly_either(
       owner: ann,
       outsiders: [copy bo, anonymous()],
-      () => ann.post_call(Server.availability.set_away(early, true)),
-      () => ann.post_call(Server.availability.set_away(late, true)),
+      () => ann.post_call(Server.availability.set_away(early.id, Seen.of(early.span), true)),
+      () => ann.post_call(Server.availability.set_away(late.id, Seen.of(late.span), true)),
     )
 
     go_to(admin, :planning)

@@ -60,11 +60,19 @@ pub fn give(worlds: Worlds, user: User, id: Text, points: Int) -> ProofOnly<Bool
   worlds.agree(user.id, (db, _) => wishes.give(user, edit db, id, points))
 }
 
-pub fn set_away(worlds: Worlds, user: User, id: Text, is_away: Bool) -> ProofOnly<Bool>
-    fails nothing {
+pub fn set_away(
+  worlds: Worlds,
+  user: User,
+  id: Text,
+  seen: Seen<Span>,
+  is_away: Bool,
+) -> ProofOnly<Bool> fails nothing {
   claim result
 
-  worlds.agree(user.id, (db, tx) => availability.set_away(user, edit db, edit tx, id, is_away))
+  worlds.agree(
+    user.id,
+    (db, tx) => availability.set_away(user, edit db, edit tx, id, seen, is_away),
+  )
 }
 
 pub fn move(worlds: Worlds, staff: Staff, seen: Seen<Move>) -> ProofOnly<Bool> fails nothing {

@@ -320,3 +320,22 @@ test "a slot isn't removed if it has been shifted since it was shown" with test_
     expect meeting.picture() == "A B | E – | F – | G –"
   })
 }
+
+test "a speaker doesn't rule out a slot's new times by answering for its old ones" with test_tabs {
+  play(() => {
+    meeting = two_days()
+    (slot, speaker) = (meeting.admin.send(Server.slots.list())[1], copy meeting.speakers["C"])
+    tab = speaker.open_tab("/speaking")
+    tab.click("Rule out Monday, Mar 8, 09:30–09:55")
+    meeting.shift(2, 15)
+    wait(5s)
+    tab.click("Rule it out")
+    expect tab.screen().contains("That wasn't saved, because this has changed")
+    expect speaker.send(Server.availability.set_away(slot.id, Seen.of(slot.span), true)) fails e
+      and e.code == "changed_elsewhere"
+    expect speaker.send(Server.availability.mine()).ruled_out.is_empty()
+
+    for label in ["Rule out Monday, Mar 8, 09:45–10:10", "Rule it out"] { tab.click(label) }
+    expect meeting.picture() == "A B | – D | E – | F – | G –"
+  })
+}

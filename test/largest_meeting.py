@@ -105,15 +105,16 @@ def set_up(admin):
     admin.move_on()
 
 
-def enter_talks(speakers, slot_ids, chance):
+def enter_talks(speakers, slots, chance):
     """Returns the slots that each speaker ruled out, by their name."""
     for number in range(TALKS):
         details = {"title": f"Talk {number}", "subject": "algebra", "abstract": "ℚ" * 2000}
         speakers[number % SPEAKERS].call("talks/enter", details=details)
-    away = {f"Speaker {number}": chance.sample(slot_ids, 5) for number in range(SPEAKERS)}
+    spans = {slot["id"]: slot["span"] for slot in slots}
+    away = {f"Speaker {number}": chance.sample(list(spans), 5) for number in range(SPEAKERS)}
     for speaker, ruled_out in zip(speakers, away.values()):
         for slot_id in ruled_out:
-            speaker.call("availability/set_away", slot_id=slot_id, is_away=True)
+            speaker.call("availability/set_away", slot_id=slot_id, seen=spans[slot_id], is_away=True)
     return away
 
 
@@ -176,7 +177,7 @@ def run_meeting(pool):
     wait_for(lambda: admin.call("account/sign_in", email="admin@example.com", password=PASSWORD))
     set_up(admin)
     speakers = list(pool.map(join, range(SPEAKERS)))
-    away = enter_talks(speakers, [slot["id"] for slot in admin.call("slots/list")], random.Random(1))
+    away = enter_talks(speakers, admin.call("slots/list"), random.Random(1))
     admin.move_on()
     talk_ids = [talk["id"] for talk in admin.timed("talks/list")]
     admin.move_on()

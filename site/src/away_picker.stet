@@ -1,4 +1,5 @@
 // Where a speaker marks the slots that they can't make.
+import calls
 import icons { Icon }
 import widgets/dialog
 import ../../src/availability { Availability }
@@ -39,6 +40,8 @@ pub view AwayPicker(times: Availability, talk_count: Int, booked: List<Text>) {
 }
 
 view AwayChip(slot: Slot, is_saved: Bool, is_booked: Bool) {
+  live decision = calls.deciding_on(slot.span)
+
   // The chip shows what's being saved until the server replies, and goes back if it refuses.
   live is_away = Server.availability.set_away.pending_for(slot.id)?.is_away else is_saved
 
@@ -50,7 +53,7 @@ view AwayChip(slot: Slot, is_saved: Bool, is_booked: Bool) {
       }
     }
 
-    Server.availability.set_away(slot.id, not @is_away)
+    Server.availability.set_away(slot.id, @decision.seen, not @is_away)
   }
 
   <button
