@@ -17,17 +17,26 @@ import ./wishes { wish_for }
 // finds each export by itself, and lists the ones that are meant to be shared.
 test "each route keeps users apart" with scenarios {
   set_time_limit(5m)
-  access_test.run(with_meeting, set_up_users, [
-    :shared("/_calls/account/join"),
-    :shared("/_calls/reset/*"),
-    :shared("/_calls/meeting/overview"),
-    :shared("/_calls/talks/list"),
-    :shared("/_calls/timetable/published"),
-    :shared_reply("/_calls/announcements/list"),
-    :shared_reply("/_calls/itinerary/mine"),
-    :shared_input("/_calls/wishes/give", "talk_id"),
-  ])
+  access_test.run(with_meeting, set_up_users, shared + [:untested("/_calls/changes/announce")])
 }
+
+// Among all the other routes, the search above doesn't find an announcement that goes through.
+test "announcing keeps users apart too" with scenarios {
+  set_time_limit(5m)
+  others = "/_calls/* except /_calls/changes/* /_calls/account/my_name"
+  access_test.run(with_meeting, set_up_users, shared + [:untested(others)])
+}
+
+const shared: List<access_test.Exception> = [
+  :shared("/_calls/account/join"),
+  :shared("/_calls/reset/*"),
+  :shared("/_calls/meeting/overview"),
+  :shared("/_calls/talks/list"),
+  :shared("/_calls/timetable/published"),
+  :shared_reply("/_calls/announcements/list"),
+  :shared_reply("/_calls/itinerary/mine"),
+  :shared_input("/_calls/wishes/give", "talk_id"),
+]
 
 // The test above lets a `:shared` route send anything. This one plays a scene twice, changing only
 // a secret, and fails if any route then sends an outsider something different. privacy.tests has

@@ -13,16 +13,18 @@ import ./itinerary { fixed_four }
 import ./main { play }
 import ./organizing { go_to }
 import ./people { invited }
+import ./shifts { Direction }
 import ./talks { find_talk }
 import ./wishes { wish_for }
 import ./reset
 
 with scenarios
 
-// two_worlds can't make up arguments for these mutations, so each outsider tries them here, on
+// two_worlds can't make up arguments for these exports, so each outsider tries them here, on
 // every talk and slot. The admin looks up what to send, and gives them something to announce.
 pub fn try_hard_writes(outsiders: [TestClient], admin: TestClient) {
   timetable = admin.send(Server.drafts.current()).timetable
+  talk_ids = timetable.entries.map(entry => entry.talk.id)
   for number, outsider in outsiders {
     for entry in timetable.entries {
       for points in [100, 0] {
@@ -37,6 +39,16 @@ pub fn try_hard_writes(outsiders: [TestClient], admin: TestClient) {
 
     for slot in timetable.all_slots {
       _ = outsider.post_call(Server.availability.set_away(slot.id, Seen.of(slot.span), false))
+      _ = outsider.post_call(Server.repairs.preview(talk_ids, slot.id))
+      for direction in Direction.all {
+        request = Request { slot_id: slot.id, minutes: 30, direction }
+        _ = outsider.post_call(Server.shifts.preview(request))
+      }
+    }
+
+    choices = talk_ids.flat_map(id => admin.send(Server.arranging.choices(id)))
+    if choices.first_where(it => it.refusal is none) is some(choice) {
+      _ = outsider.post_call(Server.arranging.move(Seen.of(choice.move)))
     }
 
     rename_hall(admin)
