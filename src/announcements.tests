@@ -174,7 +174,7 @@ fn take_drawn_step(meeting: Pictured, edit rng: random.Rng) {
   talk = shown.entries.get(rng.below(max(shown.entries.size, 1)))?.talk else return
   (title, slot) = (talk.details.title, 1 + rng.below(shown.all_slots.size))
   room = copy shown.all_rooms[rng.below(shown.all_rooms.size)]
-  match rng.below(13) {
+  match rng.below(15) {
     0 | 1 => meeting.move(title, room.name, slot)
     2 => meeting.rule_out(title, slot)
     3 => meeting.withdraw(title)
@@ -192,6 +192,7 @@ fn take_drawn_step(meeting: Pictured, edit rng: random.Rng) {
       admin.send(Server.building.build())
       go_to(admin, :published)
     }
+    10 | 11 => meeting.shift(slot, [-30, -5, 5, 30][rng.below(4)])
     else => meeting.announce()
   }
 }
