@@ -1,7 +1,7 @@
 #!/usr/bin/env python3
 """Takes the built server through the largest meeting that it allows, and checks the timetable.
 
-Then it repairs that and announces the changes, with 1,000 members.
+Then it shifts and repairs that, and announces the changes, with 1,000 members.
 """
 import contextlib
 import email.policy
@@ -12,6 +12,7 @@ import socketserver
 import subprocess
 import threading
 import time
+import urllib.error
 import urllib.request
 from collections import defaultdict
 from concurrent.futures import ThreadPoolExecutor
@@ -59,7 +60,7 @@ class Person:
         result = self.call(export, **arguments)
         seconds = time.monotonic() - began
         print(f"{export} took {seconds:.2f} s")
-        assert seconds < 2 or not export.startswith(("repairs/", "changes/"))
+        assert seconds < 2 or not export.startswith(("repairs/", "changes/", "shifts/"))
         return result
 
     def move_on(self):
@@ -99,8 +100,8 @@ def invite(admin, number):
 def set_up(admin):
     for number in range(ROOMS):
         admin.call("rooms/add", name=f"Room {number}")
-    for day in range(1, 5):
-        session = {"day": f"2999-03-0{day}", "starts": "09:00", "minutes": 25, "gap": 5}
+    for hour in range(1, 21, 5):  # They're all on one day, so that one shift moves them all.
+        session = {"day": "2999-03-01", "starts": f"{hour:02}:00", "minutes": 10, "gap": 5}
         admin.call("slots/add", session={**session, "count": SLOTS // 4})
     admin.move_on()
 
@@ -159,6 +160,29 @@ def repair_without(admin, room_count):
     return len(repair["wont_fit"])
 
 
+def shift(admin, minutes, direction):
+    """Shifts the whole of the first day. Returns how many slots that has."""
+    first = admin.call("slots/list")[0]
+    request = {"slot_id": first["id"], "minutes": minutes, "direction": direction}
+    shown = admin.timed("shifts/preview", request=request)
+    admin.timed("shifts/accept", seen=shown)
+    return len(shown["moves"])
+
+
+def shift_there_and_back(admin):
+    """The gaps are 5 minutes, so a longer shift runs into times that have been ruled out."""
+    before = admin.call("drafts/current")
+    assert shift(admin, 5, "later") == SLOTS
+    assert len(admin.call("changes/waiting")) == TALKS
+    try:
+        shift(admin, 25, "later")
+        assert False, "talks went to times that were ruled out"
+    except urllib.error.HTTPError as refusal:
+        assert "First move or unplace “Talk " in refusal.read().decode()
+    shift(admin, 5, "earlier")
+    assert admin.call("drafts/current") == before and admin.call("changes/waiting") == []
+
+
 def announce(admin, speakers):
     waiting = admin.timed("changes/waiting")
     assert len(waiting) == TALKS
@@ -198,6 +222,7 @@ def run_meeting(pool):
     assert len(speakers[0].timed("itinerary/mine")["stops"]) == SLOTS
 
     list(pool.map(lambda n: invite(admin, n), range(SPEAKERS, MEMBERS - 1)))
+    shift_there_and_back(admin)
     assert repair_without(admin, 7) == 0  # The five rooms that are left are then just full.
     check(admin.call("timetable/published")["entries"], away)
     announce(admin, speakers)
