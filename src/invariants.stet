@@ -127,7 +127,7 @@ fn all_moved(before: State, after: State, rule: fn(Text, Placement) -> Bool) -> 
 }
 
 // Whether no other slot overlaps this one.
-fn State.is_slot_apart(self, id: Str) -> Bool {
+pub fn State.is_slot_apart(self, id: Str) -> Bool {
   claim result == has_own_time(@slots, id)
 
   span = @slots.get(id) else return true
