@@ -31,3 +31,27 @@ Each of these was seen, and may be deliberate. The first five begin with one pub
 5. **Publishing, and moving a talk by hand, go through after a shift that the organizer hasn't seen.** Both were accepted after the slot had been shifted by four hours. Removing a slot or ruling it out is refused then.
 6. **An organizer can measure, to the point, how much two talks' audiences overlap.** There are two rooms and two slots, with A and B pinned apart, and C and D free. Two attendees give A and C 20 and 9 points, and 14 and 60, so a clash would lose 23. The organizer gives B and C the same amount on their own list, and rebuilds with different amounts. C joins A from exactly 23. So A's speaker, if they organize, learns that it drew at least that. README.md's accepted limits speak of comparing builds, but not of exact figures.
 7. **The calendar file passes on control characters,** such as a form feed in an abstract, which its format (RFC 5545) forbids. They can come with text that's pasted from a PDF. No calendar was at hand to see whether it would refuse the file.
+
+## 2027-01-09, of d78d4b6
+No new bug was found. The code is as it was in the review above, so its two bugs and seven cases still stand.
+
+### What was tried
+This looked where that review didn't, on the built server and in Chromium.
+- Data files that were cut short, altered or missing, after a kill and after a clean stop. The server refused to start, or had the last saved points, or logged that it had dropped a torn end. A save with no room to write was refused, and so was a second server on the same folder.
+- Upgrading from 694ef46 and from ec8df0c, published and not, and then shifting and announcing. Nothing was lost, and the old versions refused the newer data.
+- Joining, inviting and setting a password through the page, and odd email addresses. Also two admins demoting each other at once, being demoted or disabled with a screen open, and someone else signing in there.
+- Moving talks on the draft while rooms are added, renamed and removed, or a talk is withdrawn, and on a slow network. Also one talk edited in two tabs, and odd or hurried input on the wish list.
+- Titles with TeX, HTML, Hebrew or 160 four-byte letters, on screen and in mail. A long one with no spaces makes My route scroll sideways on a phone, and nothing worse.
+- Printing a timetable of 3 rooms and 40 slots, also in dark mode, and its route and changes.
+- The page with 12 rooms, 80 slots, 400 talks and 31 announcements, where each step took under a second. With 480 simulated pages following changes while 20 people gave points, the slowest save took 19 ms.
+- Repeated announcements while the relay refuses or defers 15 addresses. The others were mailed within four seconds.
+- Builds of 30 to 400 talks with up to 550 lists, each compared with trying every further swap.
+
+Not tried: backups, a clock that's set back, and importing the calendar file into a calendar.
+
+### For the owner to decide
+Each of these was seen, and may be deliberate.
+1. **A build can put two wanted talks side by side while a whole slot stays empty.** There are two rooms and two slots. A is entered and then B, whose speaker rules out slot 2. The only attendee gives each talk 50 points. Both go in slot 1, and rebuilding doesn't help, so half of the points are lost. If B is entered first, they get a slot each. Likewise take three rooms, four slots on each of two days, and 16 talks, of which the last eight can only be on Monday. Monday's slots get three talks each and Tuesday's one, but all get two if those eight are entered first. NOTES.md promises even slots only where nothing is ruled out, but these could be even without going by points.
+2. **While a published meeting has gone back a stage, a speaker can lose their place with no warning and no alert.** Adding a late talk takes going back to the call for talks. Meanwhile C's speaker presses the slot that C was published in, and presses it again to undo that. They aren't asked "You're speaking in that slot", and their screen doesn't say that C is now unplaced. The timetable is published again without C, and no organizer is mailed. It does show on the draft, and as a waiting change.
+3. **A speaker can give points to their own talk from a second account.** The speaker at spa@example.com joined again as spa+2@example.com, under the same name, and gave their talk 100 points. Anyone may join, and many mail services deliver both addresses to one inbox. Disabling the extra account wouldn't take its list out of a build, as NOTES.md says.
+4. **In the largest meetings, spare rooms make a build worse.** Take 400 talks, 80 slots, and 550 lists of 20 wishes. With 5 rooms, 27 wishes were lost to clashes. With the same lists and 12 rooms, seven of which stayed empty, 83 were. That build ended after a tenth of a second, and 28 more single swaps brought it down to 54. Up to 180 talks, no single swap improved on a build.
