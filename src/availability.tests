@@ -3,9 +3,12 @@ import test_tabs { css }
 import server/scenarios { TestClient }
 import ./account { joined }
 import ./main { play }
-import ./organizing { open_meeting }
+import ./organizing { go_to, open_meeting }
+import ./pictures { two_days }
 import ./slots { Session, remove_slot, session }
 import ./talks { enter_talk, find_talk }
+import ./building
+import ./repairs
 
 with scenarios
 
@@ -74,5 +77,24 @@ test "someone who hasn't entered a talk has no times to rule out" {
   play(() => {
     _ = open_meeting()
     expect rule_out(joined("ann"), 0) fails e and e.message == "Enter a talk first."
+  })
+}
+
+test "a speaker who has ruled out a day isn't put on it after it's shifted" {
+  play(() => {
+    meeting = two_days()
+    (admin, g) = (copy meeting.admin, copy meeting.speakers["G"])
+    for slot in 1..=4 { meeting.rule_out("G", slot) }
+    meeting.shift(1, 30)
+    expect hours_ruled_out(g) == ["09:30–09:55", "10:00–10:25", "10:30–10:55", "14:30–14:55"]
+    expect meeting.move("G", "Annex", 3) fails e
+      and e.message == "The speaker has ruled out that slot."
+
+    meeting.remove_slot(5)
+    repair = admin.send(Server.repairs.preview([find_talk(g, "G").id], meeting.slot_id(1)))
+    expect repair.moves.is_empty() and repair.wont_fit.map(it => it.title) == ["G"]
+    go_to(admin, :planning)
+    admin.send(Server.building.build())
+    expect meeting.sighting("G").value.place is none
   })
 }
