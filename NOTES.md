@@ -1,7 +1,7 @@
 # Notes
 
 ## Open questions
-- What should a shift do if it would carry a talk into a time that its speaker has ruled out? The ticket has talks go with their slots, but no speaker is ever put in such a time. For now the whole shift is refused, naming each of those talks, and the organizer can move or unplace them and shift again. It could instead go through and unplace them.
+- At the upgrade, a slot that only partly overlaps a ruled-out time counts as one that the speaker ruled out. Should the rest of its time then be ruled out by the clock too? For now it isn't: the slot stays ruled out wherever it's shifted, and the saved times are left as they were.
 
 ## Rules that always hold
 Who may see and do what:
@@ -28,7 +28,7 @@ The timetable:
 - A talk has one speaker. Co-authors are named, and aren't scheduled.
 - Every talk appears exactly once, or is listed as unplaced.
 - No speaker is in two rooms at once.
-- No speaker is put in a slot that they ruled out.
+- No speaker is ever in a slot that they ruled out and haven't freed.
 - No room has two talks at once, and no two slots overlap.
 - If the talks don't all fit, a speaker's pinned talks count toward their share.
 - Swapping never ends with more points lost than it began with.
@@ -56,15 +56,21 @@ Stages:
 Rooms and slots:
 - A meeting has up to 12 rooms, 80 slots and 400 talks, and a speaker up to 3 talks. Every room is open in every slot, and rooms have different names.
 - Times are those at the venue, with no time zone. A slot can't run past midnight, or be added on a day that's over everywhere.
-- Only a shift changes a slot's times. A speaker's ruled-out time stays where it is by the clock, and rules out any new or shifted slot that overlaps it.
+- Only a shift changes a slot's times.
 - Removing a slot, or ruling it out or in, is refused if it has been shifted since it was shown.
 - Removing a room or a slot, or ruling out a talk's slot, unplaces the talks there at once, even after publishing.
+
+Ruled-out times:
+- A slot that a speaker rules out stays so, wherever it's shifted, until they free it.
+- The time that it had when they ruled it out holds by the clock too, even if the slot is removed. Any other slot is ruled out only while it overlaps such a time.
+- Freeing a slot frees it and its present times, and nothing else.
+- In a meeting that an older version saved, each slot that's ruled out at the upgrade counts as one that the speaker ruled out themselves.
 
 Shifts:
 - An organizer shifts a slot, with all the later slots of its day, by 1 to 240 whole minutes, later or earlier. That works at every stage, and on any day, even one that's over.
 - The slots keep the gaps between them. Talks go with their slots, and keep their rooms and pins.
 - The organizer first sees each shifted slot's old and new times, and nothing is saved until they accept.
-- A shift is refused, saying why, if a slot would overlap or pass an earlier one, or leave its day, or if a talk would be in a time that its speaker has ruled out. Slots may touch, start at 00:00 and end at 24:00.
+- A shift is refused, saying why, if a slot would overlap or pass an earlier one, or leave its day, or if a talk would be in a time that its speaker has ruled out, and then it names those talks. Slots may touch, start at 00:00 and end at 24:00.
 - Its changes wait to be announced like any others, and nobody is mailed until then.
 
 Building:

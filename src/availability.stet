@@ -47,6 +47,14 @@ export mutation set_away(
     }
   }
 
+  // Their answer is for the slot itself, and so it holds wherever that's shifted.
+  claim if succeeds {
+    every id: Text {
+      has_answered(db, user.id, id)
+        == if id == slot_id { is_away } else { has_answered(old db, user.id, id) }
+    }
+  }
+
   // A talk only loses its place if it's theirs, and they can't make its slot.
   claim every id: Text {
     if (old db).placements.row(id) is some(was) and db.placements.row(id) != was {
@@ -58,7 +66,12 @@ export mutation set_away(
   span = db.slots.get(slot_id) else fail calls.not_found("That slot has been removed.")
   seen.check_unchanged(span)
   speaker.away = away.without(speaker.away, span)
-  if is_away { speaker.away.push(span) }
+  speaker.slot_ids.retain(id => id != slot_id)
+  if is_away {
+    speaker.away.push(span)
+    speaker.slot_ids.push(slot_id)
+  }
+
   db.speakers.put(user.id, speaker)
 
   if is_away and placing.talk_by(db, user.id, slot_id) is some(talk_id) {
@@ -71,4 +84,26 @@ export mutation set_away(
     edit db,
     placed => placed.speaker_id == user.id and missed.has(placed.slot_id),
   )
+}
+
+spec fn has_answered(db: State, speaker_id: Str, slot_id: Str) -> Bool {
+  db.speakers.row(speaker_id) is some(speaker) and speaker.slot_ids.has(slot_id)
+}
+
+pub fn upgrade_speakers(edit db: State) {
+  claim every id: Text {
+    was = (old db).speakers.row(id)
+    db.speakers.row(id)
+      == if (old db).are_speakers_upgraded { was } else { was?.upgraded(db.slots) }
+  }
+
+  claim every id: Text {
+    every slot_id: Text { db.is_away(id, slot_id) == (old db).is_away(id, slot_id) }
+  }
+
+  if db.are_speakers_upgraded { return }
+  db.are_speakers_upgraded = true
+  for (id, speaker) in db.speakers.all().to_list() {
+    db.speakers.put(id, speaker.upgraded(db.slots))
+  }
 }

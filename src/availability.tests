@@ -1,6 +1,7 @@
 import calls { Seen }
 import test_tabs { css }
-import server/scenarios { TestClient }
+import time
+import server/scenarios { TestClient, kill, start }
 import ./account { joined }
 import ./main { play }
 import ./organizing { go_to, open_meeting }
@@ -97,4 +98,39 @@ test "a speaker who has ruled out a day isn't put on it after it's shifted" {
     admin.send(Server.building.build())
     expect meeting.sighting("G").value.place is none
   })
+}
+
+test "another slot is ruled out only while it overlaps the time, even after a restart" {
+  play(() => {
+    meeting = two_days()
+    meeting.rule_out("G", 2)
+    meeting.shift(1, 15)
+    kill()
+    start([])
+    expect hours_ruled_out(meeting.speakers["G"]) == ["09:15–09:40", "09:45–10:10"]
+    meeting.shift(1, -15)
+    expect hours_ruled_out(meeting.speakers["G"]) == ["09:30–09:55"]
+  })
+}
+
+fn half_hour_from(starts: Int) -> Span {
+  Span { day: time.date(Moment.epoch()), starts, ends: starts + 30 }
+}
+
+test "each slot that an older version had as ruled out stays so, wherever it's shifted" {
+  var db = State {}
+  for (id, starts) in [("a", 0), ("b", 30), ("c", 60), ("d", 90)] {
+    db.slots.put(id, half_hour_from(starts))
+  }
+
+  db.speakers.put("ann", state.Speaker { away: [half_hour_from(0), half_hour_from(75)] })
+  upgrade_speakers(edit db)
+  for (id, starts) in [("a", 45), ("b", 75), ("c", 105), ("d", 135)] {
+    db.slots.put(id, half_hour_from(starts))
+  }
+
+  upgrade_speakers(edit db)  // as at the next start
+  expect ruled_out(db, "ann") == ["a", "b", "c", "d"]
+  db.slots.put("b", half_hour_from(200))
+  expect ruled_out(db, "ann") == ["a", "c", "d"]
 }

@@ -1,5 +1,5 @@
-// The times that a speaker can't make. They're kept as times and not as slots, so they still hold
-// if an organizer replaces the slots with others.
+// The times that a speaker can't make. They're kept by the clock, so they still hold if an
+// organizer shifts the slots, or replaces them with others.
 import ../share/span { Span }
 
 pub fn rules_out(away: [Span], slot: Span) -> Bool { away.any(span => span.overlaps(slot)) }

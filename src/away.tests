@@ -6,7 +6,6 @@ import time
 import server/scenarios { kill, start }
 import ./availability { rule_out }
 import ./main { play }
-import ./organizing { go_to }
 import ./pictures { Pictured, planned }
 import ./slots { Session, Slot, session }
 import ./building

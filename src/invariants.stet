@@ -17,14 +17,14 @@ fn rooms_are_booked_once(before: State, after: State) -> Bool {
   }))
 }
 
-// This could be broken by placing a talk, by ruling out a time, or by retiming a slot.
+// This could be broken by placing a talk, by ruling out a slot or a time, or by retiming a slot.
 fn speakers_can_come(before: State, after: State) -> Bool {
   placed_in_free_time =
     all_moved(before, after, (_, placed) => not after.is_away(placed.speaker_id, placed.slot_id))
 
   none_left_behind = after.speakers.all_changes(before.speakers, (id, _, _) => {
     not after.has_placed(
-      (_, placed) => placed.speaker_id == id and after.is_away(id, placed.slot_id)
+      (_, placed) => placed.speaker_id == id and is_newly_away(before, after, placed)
     )
   })
 
@@ -32,11 +32,16 @@ fn speakers_can_come(before: State, after: State) -> Bool {
     old_span is none
       or new_span is none
       or not after.has_placed(
-        (_, placed) => placed.slot_id == id and after.is_away(placed.speaker_id, id)
+        (_, placed) => placed.slot_id == id and is_newly_away(before, after, placed)
       )
   })
 
   placed_in_free_time and none_left_behind and shifted_to_free_time
+}
+
+fn is_newly_away(before: State, after: State, placed: Placement) -> Bool {
+  after.is_away(placed.speaker_id, placed.slot_id)
+    and not before.is_away(placed.speaker_id, placed.slot_id)
 }
 
 fn placements_are_real(before: State, after: State) -> Bool {

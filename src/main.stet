@@ -14,6 +14,7 @@ import server/private_rows
 import server/rules
 import server/saved_state
 import ./access
+import ./availability
 import ./building
 import ./changes
 import ./people
@@ -42,8 +43,9 @@ fn main() {
     earlier_pages.remember(edit page, database.upload_folder().path)
     people.add_first_admin()
 
-    // This is for a meeting that an older version published.
+    // These are for a meeting that an older version saved.
     database.change(rules.no_caller(), (db, _) => changes.start_if_published(edit db))
+    database.change(rules.no_caller(), (db, _) => availability.upgrade_speakers(edit db))
 
     // Up to four cores serve requests. They share what's provided above, and each has its own
     // copy of anything that's created inside this call (stet doc SERVICE.cores).

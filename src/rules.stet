@@ -19,6 +19,7 @@ pub State is saved_state.Stored {
       talks,
       speakers,
       wish_lists,
+      are_speakers_upgraded,
       placements,
       was_published,
       announced,
@@ -54,8 +55,15 @@ pub State is saved_state.Stored {
     )
     proved require kept_talks
 
-    only_own_times = speakers.all_changes(before.speakers, (id, _, speaker) => {
-      id == tx.user_id and speaker is not none
+    // A second upgrade would take a slot that only overlaps a ruled-out time for an answer.
+    upgrades_once = are_speakers_upgraded or not before.are_speakers_upgraded
+    kept_upgrade = tx.keeps_rule("speakers are upgraded only once", upgrades_once)
+    proved require kept_upgrade
+
+    is_upgrade = are_speakers_upgraded and not before.are_speakers_upgraded
+    only_own_times = speakers.all_changes(before.speakers, (id, was, speaker) => {
+      speaker is not none
+        and (id == tx.user_id or (is_upgrade and speaker == was?.upgraded(before.slots)))
     })
 
     kept_times =

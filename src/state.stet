@@ -57,7 +57,26 @@ pub TalkIndexes is store.Indexes<Text, Talk> {
 }
 
 // Someone who has entered a talk. They stay a speaker even if it's withdrawn.
-pub data Speaker { away: List<Span> = [] }
+//
+// `slot_ids` are the slots that they ruled out themselves, which may since have been shifted or
+// removed. `away` has the times that those had then, which stay where they are by the clock.
+pub data Speaker { away: List<Span> = [], slot_ids: List<Text> = [] }
+
+pub fn Speaker.rules_out(self, slot_id: Str, span: Span) -> Bool {
+  @slot_ids.has(slot_id) or away.rules_out(@away, span)
+}
+
+// An older version saved only times. Each slot that those rule out counts as the speaker's answer.
+pub fn Speaker.upgraded(self, slots: store.Table<Text, Span>) -> Speaker {
+  // The rules and the code both call this, so only these claims would notice a mistake in it.
+  claim result.away == @away
+  claim every id: Text {
+    result.slot_ids.has(id) == (slots.row(id) is some(span) and @rules_out(id, span))
+  }
+
+  slot_ids = slots.all().keys().filter(id => slots.get(id) is some(span) and @rules_out(id, span))
+  Speaker { ..self, slot_ids }
+}
 
 pub type Points = Int where 1 <= it <= point_budget
 
@@ -114,6 +133,9 @@ pub type State {
   pub speakers: store.Table<Text, Speaker> = store.Table(),              // by user id
   pub wish_lists: store.Table<Text, Private<WishList>> = store.Table(),  // by user id
 
+  // This is false until `main` has upgraded the speakers that an older version saved, if any.
+  pub are_speakers_upgraded: Bool = false,
+
   // By talk id, so a talk can't be placed twice. One that has no row here is unplaced.
   pub placements: store.Table<Text, Placement> = store.Table(),
 
@@ -142,17 +164,17 @@ pub const store_options: saved_state.Options = saved_state.Options {
   },
 }
 
-// Whether a speaker has ruled out any part of a slot.
+// Whether a speaker has ruled out a slot, or any part of its time.
 pub fn State.is_away(self, speaker_id: Str, slot_id: Str) -> Bool {
   // The rules and the code both call this, so only this claim would notice a mistake in it.
   claim result
     == (@speakers.row(speaker_id) is some(who)
       and @slots.row(slot_id) is some(slot)
-      and any gone in who.away { gone.overlaps(slot) })
+      and (who.slot_ids.has(slot_id) or any gone in who.away { gone.overlaps(slot) }))
 
   speaker = @speakers.get(speaker_id) else return false
   span = @slots.get(slot_id) else return false
-  away.rules_out(speaker.away, span)
+  speaker.rules_out(slot_id, span)
 }
 
 pub fn State.may_be_wished_by(self, attendee_id: Str, talk_id: Str) -> Bool {

@@ -80,6 +80,23 @@ test "a speaker stays one, and only they can rule out their time" {
   expect broken_by("ann", db => db.speakers.remove("ann")) == rule
 }
 
+fn upgrade_ann(edit db: State, slot_ids: List<Text>, away_from: Int = 10 * 60) {
+  db.are_speakers_upgraded = true
+  db.speakers.put("ann", Speaker { away: [hour_from(away_from)], slot_ids })
+}
+
+test "the upgrade records just the slots that were ruled out, and happens only once" {
+  rule = "a speaker stays one, and only they can rule out their time"
+  expect broken_by("", db => upgrade_ann(edit db, ["ten"])) is none
+  expect broken_by("", db => upgrade_ann(edit db, ["ten", "noon"])) == rule
+  expect broken_by("", db => upgrade_ann(edit db, ["ten"], away_from: 11 * 60)) == rule
+
+  upgraded = State { ..sample_state(), are_speakers_upgraded: true }
+  expect broken_from(upgraded, "", db => upgrade_ann(edit db, ["ten"])) == rule
+  expect broken_from(upgraded, "olga", db => { db.are_speakers_upgraded = false })
+    == "speakers are upgraded only once"
+}
+
 test "every talk's speaker is recorded" {
   expect broken_by("cy", db => db.talks.put("new", talk_by("cy")))
     == "every talk's speaker is recorded"
@@ -127,12 +144,17 @@ test "no speaker is in a slot that they ruled out" {
   expect broken_by("olga", db => put_talk(edit db, each("knots", "primes"), "ten", "hall")) == rule
   expect broken_by("ann", db => db.speakers.put("ann", Speaker { away: [hour_from(9 * 60 + 59)] }))
     == rule
+  expect broken_by("ann", db => db.speakers.put("ann", Speaker { slot_ids: ["nine"] })) == rule
   expect broken_by("olga", db => {
     db.slots.remove("ten")
     db.slots.put("nine", hour_from(10 * 60))
   }) == rule
 
   expect broken_by("olga", db => db.slots.put("nine", hour_from(8 * 60))) is none
+
+  var shifted = sample_state()
+  shifted.speakers.put("bo", Speaker { away: [hour_from(8 * 60)], slot_ids: ["ten"] })
+  expect broken_from(shifted, "olga", db => put_talk(edit db, "waves", "ten", "hall")) == rule
 }
 
 test "a placement's talk, speaker, room and slot are real" {
