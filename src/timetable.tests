@@ -1,8 +1,11 @@
 import test_tabs { BrowserTab, css }
-import server/scenarios { becomes_true }
+import server/scenarios { TestClient, becomes_true }
+import ./account { joined }
 import ./availability { rule_out }
 import ./building { Cast, build_and_publish, four_talks }
 import ./main { play }
+import ./organizing { go_to, open_meeting }
+import ./talks { enter_talk }
 import ./wishes { wish_for }
 
 with scenarios, test_tabs
@@ -54,5 +57,79 @@ test "a speaker sees where their talk is, and is asked before they rule out its 
     tab.click("Rule out Monday, Mar 8, 09:30–09:55")
     tab.click("Rule it out")
     expect tab.texts(css(".whereabouts")) == ["Unplaced"]
+  })
+}
+
+// What A4 has between a browser's default margins, in pixels.
+const upright = 718
+const landscape = 1047
+
+fn is_between(point: F64, start: F64, length: F64) -> Bool { start <= point <= start + length }
+
+// Reads the printout as a person would, by the headings that are above and beside each talk.
+// Nothing may be wider than the paper, since a browser would shrink the type or cut that off.
+fn printed_talks(tab: BrowserTab, paper_width: Int) -> List<Text> {
+  tab.resize(paper_width, 1000)
+  tab.set_printing(true)
+  expect not tab.overflows_horizontally(css("html, .data-table, th, td, .tile, .tile > span"))
+  [tiles, headings, rooms, hours] = [".tile", "main h2", "th", "td.hours"].map(selector => {
+    (texts, boxes) = (tab.texts(css(selector)), tab.bounding_boxes(css(selector)))
+    List.filled_by(texts.size, i => (texts[i], boxes[i]))
+  }) else panic("there are four")
+
+  tab.set_printing(false)
+  tiles
+    .map(((talk, tile)) => {
+      (x, y) = (tile.x + tile.width / 2.0, tile.y + tile.height / 2.0)
+      heading = headings.last_where(((_, box)) => box.y < y)?.0 else "no day"
+      if heading == "Unplaced talks" { return Text("{talk}: unplaced") }
+      time = hours.first_where(((_, box)) => is_between(y, box.y, box.height))?.0 else "no time"
+      room = rooms.last_where(((_, box)) => box.y < y and is_between(x, box.x, box.width))?.0
+      Text("{talk}: {heading}, {time}, {room else "no room"}")
+    })
+    .sorted()
+}
+
+// The same, from what the server has.
+fn published_talks(reader: TestClient) -> List<Text> {
+  shown = reader.send(Server.timetable.published()) else panic("it's published")
+  shown.entries
+    .map(entry => {
+      talk: Text = "{entry.talk.details.title} {entry.talk.speaker}"
+      slot = shown.all_slots.first_where(it => it.id == entry.place?.slot_id)
+        else return Text("{talk}: unplaced")
+      room =
+        shown.all_rooms.first_where(it => it.id == entry.place?.room_id) else panic("it's real")
+      day = if slot.span.day.day == 8 { "Monday, Mar 8" } else { "Tuesday, Mar 9" }
+      Text("{talk}: {day}, {slot.span.hours()}, {room.name}")
+    })
+    .sorted()
+}
+
+test "a meeting of 6 or 12 rooms prints whole on A4, without the reader's points" {
+  set_time_limit(3m)
+  play(() => {
+    (room_count, talk_count, unplaced_count) = each((12, 37, 1), (6, 18, 0))
+    names = List.filled_by(room_count, room => Text("Room {room + 1}"))
+    admin = open_meeting(names.map(name => name[..]), slot_count: 3)
+    speakers = List.filled_by(talk_count.ceil_div(3), number => joined("speaker{number}"))
+    for talk in 0..talk_count {
+      title: Text = "On the cohomology of moduli spaces {talk / 3 + 1}.{talk % 3 + 1}"
+      _ = enter_talk(speakers[talk / 3], title)
+    }
+
+    build_and_publish(admin)
+    reader = joined("di")
+    wish_for(reader, "On the cohomology of moduli spaces 3.1", 87)
+    tab = reader.open_tab("/timetable")
+    for paper_width in [upright, landscape] {
+      printed = printed_talks(tab, paper_width)
+      expect printed == published_talks(reader) and printed.size == talk_count
+      expect printed.count(line => line.ends_with("unplaced")) == unplaced_count
+    }
+
+    // On the screen, a day is still one table.
+    expect tab.texts(css("th")) == ["Time"] + names and tab.texts(css(".mark")) == ["87"]
+    expect tab.count(css(".tile")) == talk_count
   })
 }
