@@ -1,10 +1,13 @@
+import calls { Edit }
+import random
 import test_tabs { BrowserTab, css }
 import server/scenarios { TestClient, becomes_true }
-import ./account { joined }
+import ./account { joined, signed_in }
 import ./availability { rule_out }
 import ./building { Cast, build_and_publish, four_talks }
 import ./main { play }
 import ./organizing { go_to, open_meeting }
+import ./slots { session }
 import ./talks { enter_talk }
 import ./wishes { wish_for }
 
@@ -77,7 +80,9 @@ fn printed_talks(tab: BrowserTab, paper_width: Int) -> List<Text> {
     List.filled_by(texts.size, i => (texts[i], boxes[i]))
   }) else panic("there are four")
 
+  page = tab.texts(css("main")).join("")
   tab.set_printing(false)
+  expect tab.texts(css(".tile-title")).all(title => page.split_text(title).list().size == 2)
   tiles
     .map(((talk, tile)) => {
       (x, y) = (tile.x + tile.width / 2.0, tile.y + tile.height / 2.0)
@@ -131,5 +136,50 @@ test "a meeting of 6 or 12 rooms prints whole on A4, without the reader's points
     // On the screen, a day is still one table.
     expect tab.texts(css("th")) == ["Time"] + names and tab.texts(css(".mark")) == ["87"]
     expect tab.count(css(".tile")) == talk_count
+  })
+}
+
+// It's short, or else as long as it may be, with or without anywhere to break it.
+fn drawn_text(start: Str, limit: Int, edit rng: random.Rng) -> Text {
+  filler = ["", "W", " wide"][rng.below(3)]
+  Text("{start}{filler.repeat(limit)}".first_bytes(limit).trim())
+}
+
+test "any timetable prints each talk once, whole and in its place, for anyone" (seed: u32) {
+  set_time_limit(3m)
+  play(() => {
+    var rng = random.new(seed)
+    admin = signed_in("admin")
+    room_count = 1 + rng.below(12)
+    for room in 0..room_count {
+      admin.send(Server.rooms.add(drawn_text("R{room}", 40, edit rng)))
+    }
+
+    for day in [8, 9] {
+      admin.send(Server.slots.add(session(day, 9, 1 + rng.below(2))))
+    }
+
+    go_to(admin, :talks)
+    for number in 0..1 + rng.below(room_count + 1) {
+      speaker = joined("s{number}")
+      name = drawn_text("S{number}", 100, edit rng)
+      _ = speaker.send(Server.account.rename(Edit.of("s{number}", name)))
+      for talk in 0..3 {
+        _ = enter_talk(speaker, drawn_text("T{number}.{talk}", 160, edit rng))
+      }
+    }
+
+    build_and_publish(admin)
+    for address in ["/timetable", "/organize/timetable"] {
+      tab = admin.open_tab(address)
+
+      // An organizer may be in the middle of moving a talk.
+      if address != "/timetable" { tab.click(css("[aria-label^='Pick up T0.0']")) }
+      for paper_width in [upright, landscape] {
+        expect printed_talks(tab, paper_width) == published_talks(admin)
+      }
+
+      tab.close()
+    }
   })
 }
