@@ -29,6 +29,7 @@ The timetable:
 - Every talk appears exactly once, or is listed as unplaced.
 - No speaker is in two rooms at once.
 - No speaker is ever in a slot that they ruled out and haven't freed.
+- A printed timetable has every talk exactly once, placed or listed as unplaced.
 - No room has two talks at once, and no two slots overlap.
 - If the talks don't all fit, a speaker's pinned talks count toward their share.
 - Swapping never ends with more points lost than it began with.
@@ -107,4 +108,7 @@ Mail:
 
 Routes:
 - If two talks in a slot have the same points, the route takes the one that was entered first.
+
+Printing:
+- A printed timetable has each talk's whole title and speaker, upright or landscape, and its type isn't shrunk to fit. A day takes several tables if there are more than four rooms. Each table's header has the day and the rooms, on every sheet.
 - A printed route or timetable, and the calendar file, leave out the reader's points.

@@ -119,6 +119,7 @@ h2 { font-family: var(--font-heading); font-size: 1.4rem }
 /* The timetable */
 :is(main, .board) > .day { display: grid; gap: 0.25rem; margin-top: 1rem }
 .board { --gap: 0.5rem }
+.day > .timetable { margin-bottom: 0 }
 .timetable .hours { color: var(--muted-foreground); font-variant-numeric: tabular-nums; white-space: nowrap }
 @media (width >= 48rem) {
   .timetable thead th { width: 12rem }
@@ -190,6 +191,23 @@ h2 { font-family: var(--font-heading); font-size: 1.4rem }
 /* A printout may end up on a door, so it leaves out the reader's points. */
 @media print {
   .own-points, main > header > button, .account { display: none }
+}
+
+/* Nothing on paper may be wider than the sheet, or the browser shrinks it and then cuts it off. */
+@media screen {
+  .paper-only { display: none }
+}
+@media print {
+  .screen-only { display: none }
+  main { overflow-wrap: anywhere }
+  :is(main, .board) > .day { display: block }
+  .paper-only + .paper-only { margin-top: 1.5rem }
+  .timetable table { table-layout: fixed; width: 100%; min-width: 0 }
+  .timetable thead th { width: auto; white-space: normal }
+  .timetable thead th:first-child { width: 6.5rem }
+  .timetable td.wrap { min-width: 0; height: 1px; padding: 0.25rem }
+  .tile { min-width: 0 }
+  .tile, .timetable tr { break-inside: avoid }
 }
 
 /* Signing in */

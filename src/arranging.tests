@@ -48,7 +48,7 @@ test "an organizer swaps, unplaces and places talks, and is shown why some place
     expect tab.is_disabled("Swap: Monday, Mar 8, 09:30–09:55, Hall")
     tab.click("Swap: Monday, Mar 8, 09:30–09:55, Annex")
     expect grid_titles(tab) == ["Primes", "Knots", "Waves", "Graphs"]
-    expect tab.has_text("Pick up Graphs", "Pinned") and tab.count(css(".mark")) == 1
+    expect tab.has_text("Pick up Graphs", "Pinned") and tab.texts(css(".mark")) == ["Pinned"]
 
     tab.click("Pick up Primes")
     tab.click("Unplace")

@@ -7,6 +7,7 @@ import ./availability { rule_out }
 import ./building { Cast, build_and_publish, four_talks }
 import ./main { play }
 import ./organizing { go_to, open_meeting }
+import ./pictures { published }
 import ./slots { session }
 import ./talks { enter_talk }
 import ./wishes { wish_for }
@@ -135,7 +136,7 @@ test "a meeting of 6 or 12 rooms prints whole on A4, without the reader's points
 
     // On the screen, a day is still one table.
     expect tab.texts(css("th")) == ["Time"] + names and tab.texts(css(".mark")) == ["87"]
-    expect tab.count(css(".tile")) == talk_count
+    expect tab.texts(css(".tile")).size == talk_count
   })
 }
 
@@ -181,5 +182,20 @@ test "any timetable prints each talk once, whole and in its place, for anyone" (
 
       tab.close()
     }
+  })
+}
+
+test "a route and the changes fit the paper too, however long a word is" {
+  play(() => {
+    meeting = published("A B | C –", unplaced: ["D"])
+    for title in ["A", "B", "D"] { wish_for(meeting.admin, title, 10) }
+    for title in ["A", "B", "C", "D"] { meeting.retitle(title, title.pad_end(160, fill: 'W')) }
+    meeting.rename_room("Hall", "W".repeat(40))
+    meeting.announce()
+    tab = meeting.admin.open_tab(each("/route", "/changes"))
+    tab.resize(upright, 1000)
+    tab.set_printing(true)
+    expect tab.has_text(css("main"), "C".pad_end(160, fill: 'W'))
+    expect not tab.overflows_horizontally(css("html, .data-table, td, .stop"))
   })
 }

@@ -61,11 +61,14 @@ pub view DraftBoard(draft: Draft, waiting: List<Change>, allows_moves: Bool) {
             disabled={not allows_moves}
             on.click={pick(talk)}
           >
-            if draft.pinned.has(talk.id) {
-              <span class="mark"><Icon name={icons.pin}/>"Pinned"</span>
-            }
+            if draft.pinned.has(talk.id) { <PinMark/> }
           </Tile>
         }
+      }
+      view printed(talk) {
+        <Tile talk={talk}>
+          if draft.pinned.has(talk.id) { <PinMark/> }
+        </Tile>
       }
     </Grid>
     if @held is some(entry) {
@@ -77,6 +80,8 @@ pub view DraftBoard(draft: Draft, waiting: List<Change>, allows_moves: Bool) {
     <RepairDialog shown={draft.timetable} waiting={waiting} on.close={@is_repairing = false}/>
   }
 }
+
+view PinMark() { <span class="mark"><Icon name={icons.pin}/>"Pinned"</span> }
 
 // A place that the held talk could go to, or the reason that it can't.
 view Target(choice: Choice, name: Text, occupant: Talk?, on.done) {
@@ -106,7 +111,7 @@ view Target(choice: Choice, name: Text, occupant: Talk?, on.done) {
 view HeldBar(entry: Entry, is_pinned: Bool, on.done) {
   live decision = calls.deciding_on(Sighting { talk_id: entry.talk.id, place: entry.place })
 
-  <div class="held-bar row" role="group" aria-label="The talk that you're moving">
+  <div class="held-bar row screen-only" role="group" aria-label="The talk that you're moving">
     <p role="status">"Choose a place for " <strong>{entry.talk.details.title}</strong></p>
     if entry.place is not none {
       <button

@@ -49,6 +49,7 @@ view Published(shown: Timetable, points: Map<Text, Int>) {
         <MarkedTile talk={talk} points={points.get(talk.id)} on.open={@open_id = talk.id}/>
       }
     }
+    view printed(talk) { <MarkedTile talk={talk} points={none}/> }
   </Grid>
   if not @unplaced.is_empty() {
     <section class="stack unplaced">
