@@ -1,4 +1,5 @@
 import calls { Seen }
+import test_tabs { css }
 import server/scenarios {
   Checkpoint, Reply, checkpoint, day, kill, last_as_reply, set_peer, start, wait,
 }
@@ -6,7 +7,7 @@ import ./announcements { with_a_moved_and_b_withdrawn }
 import ./main { play }
 import ./organizing { go_to }
 import ./people { invited }
-import ./pictures { planned, published }
+import ./pictures { planned, published, two_days }
 import ./changes
 import ./arranging
 
@@ -132,4 +133,40 @@ test "a title can't add lines to a mail, or stop it from being sent" {
       "“B  .    To: withdrawn ” by b\n  From: no place\n  To: Monday, Mar 8, 09:30–09:55, Hall",
     ])
   })
+}
+
+test "after an outage, each mail says which announcement it is, as Changes does" with test_tabs {
+  play(() => {
+    meeting = two_days()
+    set_peer("smtp", :down)
+    for _ in 0..2 {
+      meeting.shift(5, 15)
+      meeting.announce()
+      wait(20s)
+    }
+
+    kill()
+    start([])
+    since = checkpoint()
+    set_peer("smtp", :ok)
+    wait(30m)
+    for name in ["admin", "a", "b", "c", "d", "e", "f", "g"] {
+      [first, second] = since.outgoing_calls("MAIL {name}@example.com")
+          .sorted_by(it => it.header("Subject"))
+        else panic("there are two")
+      expect first.header("Subject") == "Announcement 1: changes to the timetable"
+      expect first.body.lines() == telling([g_moved("09:00–09:25", "09:15–09:40")])
+      expect second.header("Subject") == "Announcement 2: changes to the timetable"
+      expect second.body.lines() == telling([g_moved("09:15–09:40", "09:30–09:55")])
+    }
+
+    tab = meeting.speakers["A"].open_tab("/changes")
+    expect tab.texts(css("main h2")) == ["Announcement 2", "Announcement 1"]
+    expect tab.texts(css(".changes td:last-child"))
+      == ["Tuesday, Mar 9, 09:30–09:55, Hall", "Tuesday, Mar 9, 09:15–09:40, Hall"]
+  })
+}
+
+fn g_moved(from: Str, to: Str) -> Text {
+  "“G” by g\n  From: Tuesday, Mar 9, {from}, Hall\n  To: Tuesday, Mar 9, {to}, Hall"
 }
