@@ -155,7 +155,7 @@ test "if two organizers announce while a talk drops out, each change is told onc
 }
 
 // Each placed talk's day, times and room name, by its id, as a member sees them.
-fn places_seen_by(reader: TestClient) -> Map<Text, Whereabouts> {
+pub fn places_seen_by(reader: TestClient) -> Map<Text, Whereabouts> {
   shown = reader.send(Server.timetable.published()) else panic("it's published")
   var places = Map<Text, Whereabouts>()
   for entry in shown.entries {
@@ -168,7 +168,7 @@ fn places_seen_by(reader: TestClient) -> Map<Text, Whereabouts> {
 }
 
 // Does one thing that may change the timetable or what's announced, or may be refused.
-fn take_drawn_step(meeting: Pictured, edit rng: random.Rng) {
+pub fn take_drawn_step(meeting: Pictured, edit rng: random.Rng) {
   admin = copy meeting.admin
   shown = admin.send(Server.drafts.current()).timetable
   talk = shown.entries.get(rng.below(max(shown.entries.size, 1)))?.talk else return

@@ -1,15 +1,17 @@
 import calls { Seen }
+import random
 import test_tabs { css }
 import server/scenarios {
-  Checkpoint, Reply, checkpoint, day, kill, last_as_reply, set_peer, start, wait,
+  Checkpoint, OutgoingCall, Reply, checkpoint, day, kill, last_as_reply, set_peer, start, wait,
 }
-import ./announcements { with_a_moved_and_b_withdrawn }
+import ./announcements { places_seen_by, take_drawn_step, with_a_moved_and_b_withdrawn }
 import ./main { play }
 import ./organizing { go_to }
 import ./people { invited }
 import ./pictures { planned, published, two_days }
 import ./changes
 import ./arranging
+import ./talks
 
 with scenarios
 
@@ -169,4 +171,56 @@ test "after an outage, each mail says which announcement it is, as Changes does"
 
 fn g_moved(from: Str, to: Str) -> Text {
   "“G” by g\n  From: Tuesday, Mar 9, {from}, Hall\n  To: Tuesday, Mar 9, {to}, Hall"
+}
+
+fn number_of(letter: OutgoingCall) -> Int? {
+  (try letter.header("Subject").strip_prefix("Announcement ")).cut(':').0.to_int()
+}
+
+// Where a reader takes each talk to be, by its title, if the highest number holds.
+fn believed_from(letters: [OutgoingCall]) -> Map<Text, Text> {
+  var places = Map<Text, Text>(), title = ""
+  for line in letters.sorted_by(it => number_of(it) else 0).flat_map(it => it.body.lines()) {
+    if line.strip_prefix("“") is some(rest) { title = rest.cut_text("”").0 }
+    if line.strip_prefix("  To: ") is some(place) { places[title] = place }
+  }
+
+  places
+}
+
+test "in whatever order mail arrives, its numbers lead to where each talk is" (seed: u32) {
+  set_time_limit(2m)
+  play(() => {
+    meeting = published("A B | C – | D E", unplaced: ["F"])
+    (reader, since) = (copy meeting.speakers["F"], checkpoint())
+    var rng = random.new(seed)
+    for _ in 0..4 {
+      set_peer("smtp", if rng.chance(0.7) { :down } else { :ok }, optional: true)
+      for _ in 0..3 {
+        take_drawn_step(meeting, edit rng) catch e { expect e.kind is :invalid }
+      }
+
+      meeting.announce() catch e { expect e.kind is :invalid }
+      wait(20s)
+    }
+
+    set_peer("smtp", :ok, optional: true)
+    wait(30m)
+
+    // There's nothing for a member to read if a build has left nothing to publish.
+    announced = reader.send(Server.announcements.list()) else return
+    var letters = since.outgoing_calls("MAIL f@example.com")
+    rng.shuffle(edit letters)
+    numbers = List.filled_by(announced.size, i => Int(i) + 1)
+    expect letters.filter_map(number_of).sorted() == numbers and letters.size == numbers.size
+    expect announced.map(it => it.number) == numbers.reversed()
+
+    (places, talks) = (places_seen_by(reader), reader.send(Server.talks.list()))
+    for title, believed in believed_from(letters) {
+      talk = talks.first_where(it => it.details.title == title) else continue
+      expect believed
+        == (places.get(talk.id).map(it => Text("Monday, Mar 8, {it.span.hours()}, {it.room}"))
+          else "no place")
+    }
+  })
 }
