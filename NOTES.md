@@ -98,10 +98,12 @@ Announcements:
 - A change waits for each talk whose day, times or room name differ from those last announced, including one that has gained or lost a place. A withdrawn talk is listed if it had an announced place, under its last title.
 - A change gives the title, the speaker, and the old and new places, but no reason. Changes are in the talks' order of entry.
 - An organizer announces all the waiting changes at once, and only while the timetable is published. The timetable and routes show a change at once, announced or not.
-- The Changes screen has every announcement, dated and newest first. It marks the reader's own talks, and those that are on their wish list now, or were when they were withdrawn. That mark stays after the points have gone to another talk.
+- Announcements are numbered from 1, oldest first, counting those from before they had numbers.
+- The Changes screen has every announcement, numbered, dated and newest first. It marks the reader's own talks, and those that are on their wish list now, or were when they were withdrawn. That mark stays after the points have gone to another talk.
 
 Mail:
 - Each member gets one mail for an announcement, with all of its changes and their own talks first.
+- Its subject is like "Announcement 2: changes to the timetable". Its text has the number too, and says that where two announcements disagree, the higher number holds.
 - When a speaker takes their talk out of the published timetable, by ruling out its slot or withdrawing it, each organizer and admin is mailed its title and old place. Nobody is mailed when an organizer removes a room or a slot, unplaces a talk or withdraws someone else's.
 - Disabled accounts, and invited people who haven't accepted, get neither mail. One that's still to be sent is dropped if its reader has been disabled, and so is an alert if they're no longer an organizer.
 - If the relay is down, the change is still saved, and its mail is tried until it goes, even after a restart.

@@ -28,8 +28,8 @@ fn marked_for(
   reader_id: Str,
   wished: [Text],
 ) -> List<Announcement> {
-  saved.all().to_list().reversed().map(((number, it)) => Announcement {
-    number,
+  saved.all().to_list().reversed().map(((key, it)) => Announcement {
+    number: state.announcement_number(key),
     at: it.at,
     changes: it.changes.map(changes.shown),
     own: it.changes.filter(change => change.speaker_id == reader_id).map(change => change.talk_id),

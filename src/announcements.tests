@@ -236,7 +236,8 @@ test "an organizer announces, and a member reads it, dated and newest first" wit
     office.click("Announce")
     expect office.is_visible("No changes are waiting.")
     expect becomes_true(5s, () => tab.count(css("main h2")) == 2)
-    expect tab.texts(css("main h2")).map(date => Text(date.cut_last(',').0))
+    expect tab.texts(css("main h2")) == ["Announcement 2", "Announcement 1"]
+    expect tab.texts(css("main h2 + p")).map(date => Text(date.cut_last(',').0))
       == ["Mar 2, 2027", "Mar 1, 2027"]
     expect table_rows(tab) == [
       "A Your talk / a / Monday, Mar 8, 09:00–09:25, Hall / Monday, Mar 8, 09:30–09:55, Hall",

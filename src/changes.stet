@@ -49,9 +49,9 @@ export mutation announce(_: Staff, edit db: State, edit tx: Tx, seen: Seen<List<
   seen.check_unchanged(changes.map(shown))
   if changes.is_empty() { fail calls.invalid("No changes are waiting.") }
   count_as_announced(edit db.announced, changes)
-  number = db.announcements.size()
-  db.announcements.insert(number, state.Announcement { at: tx.now, changes })
-  mailing.send_later(edit db.outbox, edit tx, :announcement(number))
+  key = db.announcements.size()
+  db.announcements.insert(key, state.Announcement { at: tx.now, changes })
+  mailing.send_later(edit db.outbox, edit tx, :announcement(key))
 }
 
 // In the talks' order of entry.

@@ -13,10 +13,13 @@ pub fn alert(departed: Str, site_url: Href) -> Text {
   "{departed}\n\nThe timetable is at {link}\n"
 }
 
-pub fn announcement(reader_id: Str, changes: [Change], site_url: Href) -> Text {
+// Mail can arrive out of order, so it says how to tell which is newer.
+pub fn announcement(reader_id: Str, number: Int, changes: [Change], site_url: Href) -> Text {
   own_first = changes.sorted_by(change => change.speaker_id != reader_id).map(paragraph)
   link: Href = "{site_url}/changes"
-  "The timetable has changed.\n\n{own_first.join("")}Every announcement is at {link}\n"
+  "The timetable has changed. This is announcement {number}.\n"
+    + "Where two announcements disagree, the higher number holds.\n\n"
+    + "{own_first.join("")}Every announcement is at {link}\n"
 }
 
 fn paragraph(change: Change) -> Text {

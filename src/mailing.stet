@@ -67,11 +67,15 @@ fn send(mailer: Mailer, site_url: Href, job: jobs.Job<Letter>) {
   if not access.is_mailed(member, topic) { return }
   reader = smtp.Address.parse_international(member.name)
     else fail jobs.give_up(error.other("a member's address can't be mailed"))
-  (subject, text) = match topic {
+  (subject, text): (Text, Text) = match topic {
     :alert(news) => ("A talk has left the timetable", mail_texts.alert(news, site_url))
-    :announcement(number) => {
-      told = database.state().announcements.get(number) else panic("announcements aren't erased")
-      ("Changes to the timetable", mail_texts.announcement(member_id, told.changes, site_url))
+    :announcement(key) => {
+      told = database.state().announcements.get(key) else panic("announcements aren't erased")
+      number = state.announcement_number(key)
+      (
+        "Announcement {number}: changes to the timetable",
+        mail_texts.announcement(member_id, number, told.changes, site_url),
+      )
     }
   }
 

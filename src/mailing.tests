@@ -38,9 +38,15 @@ const b_withdrawn = """
     To: withdrawn
   """
 
-fn telling(paragraphs: [Str]) -> List<Str> {
-  closing = "Every announcement is at https://app.example/changes"
-  ["The timetable has changed.", ""] + paragraphs.flat_map(it => it.lines() + [""]) + [closing]
+fn telling(paragraphs: [Str], number: Int = 1) -> Text {
+  """
+    The timetable has changed. This is announcement {number}.
+    Where two announcements disagree, the higher number holds.
+
+    {paragraphs.join("\n\n")}
+
+    Every announcement is at https://app.example/changes
+    """
 }
 
 test "each member gets one mail with every change, their own talk first, and no other address" {
@@ -57,7 +63,7 @@ test "each member gets one mail with every change, their own talk first, and no 
     expect mailed(since) == everyone
     for name in everyone {
       in_order = if name == "b" { [b_withdrawn, a_moved] } else { [a_moved, b_withdrawn] }
-      expect last_mail(since, name).body.lines() == telling(in_order)
+      expect last_mail(since, name).body.lines().join("\n") == telling(in_order)
     }
 
     // A mail's Message-ID is hex digits and @example.com, so it can look like a's or c's address.
@@ -103,7 +109,7 @@ test "an announcement's mail outlasts a long outage and a restart, unless its re
     set_peer("smtp", :ok)
     wait(30m)
     expect mailed(since) == ["a", "admin"]
-    expect last_mail(since, "a").body.lines()
+    expect last_mail(since, "a").body.lines().join("\n")
       == telling(["“A” by a\n  From: Monday, Mar 8, 09:00–09:25, Hall\n  To: no place"])
   })
 }
@@ -131,7 +137,7 @@ test "a title can't add lines to a mail, or stop it from being sent" {
     since = checkpoint()
     meeting.announce()
     expect mailed(since) == ["a", "admin", "b"]
-    expect last_mail(since, "a").body.lines() == telling([
+    expect last_mail(since, "a").body.lines().join("\n") == telling([
       "“B  .    To: withdrawn ” by b\n  From: no place\n  To: Monday, Mar 8, 09:30–09:55, Hall",
     ])
   })
@@ -157,9 +163,10 @@ test "after an outage, each mail says which announcement it is, as Changes does"
           .sorted_by(it => it.header("Subject"))
         else panic("there are two")
       expect first.header("Subject") == "Announcement 1: changes to the timetable"
-      expect first.body.lines() == telling([g_moved("09:00–09:25", "09:15–09:40")])
+      expect first.body.lines().join("\n") == telling([g_moved("09:00–09:25", "09:15–09:40")])
       expect second.header("Subject") == "Announcement 2: changes to the timetable"
-      expect second.body.lines() == telling([g_moved("09:15–09:40", "09:30–09:55")])
+      expect second.body.lines().join("\n")
+        == telling([g_moved("09:15–09:40", "09:30–09:55")], number: 2)
     }
 
     tab = meeting.speakers["A"].open_tab("/changes")

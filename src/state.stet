@@ -104,6 +104,9 @@ pub data Change {
 
 pub data Announcement { at: Moment, changes: List<Change> }
 
+// Announcements are saved under keys from 0, and people see them numbered from 1.
+pub fn announcement_number(key: Int) -> Int { key + 1 }
+
 // An alert has its own text, since its talk or place may be gone by the time that it's sent.
 pub type Topic = alert(Text) | announcement(Int)
 
@@ -145,7 +148,7 @@ pub type State {
   // By talk id. One that has no row here has no announced place.
   pub announced: store.Table<Text, AnnouncedTalk> = store.Table(),
 
-  pub announcements: store.Table<Int, Announcement> = store.Table(),  // numbered from 0
+  pub announcements: store.Table<Int, Announcement> = store.Table(),  // oldest first
 
   // Mail that hasn't yet been addressed to its readers.
   pub outbox: Outbox = store.Table(),

@@ -193,6 +193,7 @@ def announce(admin, speakers):
         wait_for(lambda: inboxes[address][0])
     assert sum(map(len, inboxes.values())) == MEMBERS
     text = mail_text("speaker7@example.com", 0)
+    assert "This is announcement 1." in text
     assert text.count("From: ") == TALKS and text.index("“Talk 275”") < text.index("“Talk 0”")
 
 

@@ -27,7 +27,10 @@ view Announced(announcement: Announcement) {
   live date = locale.date_time(announcement.at)
 
   <section class="day">
-    <h2>{@date}</h2>
+    <hgroup>
+      <h2>"Announcement {announcement.number}"</h2>
+      <p>{@date}</p>
+    </hgroup>
     <ChangeTable changes={announcement.changes} label="Changes announced {@date}">
       view mark(talk_id) {
         if announcement.own.has(talk_id) {
