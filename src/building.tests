@@ -149,6 +149,52 @@ test "a much wanted talk isn't given a slot to itself, but the rival that costs 
   })
 }
 
+test "two talks don't share a slot while one of them could have an empty one" {
+  play(() => {
+    (admin, cast) = lettered_talks(["A", "B"], room_count: 2, slot_count: 2)
+    rule_out(cast["B"], 1)
+    if each(false, true) {
+      for title in ["A", "B"] { wish_for(cast["E"], title, 50) }
+    }
+
+    (is_pinned, expected) = each((false, "B | A"), (true, "A B | "))
+    if is_pinned { pin(admin, "A", slot: 0) }
+    build_and_publish(admin)
+    expect titles_by_slot(admin).map(here => here.join(" ")).join(" | ") == expected
+  })
+}
+
+test "two talks move along so that each has a slot to itself" {
+  play(() => {
+    (admin, cast) = lettered_talks(["A", "B", "C"], room_count: 2, slot_count: 3)
+    for (speaker, slot) in [("A", 2), ("B", 0), ("C", 1), ("C", 2)] {
+      rule_out(cast[speaker], slot)
+    }
+
+    build_and_publish(admin)
+    expect titles_by_slot(admin).map(here => here.join(" ")) == ["C", "A", "B"]
+  })
+}
+
+test "two days are evenly filled, though the last speakers to enter can only make the first" {
+  play(() => {
+    (monday_only, on_monday, on_tuesday) =
+      each((8, [2, 2, 2, 2], [2, 2, 2, 2]), (10, [2, 2, 3, 3], [1, 1, 2, 2]))
+    admin = open_meeting(["Hall", "Annex", "Loft"], slot_count: 4)
+    admin.send(Server.slots.add(slots.session(9, 9, 4)))
+    for number in 0..16 {
+      speaker = joined("speaker{number}")
+      _ = enter_talk(speaker, "Talk {number}")
+      if number < 16 - monday_only { continue }
+      for position in 4..8 { rule_out(speaker, position) }
+    }
+
+    build_and_publish(admin)
+    sizes = titles_by_slot(admin).map(here => Int(here.size))
+    expect sizes[..4].sorted() == on_monday and sizes[4..].sorted() == on_tuesday
+  })
+}
+
 test "with too many talks, second talks and then late ones are left out, however wanted" {
   play(() => {
     admin = open_meeting(["Hall"])
