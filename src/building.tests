@@ -427,6 +427,34 @@ test "each slot has as many talks as it would if nobody had a list" (seed: u32) 
   expect slots_in_use(db) == slots_in_use(unwished)
 }
 
+test "no talk that isn't pinned could go to a slot that has two fewer" (seed: u32) {
+  var rng = random.new(seed), db = State {}
+  people = drawn_meeting(edit db, edit rng)
+  give_drawn_points(edit db, people, edit rng)
+  rebuild(edit db)
+
+  in_use = slots_in_use(db)
+  for (talk_id, placed) in db.placements.all().to_list() {
+    if placed.is_pinned { continue }
+    var trial = copy db
+    placing.unplace(edit trial, talk_id)
+    for slot_id in db.slots.all().keys() {
+      if in_use.count(id => id == slot_id) + 2 > in_use.count(id => id == placed.slot_id) {
+        continue
+      }
+
+      for room_id in db.rooms.all().keys() {
+        expect placing.place(
+          edit trial,
+          talk_id,
+          Place { slot_id, room_id },
+          is_pinned: false,
+        ) fails _
+      }
+    }
+  }
+}
+
 // People who don't speak and have no list, one for each of these.
 fn newcomers_for(people: [Text]) -> List<Text> { people.map(id => Text("new{id}")) }
 

@@ -40,6 +40,29 @@ test "if any talk can go anywhere, no slot has two more talks than another" (see
   expect sizes[sizes.size - 1] <= sizes[0] + 1
 }
 
+fn fullest_first(problem: Problem, slot_of: [Size?]) -> List<Int> {
+  List.filled_by(problem.slot_count, slot => slot_of.count(at => at == slot)).sorted().reversed()
+}
+
+// Tries every way to place the same talks as `planned`, after those in `so_far`.
+fn most_even(problem: Problem, planned: [Size?], so_far: List<Size?>) -> List<Int>? {
+  if not is_valid(problem, so_far) { return none }
+  if so_far.size == planned.size { return fullest_first(problem, so_far) }
+  if planned[so_far.size] is none { return most_even(problem, planned, so_far + [none]) }
+  all_slots = List.filled_by(problem.slot_count, slot => slot)
+  all_slots.filter_map(slot => most_even(problem, planned, so_far + [some(slot)])).min()
+}
+
+test "no timetable of the same talks is more even than the plan" (seed: u32) {
+  var rng = random.new(seed)
+  for _ in 0..10 {
+    problem = drawn_problem(edit rng)
+    planned = plan(problem, drawn_audience(problem, edit rng))
+    expect is_valid(problem, planned)
+    expect fullest_first(problem, planned) == most_even(problem, planned, [])
+  }
+}
+
 test "four audiences who each want six talks all hear every one" {
   var rng = random.new(each(1, 2, 3)), talks = List.filled_by(24, talk => Size(talk))
   rng.shuffle(edit talks)
