@@ -78,7 +78,7 @@ Building:
 - In each slot an attendee is taken to hear the talk that they gave most, and the points for the others are lost.
 - Every list counts in full, as that of someone who doesn't speak and is never away. So a talk that a speaker wants may fall while they speak or are away.
 - If the talks don't all fit, pinned ones come first, then first talks, second talks and third talks, each in order of entry. A speaker's pinned talks count as their earliest, and their others follow in order of entry.
-- Where no talk is pinned, no slot is ruled out and nobody has two talks, a build gives the fullest slot at most one more talk than the emptiest. Moves by hand needn't keep to that.
+- A build spreads the talks that it places as evenly as pins, ruled-out slots and speakers with several talks allow. The fullest slot has as few as it can, then the next fullest, and so on, counting pinned talks. That never changes which talks are left out. Repairs and moves by hand needn't keep to it.
 - A slot's talks fill the rooms in order of subject.
 - A talk that's moved by hand is pinned. The one that it displaces gets its old place, unpinned, or is unplaced if it had none.
 - A disabled account's talks stay until an organizer withdraws them.

@@ -206,7 +206,7 @@ def run_meeting(pool):
     admin.move_on()
     talk_ids = [talk["id"] for talk in admin.timed("talks/list")]
     admin.move_on()
-    unswapped = build(admin)  # With no wishes yet, this is the first seating.
+    unswapped = build(admin)  # With no wishes yet, nothing is swapped.
     admin.call("organizing/go_back", seen=admin.call("organizing/progress"))
     wish_lists = list(pool.map(lambda n: give_points(speakers[n], n, talk_ids), range(SPEAKERS)))
     admin.move_on()

@@ -15,10 +15,11 @@ fn open_problem(talk_count: Size, slot_count: Size, room_count: Size) -> Problem
 
 // The points that are lost before swapping, and after.
 fn losses(problem: Problem, audience: [Attendee]) -> (Int, Int) {
-  (points_lost(audience, seat(problem).slot_of), points_lost(audience, plan(problem, audience)))
+  unswapped = spreading.even_out(problem, seat(problem)).slot_of
+  (points_lost(audience, unswapped), points_lost(audience, plan(problem, audience)))
 }
 
-test "a plan keeps the rules, and loses no more than the first seating" (seed: u32) {
+test "a plan keeps the rules, and loses no more than it did before swapping" (seed: u32) {
   var rng = random.new(seed)
   problem = drawn_problem(edit rng)
   audience = drawn_audience(problem, edit rng)

@@ -71,7 +71,7 @@ fn seat_one(edit board: Board, problem: Problem, newcomer: Size) {
   }
 }
 
-fn emptiest_open_slot(board: Board, problem: Problem, talk: Size) -> Size? {
+pub fn emptiest_open_slot(board: Board, problem: Problem, talk: Size) -> Size? {
   proved require board.talks_in.size == problem.slot_count
   claim if result is none and talk < problem.talks.size { speaks_unless_full(board, problem, talk) }
 
@@ -89,8 +89,13 @@ fn emptiest_open_slot(board: Board, problem: Problem, talk: Size) -> Size? {
 }
 
 // The talks whose place this one could take. Where its speaker already has a talk, that's the only
-// one. A full slot's talks are listed just once in a search.
-fn in_the_way(board: Board, problem: Problem, talk: Size, edit is_searched: [Bool]) -> List<Size> {
+// one. A slot's talks are otherwise listed just once in a search.
+pub fn in_the_way(
+  board: Board,
+  problem: Problem,
+  talk: Size,
+  edit is_searched: [Bool],
+) -> List<Size> {
   var found = List<Size>()
   for slot in 0..problem.slot_count {
     if not problem.talks[talk].may_use[slot] { continue }
