@@ -1,5 +1,5 @@
 import calls { Seen }
-import test_tabs { css }
+import test_tabs { BrowserTab, css }
 import time
 import server/scenarios { TestClient, kill, start }
 import ./account { joined }
@@ -27,6 +27,8 @@ fn hours_ruled_out(speaker: TestClient) -> List<Text> {
   times = speaker.send(Server.availability.mine())
   times.all_slots.filter(slot => times.ruled_out.has(slot.id)).map(slot => slot.span.hours())
 }
+
+pub fn stretches_shown(tab: BrowserTab) -> List<Text> { tab.texts(css(".stretch > span")) }
 
 test "a speaker rules slots out and in, and is warned if too few are left" with test_tabs {
   play(() => {
@@ -133,4 +135,25 @@ test "each slot that an older version had as ruled out stays so, wherever it's s
   expect ruled_out(db, "ann") == ["a", "b", "c", "d"]
   db.slots.put("b", half_hour_from(200))
   expect ruled_out(db, "ann") == ["a", "c", "d"]
+}
+
+test "a time that's left behind by a shift is listed, and blocks a shift until it's freed"
+    with test_tabs {
+  play(() => {
+    meeting = two_days()
+    f = copy meeting.speakers["F"]
+    meeting.rule_out("F", 4)
+    meeting.shift(4, 15)
+    rule_out(f, 3, is_away: false)
+    meeting.move("F", "Hall", 4)
+    tab = f.open_tab("/speaking")
+    expect hours_ruled_out(f).is_empty() and stretches_shown(tab) == ["Monday, Mar 8, 14:00–14:15"]
+    expect meeting.shift(4, -15) fails e and e.message.ends_with("First move or unplace “F”.")
+
+    tab.click("Free Monday, Mar 8, 14:00–14:15")
+    expect stretches_shown(tab).is_empty()
+    meeting.shift(4, -15)
+    tab.reload()
+    expect tab.texts(css(".whereabouts")) == ["Monday, Mar 8, 14:00–14:25, Hall"]
+  })
 }
