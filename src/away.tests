@@ -2,9 +2,11 @@
 // answered.
 import calls { Seen }
 import random
+import test_tabs
 import time
 import server/scenarios { kill, start }
-import ./availability { rule_out }
+import ../share/span { clock_time }
+import ./availability { rule_out, stretches_shown }
 import ./main { play }
 import ./pictures { Pictured, planned }
 import ./slots { Session, Slot, session }
@@ -94,6 +96,65 @@ test "whatever happens, a speaker's slots are ruled out just as they answered" (
     for _ in 0..20 {
       history.take_drawn_step(edit rng) catch e { expect e.kind is :invalid }
       history.check_slots()
+    }
+  })
+}
+
+// The runs of ruled-out minutes that are in no slot, as the page names them.
+fn Answers.stretches(self, all_slots: [Slot]) -> List<Text> {
+  covered = Set.of(all_slots.flat_map(slot => minutes_in(slot.span)))
+  var found = List<Text>()
+  for (day, name) in [(8, "Monday, Mar 8"), (9, "Tuesday, Mar 9")] {
+    midnight = session(day, 0, 1).day.day_number() * 24 * 60
+    var starts: Int? = none
+    for minute in 0..=24 * 60 {
+      at = midnight + minute
+      if minute < 24 * 60 and @minutes.has(at) and not covered.has(at) {
+        starts = starts else minute
+      } else if starts.take() is some(first) {
+        found.push("{name}, {clock_time(first)}–{clock_time(minute)}")
+      }
+    }
+  }
+
+  found
+}
+
+test "whatever happens, a speaker sees all of their ruled-out time, and can free it" (seed: u32)
+    with test_tabs {
+  set_time_limit(3m)
+  play(() => {
+    var rng = random.new(seed), history = History()
+    for _ in 0..20 {
+      history.take_drawn_step(edit rng) catch e { expect e.kind is :invalid }
+    }
+
+    all_slots = history.meeting.admin.send(Server.slots.list())
+    for letter, answers in history.answers {
+      if rng.chance(0.5) { history.meeting.withdraw(letter) }
+      tab = history.meeting.speakers[letter].open_tab("/speaking")
+      expect stretches_shown(tab) == answers.stretches(all_slots)
+      for stretch in stretches_shown(tab) { tab.click("Free {stretch}") }
+      for slot in all_slots.filter(slot => answers.excludes(slot)) {
+        day = if slot.span.day.day == 8 { "Monday, Mar 8" } else { "Tuesday, Mar 9" }
+        tab.click("Rule out {day}, {slot.span.hours()}")
+      }
+
+      tab.close()
+    }
+
+    // Slots that take up every minute would show any time that's left.
+    for _ in all_slots { history.meeting.remove_slot(1) }
+    for day in [8, 9] {
+      history.meeting.admin.send(Server.slots.add(Session {
+        ..session(day, 0, 6),
+        minutes: 240,
+        gap: 0,
+      }))
+    }
+
+    for letter in history.answers.keys() {
+      expect history.meeting.speakers[letter].send(Server.availability.mine()).ruled_out.is_empty()
     }
   })
 }
