@@ -8,7 +8,8 @@ Who may see and do what:
 - A visitor sees only the forms to sign in and join.
 - Anyone who has joined may read the talks, enter their own, keep a wish list, and see the published timetable and their own route.
 - Only its speaker can enter or edit a talk. The speaker or an organizer can withdraw it.
-- Only a speaker can rule out their own time. Only they and the organizers see it.
+- Only a speaker can rule out or free their own time. Only they and the organizers see it.
+- A speaker can see and free all of their ruled-out time.
 - Only an organizer can describe the meeting, set its rooms and slots, shift slots, change its stage, build, repair or rearrange the timetable, and announce changes.
 - Only organizers see the timetable before it's published, or the changes that are waiting. Members see announcements only while it's published.
 
@@ -65,6 +66,8 @@ Ruled-out times:
 - A slot that a speaker rules out stays so, wherever it's shifted, until they free it.
 - The time that it had when they ruled it out holds by the clock too, even if the slot is removed. Any other slot is ruled out only while it overlaps such a time.
 - Freeing a slot frees it and its present times, and nothing else.
+- My talks lists each stretch of the speaker's ruled-out time that no slot covers, with its day and times, earliest first, even if they have no talk left. Stretches that touch are one, unless they're on different days.
+- Freeing a stretch changes nothing else, and is refused if it's no longer as they saw it.
 - In a meeting that an older version saved, each slot that's ruled out at the upgrade counts as one that the speaker ruled out themselves.
 
 Shifts:

@@ -82,6 +82,8 @@ h2 { font-family: var(--font-heading); font-size: 1.4rem }
 .away-chip[aria-pressed=true] { border-color: transparent; background: var(--destructive-soft); color: var(--destructive) }
 .away-chip[aria-pressed=true] svg { color: inherit }
 .away-chip[aria-pressed=true] span { text-decoration: line-through }
+.stretch { display: flex; align-items: center; gap: 0.75rem; margin: 0; padding: 0.25rem; padding-inline-start: 0.75rem; border-radius: var(--radius); background: var(--destructive-soft); color: var(--destructive); font-variant-numeric: tabular-nums }
+.stretch button { border-color: var(--border); background: var(--background) }
 .session-form { max-width: none; padding-top: 1rem; border-top: 1px solid var(--border) }
 .shift-dialog { width: 32rem; font-variant-numeric: tabular-nums }
 

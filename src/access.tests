@@ -3,13 +3,14 @@ import server/access_test { Customer }
 import server/scenarios { anonymous }
 import server/two_worlds
 import ./account { joined, signed_in }
-import ./availability { rule_out }
+import ./availability { rule_out, seen_stretch }
 import ./building { build_and_publish }
 import ./changes { rename_hall }
 import ./main { play }
 import ./organizing { go_to, open_meeting }
 import ./people { invited }
 import ./privacy { try_hard_writes }
+import ./slots { remove_slot, session }
 import ./talks { enter_talk, find_talk, titled }
 import ./wishes { wish_for }
 
@@ -91,6 +92,13 @@ fn set_up_users(name: Str) -> Customer {
   _ = enter_talk(user, "A mistake by {name}")
   user.send(Server.talks.withdraw(Seen.of(find_talk(user, "A mistake by {name}"))))
   rule_out(user, 1)
+
+  // This leaves them two stretches of ruled-out time, and they free one.
+  admin.send(Server.slots.add(session(9, 9, 2)))
+  for position in [4, 5] { rule_out(user, position) }
+  for position in [5, 4] { remove_slot(admin, position) }
+  user.send(Server.availability.free_stretch(seen_stretch(user)))
+
   _ = enter_talk(leaver, "A talk by left-{name}")
   go_to(admin, :wishes)
   wish_for(user, "A talk by left-{name}", 7)

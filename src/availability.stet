@@ -1,5 +1,6 @@
-// Speakers rule out the slots that they can't make.
+// Speakers rule out the slots that they can't make, and free their time again.
 import calls { Seen }
+import time
 import server/backend { Tx, User }
 import ../share/span { Span }
 import ./access
@@ -10,10 +11,55 @@ import ./slots
 import ./slots { Slot }
 import ./state { State }
 
-pub data Availability { all_slots: List<Slot>, ruled_out: List<Text> }  // by slot id
+// `ruled_out` has slots' ids. `stretches` has the ruled-out time that no slot covers.
+pub data Availability { all_slots: List<Slot>, ruled_out: List<Text>, stretches: List<Span> }
 
 export query mine(user: User, db: State) -> Availability {
-  Availability { all_slots: slots.all(db), ruled_out: ruled_out(db, user.id) }
+  claim if succeeds { lists_stretches(db, user.id, result.stretches) }
+
+  // None of their ruled-out time is hidden from them.
+  claim if succeeds {
+    every day: time.Date {
+      every minute: Int {
+        if is_away_at(db, user.id, day, minute) {
+          away.covers(result.stretches, day, minute) or any slot in result.all_slots {
+            away.has(slot.span, day, minute) and result.ruled_out.has(slot.id)
+          }
+        }
+      }
+    }
+  }
+
+  Availability {
+    all_slots: slots.all(db),
+    ruled_out: ruled_out(db, user.id),
+    stretches: stretches_of(db, user.id),
+  }
+}
+
+fn stretches_of(db: State, speaker_id: Str) -> List<Span> {
+  claim lists_stretches(db, speaker_id, result)
+
+  speaker = db.speakers.get(speaker_id) else return []
+  away.outside(speaker.away, db.slots.all().values())
+}
+
+// They have just the minutes that are ruled out and in no slot.
+spec fn lists_stretches(db: State, speaker_id: Str, stretches: [Span]) -> Bool {
+  away.are_apart(stretches) and every day: time.Date {
+    every minute: Int {
+      is_in_slot = any id: Text {
+        db.slots.row(id) is some(span) and away.has(span, day, minute)
+      }
+
+      away.covers(stretches, day, minute)
+        == (is_away_at(db, speaker_id, day, minute) and not is_in_slot)
+    }
+  }
+}
+
+spec fn is_away_at(db: State, speaker_id: Str, day: time.Date, minute: Int) -> Bool {
+  db.speakers.row(speaker_id) is some(speaker) and away.covers(speaker.away, day, minute)
 }
 
 // The ids of the slots that someone has ruled out.
@@ -55,6 +101,20 @@ export mutation set_away(
     }
   }
 
+  // It's also for the slot's present times, and for no others.
+  claim if succeeds {
+    every day: time.Date {
+      every minute: Int {
+        is_away_at(db, user.id, day, minute)
+          == if away.has(seen.value, day, minute) {
+            is_away
+          } else {
+            is_away_at(old db, user.id, day, minute)
+          }
+      }
+    }
+  }
+
   // A talk only loses its place if it's theirs, and they can't make its slot.
   claim every id: Text {
     if (old db).placements.row(id) is some(was) and db.placements.row(id) != was {
@@ -88,6 +148,41 @@ export mutation set_away(
 
 spec fn has_answered(db: State, speaker_id: Str, slot_id: Str) -> Bool {
   db.speakers.row(speaker_id) is some(speaker) and speaker.slot_ids.has(slot_id)
+}
+
+// allow(mass-assignment): What was seen only says which stretch, and is then compared.
+export mutation free_stretch(user: User, edit db: State, seen: Seen<Span>) {
+  claim succeeds == stretches_of(old db, user.id).has(seen.value)
+  claim if succeeds {
+    every day: time.Date {
+      every minute: Int {
+        is_away_at(db, user.id, day, minute)
+          == (is_away_at(old db, user.id, day, minute) and not away.has(seen.value, day, minute))
+      }
+    }
+  }
+
+  // Nothing else changes, not even which slots are ruled out.
+  claim identical(db, State { ..old db, speakers: db.speakers })
+  claim db.speakers.row(user.id)?.slot_ids == (old db).speakers.row(user.id)?.slot_ids
+  claim every id: Text { db.is_away(user.id, id) == (old db).is_away(user.id, id) }
+
+  stretch = stretches_of(db, user.id).first_where(it => it.overlaps(seen.value))
+    else fail calls.not_found("That time is no longer listed.")
+  seen.check_unchanged(stretch)
+
+  // If it overlapped a slot, the later of their first minutes would be in both.
+  prove every id: Text {
+    if db.slots.row(id) is some(span) { not span.overlaps(stretch) }
+  } by {
+    if db.slots.row(id) is some(span) and span.overlaps(stretch) {
+      prove away.covers(stretches_of(db, user.id), span.day, max(span.starts, stretch.starts))
+    }
+  }
+
+  var speaker = access.own_speaker_row(db, user)
+  speaker.away = away.without(speaker.away, stretch)
+  db.speakers.put(user.id, speaker)
 }
 
 pub fn upgrade_speakers(edit db: State) {

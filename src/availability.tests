@@ -1,8 +1,10 @@
 import calls { Seen }
+import tasks
 import test_tabs { BrowserTab, css }
 import time
-import server/scenarios { TestClient, kill, start }
+import server/scenarios { TestClient, checkpoint, kill, start, wait }
 import ./account { joined }
+import ./mailing { mailed }
 import ./main { play }
 import ./organizing { go_to, open_meeting }
 import ./pictures { two_days }
@@ -26,6 +28,14 @@ pub fn rule_out(speaker: TestClient, position: Int, is_away: Bool = true) {
 fn hours_ruled_out(speaker: TestClient) -> List<Text> {
   times = speaker.send(Server.availability.mine())
   times.all_slots.filter(slot => times.ruled_out.has(slot.id)).map(slot => slot.span.hours())
+}
+
+fn stretch_hours(speaker: TestClient) -> List<Text> {
+  speaker.send(Server.availability.mine()).stretches.map(span => span.hours())
+}
+
+pub fn seen_stretch(speaker: TestClient) -> Seen<Span> {
+  Seen.of(speaker.send(Server.availability.mine()).stretches[0])
 }
 
 pub fn stretches_shown(tab: BrowserTab) -> List<Text> { tab.texts(css(".stretch > span")) }
@@ -109,9 +119,21 @@ test "another slot is ruled out only while it overlaps the time, even after a re
     meeting.shift(1, 15)
     kill()
     start([])
-    expect hours_ruled_out(meeting.speakers["G"]) == ["09:15–09:40", "09:45–10:10"]
+    g = copy meeting.speakers["G"]
+    expect hours_ruled_out(g) == ["09:15–09:40", "09:45–10:10"]
+    expect stretch_hours(g) == ["09:40–09:45"]
+
+    frees_all = each(false, true)
+    if frees_all {
+      rule_out(g, 0, is_away: false)
+      expect hours_ruled_out(g) == ["09:45–10:10"] and stretch_hours(g) == ["09:40–09:45"]
+      rule_out(g, 1, is_away: false)
+      g.send(Server.availability.free_stretch(seen_stretch(g)))
+    }
+
     meeting.shift(1, -15)
-    expect hours_ruled_out(meeting.speakers["G"]) == ["09:30–09:55"]
+    expect hours_ruled_out(g).join(" ") == if frees_all { "" } else { "09:30–09:55" }
+    expect stretch_hours(g).is_empty()
   })
 }
 
@@ -155,5 +177,70 @@ test "a time that's left behind by a shift is listed, and blocks a shift until i
     meeting.shift(4, -15)
     tab.reload()
     expect tab.texts(css(".whereabouts")) == ["Monday, Mar 8, 14:00–14:25, Hall"]
+  })
+}
+
+test "a stretch is shown to someone with no talk, and isn't freed once it has changed"
+    with test_tabs {
+  play(() => {
+    meeting = two_days()
+    g = copy meeting.speakers["G"]
+    meeting.rule_out("G", 4)
+    meeting.withdraw("G")
+    meeting.remove_slot(4)
+    (tab, seen) = (g.open_tab("/speaking"), seen_stretch(g))
+    expect stretches_shown(tab) == ["Monday, Mar 8, 14:00–14:25"]
+
+    starts = time.TimeOfDay.of(14, 10, 0) else panic("it's a time")
+    meeting.admin.send(Server.slots.add(Session { ..session(8, 14, 1), starts }))
+    expect g.send(Server.availability.free_stretch(seen)) fails e and e.code == "changed_elsewhere"
+    wait(5s)
+    tab.click("Free Monday, Mar 8, 14:00–14:10")
+    expect tab.screen().contains("That wasn't saved, because this has changed")
+    expect hours_ruled_out(g) == ["14:10–14:35"]
+    expect stretches_shown(tab) == ["Monday, Mar 8, 14:00–14:10"]
+
+    tab.click("Free Monday, Mar 8, 14:00–14:10")
+    expect hours_ruled_out(g) == ["14:10–14:35"] and stretches_shown(tab).is_empty()
+  })
+}
+
+test "stretches that touch are one, they're earliest first, and only their speaker frees one" {
+  play(() => {
+    meeting = two_days()
+    (a, since) = (copy meeting.speakers["A"], checkpoint())
+    meeting.shift(3, -5)
+    for slot in [5, 3, 4, 2] { meeting.rule_out("A", slot) }
+    for _ in 0..4 { meeting.remove_slot(2) }
+    listed: List<Text> = ["09:30–10:20", "13:55–14:20", "09:00–09:25"]
+    expect stretch_hours(a) == listed
+
+    freeing = Server.availability.free_stretch(seen_stretch(a))
+    for other in [copy meeting.speakers["B"], copy meeting.admin] {
+      expect other.send(freeing) fails e and e.kind is :not_found
+    }
+
+    expect stretch_hours(a) == listed and stretch_hours(meeting.admin).is_empty()
+
+    a.send(freeing)
+    expect stretch_hours(a) == listed[1..] and meeting.picture() == "A B"
+    expect mailed(since).is_empty()
+  })
+}
+
+test "if a stretch is freed as a slot is added in it, it's freed whole or not at all" {
+  play(() => {
+    (admin, ann) = (open_meeting(slot_count: 1), joined("ann"))
+    _ = enter_talk(ann, "Primes")
+    rule_out(ann, 0)
+    remove_slot(admin, 0)
+    freeing = Server.availability.free_stretch(seen_stretch(ann))
+    adding = Server.slots.add(Session { ..session(8, 9, 1), minutes: 10 })
+    (reply, _) = simulate(
+      only: [],
+      () => tasks.all(() => ann.post_call(freeing), () => admin.post_call(adding)),
+    )
+    expect (hours_ruled_out(ann) + stretch_hours(ann)).join(" ")
+      == if reply.status() == 200 { "" } else { "09:00–09:10 09:10–09:25" }
   })
 }

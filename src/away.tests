@@ -48,7 +48,7 @@ fn History.take_drawn_step(edit self, edit rng: random.Rng) {
   (admin, letter) = (copy @meeting.admin, copy @answers.keys()[rng.below(@answers.size)])
   all_slots = admin.send(Server.slots.list())
   position = rng.below(all_slots.size)
-  match rng.below(16) {
+  match rng.below(18) {
     0..=5 => {
       is_away = rng.chance(0.7)
       rule_out(@meeting.speakers[letter], position, is_away: is_away)
@@ -70,6 +70,12 @@ fn History.take_drawn_step(edit self, edit rng: random.Rng) {
       ticked = admin.send(Server.talks.list()).map(talk => talk.id)
       repair = admin.send(Server.repairs.preview(ticked, all_slots[0].id))
       admin.send(Server.repairs.accept(Seen.of(repair)))
+    }
+    15 | 16 => {
+      speaker = copy @meeting.speakers[letter]
+      stretch = speaker.send(Server.availability.mine()).stretches.last() else return
+      speaker.send(Server.availability.free_stretch(Seen.of(stretch)))
+      for minute in minutes_in(stretch) { _ = @answers[letter].minutes.swap_remove(minute) }
     }
     else => {
       kill()

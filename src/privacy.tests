@@ -39,6 +39,7 @@ pub fn try_hard_writes(outsiders: [TestClient], admin: TestClient) {
 
     for slot in timetable.all_slots {
       _ = outsider.post_call(Server.availability.set_away(slot.id, Seen.of(slot.span), false))
+      _ = outsider.post_call(Server.availability.free_stretch(Seen.of(slot.span)))
       _ = outsider.post_call(Server.repairs.preview(talk_ids, slot.id))
       for direction in Direction.all {
         request = Request { slot_id: slot.id, minutes: 30, direction }
@@ -139,6 +140,30 @@ test "attendees can't tell when a speaker is away, or what's in the draft" {
     go_to(admin, :wishes)
     try_hard_writes([bo, anonymous()], admin)
     go_to(admin, :planning)
+  })
+}
+
+// The shift takes both slots away from the time that Ann ruled out. Bo tries to free each of those.
+test "attendees can't tell which stretch of time a speaker has ruled out" {
+  set_time_limit(10m)
+  two_worlds.run(play, worlds => {
+    Cast { admin, ann, bo, .. } = four_talks()
+    [early, late] = ann.send(Server.availability.mine()).all_slots else panic("there are two")
+    _ = worlds.secretly_either(
+      owner: ann,
+      outsiders: [copy bo, anonymous()],
+      () => ann.post_call(Server.availability.set_away(early.id, Seen.of(early.span), true)),
+      () => ann.post_call(Server.availability.set_away(late.id, Seen.of(late.span), true)),
+    )
+
+    request = Request { slot_id: early.id, minutes: 120, direction: :later }
+    admin.send(Server.shifts.accept(Seen.of(admin.send(Server.shifts.preview(request)))))
+    for slot in [early, late] {
+      _ = bo.post_call(Server.availability.free_stretch(Seen.of(slot.span)))
+    }
+
+    expect ann.send(Server.availability.mine()).stretches.size == 1
+    try_hard_writes([bo, anonymous()], admin)
   })
 }
 

@@ -75,6 +75,12 @@ pub fn set_away(
   )
 }
 
+pub fn free_stretch(worlds: Worlds, user: User, seen: Seen<Span>) -> ProofOnly<Bool> fails nothing {
+  claim result
+
+  worlds.agree(user.id, (db, _) => availability.free_stretch(user, edit db, seen))
+}
+
 pub fn move(worlds: Worlds, staff: Staff, seen: Seen<Move>) -> ProofOnly<Bool> fails nothing {
   claim result
 

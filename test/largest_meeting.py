@@ -169,11 +169,15 @@ def shift(admin, minutes, direction):
     return len(shown["moves"])
 
 
-def shift_there_and_back(admin):
+def shift_there_and_back(admin, speaker):
     """The gaps are 5 minutes, so a longer shift runs into times that have been ruled out."""
     before = admin.call("drafts/current")
     assert shift(admin, 5, "later") == SLOTS
     assert len(admin.call("changes/waiting")) == TALKS
+    stretches = speaker.timed("availability/mine")["stretches"]
+    assert [it["ends"] - it["starts"] for it in stretches] == [5] * 5
+    speaker.timed("availability/free_stretch", seen=stretches[0])
+    assert speaker.call("availability/mine")["stretches"] == stretches[1:]
     try:
         shift(admin, 25, "later")
         assert False, "talks went to times that were ruled out"
@@ -223,7 +227,7 @@ def run_meeting(pool):
     assert len(speakers[0].timed("itinerary/mine")["stops"]) == SLOTS
 
     list(pool.map(lambda n: invite(admin, n), range(SPEAKERS, MEMBERS - 1)))
-    shift_there_and_back(admin)
+    shift_there_and_back(admin, speakers[0])
     assert repair_without(admin, 7) == 0  # The five rooms that are left are then just full.
     check(admin.call("timetable/published")["entries"], away)
     announce(admin, speakers)

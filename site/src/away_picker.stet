@@ -1,7 +1,8 @@
-// Where a speaker marks the slots that they can't make.
+// Where a speaker marks the slots that they can't make, and frees the times that no slot covers.
 import calls
 import icons { Icon }
 import widgets/dialog
+import ../../share/span { Span }
 import ../../src/availability { Availability }
 import ../../src/slots { Slot }
 import ./days { by_day, day_name, slot_name }
@@ -27,6 +28,15 @@ pub view AwayPicker(times: Availability, talk_count: Int, booked: List<Text>) {
             />
           }
         </div>
+      </div>
+    }
+    if not times.stretches.is_empty() {
+      <div class="day-chips">
+        <h3>"Ruled out, but in no slot"</h3>
+        <p class="muted">"A slot that's added or shifted into one of these is ruled out too."</p>
+        <ul class="chips" tabindex="-1">
+          for span in times.stretches key (span.day, span.starts) { <Stretch span={span}/> }
+        </ul>
       </div>
     }
     if @free_count < talk_count {
@@ -65,4 +75,19 @@ view AwayChip(slot: Slot, is_saved: Bool, is_booked: Bool) {
     <Icon name={if @is_away { icons.ban } else { icons.check }}/>
     <span>{slot.span.hours()}</span>
   </button>
+}
+
+view Stretch(span: Span) {
+  live decision = calls.deciding_on(span)
+
+  <li class="stretch">
+    <span>{slot_name(span)}</span>
+    <button
+      class="small"
+      aria-label="Free {slot_name(span)}"
+      on.click={await Server.availability.free_stretch(@decision.seen)}
+    >
+      "Free"
+    </button>
+  </li>
 }

@@ -41,7 +41,7 @@ view SpeakingScreen() at "/speaking" in Shell {
   <ul class="talk-list" tabindex="-1">
     for talk in @mine { <OwnTalk talk={talk} published={@published}/> }
   </ul>
-  if not @mine.is_empty() or not @times.ruled_out.is_empty() {
+  if not @mine.is_empty() or not @times.ruled_out.is_empty() or not @times.stretches.is_empty() {
     <AwayPicker times={@times} talk_count={@mine.size} booked={@booked}/>
   }
 }
