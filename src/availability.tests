@@ -2,7 +2,7 @@ import calls { Seen }
 import tasks
 import test_tabs { BrowserTab, css }
 import time
-import server/scenarios { TestClient, checkpoint, kill, start, wait }
+import server/scenarios { TestClient, checkpoint, kill, start, stored_rows, wait }
 import ./account { joined }
 import ./mailing { mailed }
 import ./main { play }
@@ -134,6 +134,12 @@ test "another slot is ruled out only while it overlaps the time, even after a re
     meeting.shift(1, -15)
     expect hours_ruled_out(g).join(" ") == if frees_all { "" } else { "09:30–09:55" }
     expect stretch_hours(g).is_empty()
+  })
+}
+
+test "the server has upgraded its speakers before it takes a call" {
+  play(() => {
+    expect stored_rows("are_speakers_upgraded").map(row => row.value) == ["true"]
   })
 }
 
