@@ -146,12 +146,11 @@ fn drawn_text(start: Str, limit: Int, edit rng: random.Rng) -> Text {
   Text("{start}{filler.repeat(limit)}".first_bytes(limit).trim())
 }
 
-test "any timetable prints each talk once, whole and in its place, for anyone" (seed: u32) {
+test "any timetable prints each talk once, whole and in its place, for anyone" {
   set_time_limit(3m)
   play(() => {
-    var rng = random.new(seed)
-    admin = signed_in("admin")
-    room_count = 1 + rng.below(12)
+    (admin, room_count) = (signed_in("admin"), each(1..=12))
+    var rng = random.new(u32(room_count))
     for room in 0..room_count {
       admin.send(Server.rooms.add(drawn_text("R{room}", 40, edit rng)))
     }
