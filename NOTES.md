@@ -74,7 +74,8 @@ Shifts:
 - An organizer shifts a slot, with all the later slots of its day, by 1 to 240 whole minutes, later or earlier. That works at every stage, and on any day, even one that's over.
 - The slots keep the gaps between them. Talks go with their slots, and keep their rooms and pins.
 - The organizer first sees each shifted slot's old and new times, and nothing is saved until they accept.
-- A shift is refused, saying why, if a slot would overlap or pass an earlier one, or leave its day, or if a talk would be in a time that its speaker has ruled out, and then it names those talks. Slots may touch, start at 00:00 and end at 24:00.
+- A shift is refused, saying why, if a slot would overlap or pass an earlier one, or leave its day. Slots may touch, start at 00:00 and end at 24:00.
+- It's also refused, naming the talks, if it would carry any into a time that their speaker has ruled out.
 - Its changes wait to be announced like any others, and nobody is mailed until then.
 
 Building:

@@ -185,6 +185,7 @@ export mutation free_stretch(user: User, edit db: State, seen: Seen<Span>) {
   db.speakers.put(user.id, speaker)
 }
 
+// `main` calls this at every start, and only the first does anything.
 pub fn upgrade_speakers(edit db: State) {
   claim every id: Text {
     was = (old db).speakers.row(id)
