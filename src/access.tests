@@ -91,12 +91,12 @@ fn set_up_users(name: Str) -> Customer {
   _ = user.send(Server.talks.revise(id, Edit.of(titled("A draft by {name}"), titled(title))))
   _ = enter_talk(user, "A mistake by {name}")
   user.send(Server.talks.withdraw(Seen.of(find_talk(user, "A mistake by {name}"))))
-  rule_out(user, 1)
+  rule_out(user, 2)
 
   // This leaves them two stretches of ruled-out time, and they free one.
   admin.send(Server.slots.add(session(9, 9, 2)))
-  for position in [4, 5] { rule_out(user, position) }
-  for position in [5, 4] { remove_slot(admin, position) }
+  for slot in [5, 6] { rule_out(user, slot) }
+  for slot in [6, 5] { remove_slot(admin, slot) }
   user.send(Server.availability.free_stretch(seen_stretch(user)))
 
   _ = enter_talk(leaver, "A talk by left-{name}")

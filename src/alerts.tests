@@ -68,7 +68,7 @@ test "there's no alert for what an organizer does, an unplaced talk or a draft" 
     meeting.remove_slot(3)
     meeting.rule_out("H", 1)
     meeting.withdraw("H")
-    availability.rule_out(meeting.speakers["D"], 1, is_away: false)
+    availability.rule_out(meeting.speakers["D"], 2, is_away: false)
     go_to(admin, :planning)
     meeting.rule_out("D", 2)
     meeting.withdraw("E")

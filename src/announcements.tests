@@ -138,7 +138,7 @@ test "if two organizers announce while a talk drops out, each change is told onc
     meeting = published("A B | – –")
     meeting.move("A", "Hall", 2)
     announcing = Server.changes.announce(Seen.of(meeting.admin.send(Server.changes.waiting())))
-    first = meeting.admin.send(Server.slots.list())[0]
+    first = slots.nth_slot(meeting.admin, 1)
     ruling_out = Server.availability.set_away(first.id, Seen.of(first.span), true)
     _ = simulate(
       only: [],

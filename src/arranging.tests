@@ -16,11 +16,11 @@ with scenarios
 // Ann can only make 09:00, and Bo only 09:30. So it's Primes and Graphs, and then Waves and Knots.
 fn published_four() -> Cast {
   cast = four_talks()
-  rule_out(cast.ann, 1)
-  rule_out(cast.bo, 0)
-  rule_out(cast.admin, 0)
+  rule_out(cast.ann, 2)
+  rule_out(cast.bo, 1)
+  rule_out(cast.admin, 1)
   build_and_publish(cast.admin)
-  availability.rule_out(cast.admin, 0, is_away: false)
+  availability.rule_out(cast.admin, 1, is_away: false)
   cast
 }
 
@@ -31,11 +31,11 @@ fn choices_for(admin: TestClient, title: Str) -> List<Choice> {
 
 fn moving(choice: Choice) -> calls.ExportCall<()> { Server.arranging.move(Seen.of(choice.move)) }
 
-// Closes the wish lists, and pins a talk in the first room of the slot at this position in time.
+// Closes the wish lists, and pins a talk in the first room of a slot.
 pub fn pin(admin: TestClient, title: Str, slot: Int) {
   go_to(admin, :planning)
   room_count = admin.send(Server.rooms.list()).size
-  admin.send(moving(choices_for(admin, title)[slot * room_count]))
+  admin.send(moving(choices_for(admin, title)[(slot - 1) * room_count]))
 }
 
 test "an organizer swaps, unplaces and places talks, and is shown why some places won't do"
@@ -115,7 +115,7 @@ test "a move is refused if it's out of date, too early, or not an organizer's" {
     Cast { admin, cy, .. } = published_four()
     swap = copy choices_for(admin, "Graphs")[3]
     expect cy.send(moving(swap)) fails e and e.kind is :forbidden
-    rule_out(cy, 1)
+    rule_out(cy, 2)
     expect admin.send(moving(swap)) fails e and e.message == "The speaker has ruled out that slot."
 
     as_it_was = Seen.of(Sighting { talk_id: swap.move.talk_id, place: swap.move.from })

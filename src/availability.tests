@@ -8,21 +8,16 @@ import ./mailing { mailed }
 import ./main { play }
 import ./organizing { go_to, open_meeting }
 import ./pictures { two_days }
-import ./slots { Session, remove_slot, session }
+import ./slots { Session, nth_slot, remove_slot, session }
 import ./talks { enter_talk, find_talk }
 import ./building
 import ./repairs
 
 with scenarios
 
-// The id of the slot at this position in time.
-pub fn slot_id(speaker: TestClient, position: Int) -> Text {
-  speaker.send(Server.availability.mine()).all_slots[position].id
-}
-
-pub fn rule_out(speaker: TestClient, position: Int, is_away: Bool = true) {
-  slot = speaker.send(Server.availability.mine()).all_slots[position]
-  speaker.send(Server.availability.set_away(slot.id, Seen.of(slot.span), is_away))
+pub fn rule_out(speaker: TestClient, slot: Int, is_away: Bool = true) {
+  Slot { id, span } = nth_slot(speaker, slot)
+  speaker.send(Server.availability.set_away(id, Seen.of(span), is_away))
 }
 
 fn hours_ruled_out(speaker: TestClient) -> List<Text> {
@@ -62,7 +57,7 @@ test "someone who has withdrawn their talk can still free the slots that they ru
   play(() => {
     (_, ann) = (open_meeting(), joined("ann"))
     _ = enter_talk(ann, "Primes")
-    rule_out(ann, 0)
+    rule_out(ann, 1)
     ann.send(Server.talks.withdraw(Seen.of(find_talk(ann, "Primes"))))
     ann.open_tab("/speaking").click("Rule out Monday, Mar 8, 09:00–09:25")
     expect hours_ruled_out(ann).is_empty()
@@ -73,15 +68,15 @@ test "a time stays ruled out when the organizer replaces its slot" {
   play(() => {
     (admin, ann) = (open_meeting(slot_count: 1), joined("ann"))
     _ = enter_talk(ann, "Primes")
-    rule_out(ann, 0)
-    gone = admin.send(Server.slots.list())[0]
-    remove_slot(admin, 0)
+    rule_out(ann, 1)
+    gone = nth_slot(admin, 1)
+    remove_slot(admin, 1)
     admin.send(Server.slots.add(Session { ..session(8, 9, 3), minutes: 15, gap: 0 }))
     expect hours_ruled_out(ann) == ["09:00–09:15", "09:15–09:30"]
     expect ann.send(Server.availability.set_away(gone.id, Seen.of(gone.span), false)) fails e
       and e.message == "That slot has been removed."
 
-    rule_out(ann, 0, is_away: false)
+    rule_out(ann, 1, is_away: false)
     expect hours_ruled_out(ann) == ["09:15–09:30"]
   })
 }
@@ -89,7 +84,7 @@ test "a time stays ruled out when the organizer replaces its slot" {
 test "someone who hasn't entered a talk has no times to rule out" {
   play(() => {
     _ = open_meeting()
-    expect rule_out(joined("ann"), 0) fails e and e.message == "Enter a talk first."
+    expect rule_out(joined("ann"), 1) fails e and e.message == "Enter a talk first."
   })
 }
 
@@ -125,9 +120,9 @@ test "another slot is ruled out only while it overlaps the time, even after a re
 
     frees_all = each(false, true)
     if frees_all {
-      rule_out(g, 0, is_away: false)
-      expect hours_ruled_out(g) == ["09:45–10:10"] and stretch_hours(g) == ["09:40–09:45"]
       rule_out(g, 1, is_away: false)
+      expect hours_ruled_out(g) == ["09:45–10:10"] and stretch_hours(g) == ["09:40–09:45"]
+      rule_out(g, 2, is_away: false)
       g.send(Server.availability.free_stretch(seen_stretch(g)))
     }
 
@@ -172,7 +167,7 @@ test "a time that's left behind by a shift is listed, and blocks a shift until i
     f = copy meeting.speakers["F"]
     meeting.rule_out("F", 4)
     meeting.shift(4, 15)
-    rule_out(f, 3, is_away: false)
+    rule_out(f, 4, is_away: false)
     meeting.move("F", "Hall", 4)
     tab = f.open_tab("/speaking")
     expect hours_ruled_out(f).is_empty() and stretches_shown(tab) == ["Monday, Mar 8, 14:00–14:15"]
@@ -238,8 +233,8 @@ test "if a stretch is freed as a slot is added in it, it's freed whole or not at
   play(() => {
     (admin, ann) = (open_meeting(slot_count: 1), joined("ann"))
     _ = enter_talk(ann, "Primes")
-    rule_out(ann, 0)
-    remove_slot(admin, 0)
+    rule_out(ann, 1)
+    remove_slot(admin, 1)
     freeing = Server.availability.free_stretch(seen_stretch(ann))
     adding = Server.slots.add(Session { ..session(8, 9, 1), minutes: 10 })
     (reply, _) = simulate(

@@ -47,15 +47,15 @@ fn History.new() -> History {
 fn History.take_drawn_step(edit self, edit rng: random.Rng) {
   (admin, letter) = (copy @meeting.admin, copy @answers.keys()[rng.below(@answers.size)])
   all_slots = admin.send(Server.slots.list())
-  position = rng.below(all_slots.size)
+  slot = 1 + rng.below(all_slots.size)
   match rng.below(18) {
     0..=5 => {
       is_away = rng.chance(0.7)
-      rule_out(@meeting.speakers[letter], position, is_away: is_away)
-      @answers[letter].answer(all_slots[position], is_away)
+      rule_out(@meeting.speakers[letter], slot, is_away: is_away)
+      @answers[letter].answer(all_slots[slot - 1], is_away)
     }
-    6..=9 => @meeting.shift(position + 1, [-30, -5, 5, 15, 30, 120][rng.below(6)])
-    10 => if all_slots.size > 1 { @meeting.remove_slot(position + 1) }
+    6..=9 => @meeting.shift(slot, [-30, -5, 5, 15, 30, 120][rng.below(6)])
+    10 => if all_slots.size > 1 { @meeting.remove_slot(slot) }
     11 => {
       starts = time.TimeOfDay.of(9 + rng.below(2), 5 * rng.below(12), 0) else panic("it's a time")
       admin.send(Server.slots.add(Session {
@@ -64,7 +64,7 @@ fn History.take_drawn_step(edit self, edit rng: random.Rng) {
         minutes: 10,
       }))
     }
-    12 => @meeting.move(letter, "Hall", position + 1)
+    12 => @meeting.move(letter, "Hall", slot)
     13 => admin.send(Server.building.build())
     14 => {
       ticked = admin.send(Server.talks.list()).map(talk => talk.id)

@@ -63,7 +63,7 @@ fn titles_by_slot(reader: TestClient) -> List<List<Text>> {
 test "talks that one person wants are kept apart, and out of slots that were ruled out" {
   play(() => {
     (Cast { admin, ann, .. }, di) = (four_talks(), joined("di"))
-    rule_out(ann, 0)
+    rule_out(ann, 1)
     for title in ["Primes", "Graphs"] { wish_for(di, title, 50) }
     wish_for(ann, "Waves", 10)
     build_and_publish(admin)
@@ -104,8 +104,8 @@ fn built_for_fan_of_b(admin: TestClient, fan: TestClient) -> List<Text> {
 test "a build doesn't show that a talk is wanted by the speaker of a pinned one" {
   play(() => {
     (admin, cast) = lettered_talks(["A", "B", "C", "D"], room_count: 2, slot_count: 2)
-    pin(admin, "A", slot: 0)
-    pin(admin, "D", slot: 1)
+    pin(admin, "A", slot: 1)
+    pin(admin, "D", slot: 2)
     for_ed = built_for_fan_of_b(admin, cast["E"])
     expect built_for_fan_of_b(admin, cast["A"]) == for_ed
     expect built_for_fan_of_b(admin, cast["D"]) == for_ed
@@ -115,8 +115,8 @@ test "a build doesn't show that a talk is wanted by the speaker of a pinned one"
 test "a build doesn't show that a talk is wanted by a speaker who ruled out a slot" {
   play(() => {
     (admin, cast) = lettered_talks(["A", "B", "C"], room_count: 1, slot_count: 3)
-    pin(admin, "A", slot: 2)
-    rule_out(cast["A"], 0)
+    pin(admin, "A", slot: 3)
+    rule_out(cast["A"], 1)
     expect built_for_fan_of_b(admin, cast["A"]) == built_for_fan_of_b(admin, cast["E"])
   })
 }
@@ -152,13 +152,13 @@ test "a much wanted talk isn't given a slot to itself, but the rival that costs 
 test "two talks don't share a slot while one of them could have an empty one" {
   play(() => {
     (admin, cast) = lettered_talks(["A", "B"], room_count: 2, slot_count: 2)
-    rule_out(cast["B"], 1)
+    rule_out(cast["B"], 2)
     if each(false, true) {
       for title in ["A", "B"] { wish_for(cast["E"], title, 50) }
     }
 
     (is_pinned, expected) = each((false, "B | A"), (true, "A B | "))
-    if is_pinned { pin(admin, "A", slot: 0) }
+    if is_pinned { pin(admin, "A", slot: 1) }
     build_and_publish(admin)
     expect titles_by_slot(admin).map(here => here.join(" ")).join(" | ") == expected
   })
@@ -167,7 +167,7 @@ test "two talks don't share a slot while one of them could have an empty one" {
 test "two talks move along so that each has a slot to itself" {
   play(() => {
     (admin, cast) = lettered_talks(["A", "B", "C"], room_count: 2, slot_count: 3)
-    for (speaker, slot) in [("A", 2), ("B", 0), ("C", 1), ("C", 2)] {
+    for (speaker, slot) in [("A", 3), ("B", 1), ("C", 2), ("C", 3)] {
       rule_out(cast[speaker], slot)
     }
 
@@ -186,7 +186,7 @@ test "two days are evenly filled, though the last speakers to enter can only mak
       speaker = joined("speaker{number}")
       _ = enter_talk(speaker, "Talk {number}")
       if number < 16 - monday_only { continue }
-      for position in 4..8 { rule_out(speaker, position) }
+      for slot in 5..=8 { rule_out(speaker, slot) }
     }
 
     build_and_publish(admin)
@@ -214,7 +214,7 @@ test "with too many talks, second talks and then late ones are left out, however
 // slot's talk.
 fn built_around(pinned: [Str], titles: [Str], slot_count: Int) -> List<Text> {
   (admin, _) = lettered_talks(titles, room_count: 1, slot_count: slot_count)
-  for slot, title in pinned { pin(admin, title, slot) }
+  for i, title in pinned { pin(admin, title, slot: i + 1) }
   build_and_publish(admin)
   titles_by_slot(admin).map(here => here.join(" "))
 }
@@ -253,7 +253,7 @@ test "rooms go by subject, and not by points or the order of entry" {
 test "disabling someone and rebuilding shows nothing of their list" {
   play(() => {
     (Cast { admin, bo, cy, .. }, (di, di_id)) = (four_talks(), invited("di"))
-    rule_out(admin, 0)
+    rule_out(admin, 1)
 
     // Primes would be the best talk to run beside Knots, at 09:30, if Di didn't count.
     for speaker in [copy bo, cy] { wish_for(speaker, "Knots", 1) }
@@ -269,16 +269,16 @@ test "disabling someone and rebuilding shows nothing of their list" {
 test "a talk is unplaced when its slot is ruled out or removed, or its room is" {
   play(() => {
     Cast { admin, ann, bo, cy } = four_talks()
-    rule_out(ann, 1)
-    rule_out(cy, 1)
+    rule_out(ann, 2)
+    rule_out(cy, 2)
     build_and_publish(admin)
-    rule_out(bo, 0)
-    rule_out(ann, 0)
+    rule_out(bo, 1)
+    rule_out(ann, 1)
     expect listing(bo)[..3]
       == ["Primes unplaced", "Waves 09:30–09:55 Hall", "Graphs 09:00–09:25 Annex"]
 
     admin.send(Server.rooms.remove(Seen.of(admin.send(Server.rooms.list())[0])))
-    slots.remove_slot(admin, 0)
+    slots.remove_slot(admin, 1)
     expect listing(bo)
       == ["Primes unplaced", "Waves unplaced", "Graphs unplaced", "Knots 09:30–09:55 Annex"]
 
@@ -308,7 +308,7 @@ test "a timetable isn't published if it has changed since the organizer saw it" 
     go_to(admin, :planning)
     admin.send(Server.building.build())
     seen = Seen.of(admin.send(Server.organizing.progress()))
-    for position in [0, 1] { rule_out(ann, position) }
+    for slot in [1, 2] { rule_out(ann, slot) }
     expect admin.send(Server.organizing.move_on(seen)) fails e and e.code == "changed_elsewhere"
   })
 }

@@ -29,8 +29,8 @@ fn planning_with_lists() -> Cast {
 test "an organizer builds the timetable and publishes it" with test_tabs {
   play(() => {
     Cast { ann, bo, .. } = planning_with_lists()
-    rule_out(ann, 1)
-    rule_out(bo, 0)
+    rule_out(ann, 2)
+    rule_out(bo, 1)
     tab = invited("olga", :organizer).0.open_tab("/organize/timetable")
     expect tab.is_visible("0 of 4") and tab.count(css(".unplaced .tile")) == 4
     tab.click("Build the timetable")

@@ -11,7 +11,7 @@ with scenarios
 // Primes and Graphs are at 09:00, and Waves and Knots at 09:30, whatever anyone wishes.
 pub fn fixed_four() -> Cast {
   cast = four_talks()
-  for speaker in [copy cast.ann, copy cast.cy] { rule_out(speaker, 1) }
+  for speaker in [copy cast.ann, copy cast.cy] { rule_out(speaker, 2) }
   cast
 }
 
@@ -33,7 +33,7 @@ test "a route takes the most wanted talk in each slot, and names what it misses"
       == ["Clashes with Primes in Hall (20 points)", "Clashes with Knots in Annex (1 point)"]
     expect tab.texts(css(".stats dd")) == ["2 of 4", "52 of 73"]
 
-    rule_out(bo, 1)
+    rule_out(bo, 2)
     expect becomes_true(5s, () => tab.texts(css(".stop h3")) == ["Graphs", "Knots"])
     expect tab.texts(css(".unplaced p")) == ["Waves, by bo"]
     expect tab.texts(css(".stats dd")) == ["2 of 4", "46 of 73"]

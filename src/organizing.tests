@@ -83,7 +83,7 @@ test "an organizer sees what has come in, and withdraws someone's talk" with tes
     (admin, ann, bo) = (open_meeting(["Hall"]), joined("ann"), joined("bo"))
     for title in ["Primes", "Knots"] { _ = enter_talk(ann, title) }
     _ = enter_talk(bo, "Waves")
-    rule_out(bo, 0)
+    rule_out(bo, 1)
     go_to(admin, :wishes)
     for title in ["Primes", "Knots"] { wish_for(bo, title, 5) }
     tab = admin.open_tab("/organize")

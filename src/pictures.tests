@@ -14,7 +14,7 @@ import ./organizing { go_to, open_meeting }
 import ./placing
 import ./rooms
 import ./shifts { Direction, Request, Shift }
-import ./slots { session }
+import ./slots { nth_slot, session }
 import ./talks { TalkDetails, find_talk }
 
 // A talk's speaker goes by its first letter, so a@example.com gives A1 and A2.
@@ -75,10 +75,8 @@ pub fn published(picture: Str, unplaced: [Str] = [], geometry: [Str] = []) -> Pi
   meeting
 }
 
-// Slots are numbered from 1 here.
-pub fn Pictured.slot_id(self, slot: Int) -> Text { availability.slot_id(@admin, slot - 1) }
-
-pub fn Pictured.remove_slot(self, slot: Int) { slots.remove_slot(@admin, slot - 1) }
+pub fn Pictured.slot_id(self, slot: Int) -> Text { nth_slot(@admin, slot).id }
+pub fn Pictured.remove_slot(self, slot: Int) { slots.remove_slot(@admin, slot) }
 
 pub fn Pictured.room(self, name: Str) -> rooms.Room {
   @admin.send(Server.rooms.list()).first_where(it => it.name == name) else panic("no such room")
@@ -102,7 +100,7 @@ pub fn Pictured.set_pinned(self, title: Str, is_pinned: Bool) {
 }
 
 pub fn Pictured.rule_out(self, letter: Str, slot: Int) {
-  availability.rule_out(@speakers[letter], slot - 1)
+  availability.rule_out(@speakers[letter], slot)
 }
 
 pub fn Pictured.retitle(self, title: Str, new_title: Str) {

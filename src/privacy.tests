@@ -182,7 +182,7 @@ test "an announcement doesn't show who wished for its talks, or for one that's w
       () => di.post_call(Server.wishes.give(waves, 3)),
     )
 
-    rule_out(ann, 0)
+    rule_out(ann, 1)
     bo.send(Server.talks.withdraw(Seen.of(find_talk(bo, "Waves"))))
     wish_for(di, "Graphs", 1)
     try_hard_writes(outsiders, admin)

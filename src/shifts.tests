@@ -9,7 +9,7 @@ import ./main { play }
 import ./organizing { go_to }
 import ./people { invited }
 import ./pictures { Pictured, two_days, two_days_picture }
-import ./slots { session }
+import ./slots { nth_slot, session }
 import ./wishes { wish_for }
 import ./announcements
 import ./arranging
@@ -307,7 +307,7 @@ test "there's nothing to shift until there's a slot" with test_tabs {
 test "a slot isn't removed if it has been shifted since it was shown" with test_tabs {
   play(() => {
     meeting = two_days()
-    seen = Seen.of(meeting.admin.send(Server.slots.list())[1])
+    seen = Seen.of(nth_slot(meeting.admin, 2))
     tab = meeting.admin.open_tab("/organize/venue")
     tab.click("Remove Monday, Mar 8, 09:30–09:55")
     meeting.shift(2, 15)
@@ -324,7 +324,7 @@ test "a slot isn't removed if it has been shifted since it was shown" with test_
 test "a speaker doesn't rule out a slot's new times by answering for its old ones" with test_tabs {
   play(() => {
     meeting = two_days()
-    (slot, speaker) = (meeting.admin.send(Server.slots.list())[1], copy meeting.speakers["C"])
+    (slot, speaker) = (nth_slot(meeting.admin, 2), copy meeting.speakers["C"])
     tab = speaker.open_tab("/speaking")
     tab.click("Rule out Monday, Mar 8, 09:30–09:55")
     meeting.shift(2, 15)

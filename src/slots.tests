@@ -2,6 +2,7 @@ import test_tabs { css }
 import server/scenarios { TestClient, wait }
 import ./account { joined, signed_in }
 import ./main { play }
+import ./availability
 import ./rooms
 
 with scenarios
@@ -17,9 +18,13 @@ pub fn session(day: Int, hour: Int, count: SlotCount) -> Session {
   }
 }
 
-// Removes the slot at this position in time.
-pub fn remove_slot(organizer: TestClient, position: Int) {
-  organizer.send(Server.slots.remove(Seen.of(organizer.send(Server.slots.list())[position])))
+// Scenes count slots from 1, in order of time.
+pub fn nth_slot(member: TestClient, slot: Int) -> Slot {
+  member.send(Server.availability.mine()).all_slots[slot - 1]
+}
+
+pub fn remove_slot(organizer: TestClient, slot: Int) {
+  organizer.send(Server.slots.remove(Seen.of(nth_slot(organizer, slot))))
 }
 
 test "slots are listed by day and time, whatever order they were added in" with test_tabs {

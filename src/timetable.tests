@@ -30,9 +30,9 @@ pub fn grid_titles(tab: BrowserTab) -> List<Text> {
 test "the timetable appears when it's published, with each talk once and the reader's own points" {
   play(() => {
     Cast { admin, ann, bo, cy } = four_talks()
-    rule_out(ann, 0)
-    rule_out(admin, 0)
-    for position in [0, 1] { rule_out(cy, position) }
+    rule_out(ann, 1)
+    rule_out(admin, 1)
+    for slot in [1, 2] { rule_out(cy, slot) }
     wish_for(bo, "Knots", 35)
     wish_for(cy, "Knots", 20)
     tab = bo.open_tab("/timetable")
@@ -54,7 +54,7 @@ test "the timetable appears when it's published, with each talk once and the rea
 test "a speaker sees where their talk is, and is asked before they rule out its slot" {
   play(() => {
     Cast { admin, ann, .. } = four_talks()
-    rule_out(ann, 0)
+    rule_out(ann, 1)
     build_and_publish(admin)
     tab = ann.open_tab("/speaking")
     expect tab.texts(css(".whereabouts")) == ["Monday, Mar 8, 09:30–09:55, Hall"]
