@@ -31,13 +31,6 @@ fn choices_for(admin: TestClient, title: Str) -> List<Choice> {
 
 fn moving(choice: Choice) -> calls.ExportCall<()> { Server.arranging.move(Seen.of(choice.move)) }
 
-// Closes the wish lists, and pins a talk in the first room of a slot.
-pub fn pin(admin: TestClient, title: Str, slot: Int) {
-  go_to(admin, :planning)
-  room_count = admin.send(Server.rooms.list()).size
-  admin.send(moving(choices_for(admin, title)[(slot - 1) * room_count]))
-}
-
 test "an organizer swaps, unplaces and places talks, and is shown why some places won't do"
     with test_tabs {
   play(() => {

@@ -8,11 +8,11 @@ import ../share/span { Span }
 import ../share/subject { Subject }
 import ./state { Speaker, Talk }
 import ./account { joined }
-import ./arranging { pin }
 import ./availability { rule_out }
 import ./main { play }
 import ./organizing { go_to, open_meeting }
 import ./people { invited }
+import ./pictures { Pictured, entered }
 import ./talks { TalkDetails, enter_talk, find_talk }
 import ./timetable
 import ./wishes { wish_for }
@@ -76,60 +76,51 @@ test "talks that one person wants are kept apart, and out of slots that were rul
   })
 }
 
-// Ann gives the talks whose titles begin with A, Bo B, Cy C and Di D. Ed, Flo and Gus don't speak.
-// Returns the organizer, and the others by their initial. Wish lists are open.
-fn lettered_talks(
-  titles: [Str],
-  room_count: Int,
-  slot_count: Int,
-) -> (TestClient, Map<Text, TestClient>) {
-  room_names: [Str] = ["Hall", "Annex", "Loft"]
-  admin = open_meeting(room_names[..room_count], slot_count: slot_count)
-  names: [Str] = ["Ann", "Bo", "Cy", "Di", "Ed", "Flo", "Gus"]
-  cast = Map.of(names, name => (Text(name.first_bytes(1)), joined(name.lower_ascii())))
-  for title in titles { _ = enter_talk(cast[title.first_bytes(1)], title) }
-  go_to(admin, :wishes)
-  (admin, cast)
+// The timetable that's built if this person's is the only list, and has 100 points for talk B.
+fn built_for_fan_of_b(meeting: Pictured, fan: TestClient) -> List<Text> {
+  go_to(meeting.admin, :wishes)
+  wish_for(fan, "B", 100)
+  build_and_publish(meeting.admin)
+  wish_for(fan, "B", 0)
+  listing(meeting.admin)
 }
 
-// The timetable that's built if this person's is the only list, and has 100 points for talk B.
-fn built_for_fan_of_b(admin: TestClient, fan: TestClient) -> List<Text> {
-  go_to(admin, :wishes)
-  wish_for(fan, "B", 100)
-  build_and_publish(admin)
-  wish_for(fan, "B", 0)
-  listing(admin)
+// Builds and publishes the meeting, and returns each slot's talks, as in ["A D", "B C"].
+fn built(meeting: Pictured) -> List<Text> {
+  build_and_publish(meeting.admin)
+  titles_by_slot(meeting.admin).map(here => here.join(" "))
 }
 
 test "a build doesn't show that a talk is wanted by the speaker of a pinned one" {
   play(() => {
-    (admin, cast) = lettered_talks(["A", "B", "C", "D"], room_count: 2, slot_count: 2)
-    pin(admin, "A", slot: 1)
-    pin(admin, "D", slot: 2)
-    for_ed = built_for_fan_of_b(admin, cast["E"])
-    expect built_for_fan_of_b(admin, cast["A"]) == for_ed
-    expect built_for_fan_of_b(admin, cast["D"]) == for_ed
+    meeting = entered(["A", "B", "C", "D"], room_count: 2, slot_count: 2)
+    meeting.pin("A", slot: 1)
+    meeting.pin("D", slot: 2)
+    for_listener = built_for_fan_of_b(meeting, joined("fan"))
+    expect built_for_fan_of_b(meeting, meeting.speakers["A"]) == for_listener
+    expect built_for_fan_of_b(meeting, meeting.speakers["D"]) == for_listener
   })
 }
 
 test "a build doesn't show that a talk is wanted by a speaker who ruled out a slot" {
   play(() => {
-    (admin, cast) = lettered_talks(["A", "B", "C"], room_count: 1, slot_count: 3)
-    pin(admin, "A", slot: 3)
-    rule_out(cast["A"], 1)
-    expect built_for_fan_of_b(admin, cast["A"]) == built_for_fan_of_b(admin, cast["E"])
+    meeting = entered(["A", "B", "C"], room_count: 1, slot_count: 3)
+    meeting.pin("A", slot: 3)
+    meeting.rule_out("A", 1)
+    expect built_for_fan_of_b(meeting, meeting.speakers["A"])
+      == built_for_fan_of_b(meeting, joined("fan"))
   })
 }
 
 test "a speaker's list counts in full, and their route still goes to their own talk" {
   play(() => {
-    (admin, cast) = lettered_talks(["A", "B", "C", "D"], room_count: 2, slot_count: 2)
-    for title in ["B", "D"] { wish_for(cast["A"], title, 50) }
+    Pictured { admin, speakers } = entered(["A", "B", "C", "D"], room_count: 2, slot_count: 2)
+    for title in ["B", "D"] { wish_for(speakers["A"], title, 50) }
     build_and_publish(admin)
     by_slot = titles_by_slot(admin)
     expect by_slot.all(here => here.has("B") != here.has("D"))
 
-    route = cast["A"].send(Server.itinerary.mine()) else panic("it's published")
+    route = speakers["A"].send(Server.itinerary.mine()) else panic("it's published")
     expect route.stops.map(stop => Text(stop.going_to?.talk.details.title else "")) == by_slot.map(
       here => Text(if here.has("A") { "A" } else if here.has("B") { "B" } else { "D" })
     )
@@ -138,41 +129,39 @@ test "a speaker's list counts in full, and their route still goes to their own t
 
 test "a much wanted talk isn't given a slot to itself, but the rival that costs least" {
   play(() => {
-    (admin, cast) = lettered_talks(["A", "B", "C", "D"], room_count: 3, slot_count: 2)
-    for (fan, rival, points) in [("E", "B", 40), ("F", "C", 30), ("G", "D", 20)] {
-      wish_for(cast[fan], "A", 100 - points)
-      wish_for(cast[fan], rival, points)
+    meeting = entered(["A", "B", "C", "D"], room_count: 3, slot_count: 2)
+    for (rival, points) in [("B", 40), ("C", 30), ("D", 20)] {
+      fan = joined("fan{points}")
+      wish_for(fan, "A", 100 - points)
+      wish_for(fan, rival, points)
     }
 
-    build_and_publish(admin)
-    expect titles_by_slot(admin).map(here => here.join(" ")).sorted() == ["A D", "B C"]
+    expect built(meeting).sorted() == ["A D", "B C"]
   })
 }
 
 test "two talks don't share a slot while one of them could have an empty one" {
   play(() => {
-    (admin, cast) = lettered_talks(["A", "B"], room_count: 2, slot_count: 2)
-    rule_out(cast["B"], 2)
+    (meeting, fan) = (entered(["A", "B"], room_count: 2, slot_count: 2), joined("fan"))
+    meeting.rule_out("B", 2)
     if each(false, true) {
-      for title in ["A", "B"] { wish_for(cast["E"], title, 50) }
+      for title in ["A", "B"] { wish_for(fan, title, 50) }
     }
 
     (is_pinned, expected) = each((false, "B | A"), (true, "A B | "))
-    if is_pinned { pin(admin, "A", slot: 1) }
-    build_and_publish(admin)
-    expect titles_by_slot(admin).map(here => here.join(" ")).join(" | ") == expected
+    if is_pinned { meeting.pin("A", slot: 1) }
+    expect built(meeting).join(" | ") == expected
   })
 }
 
 test "two talks move along so that each has a slot to itself" {
   play(() => {
-    (admin, cast) = lettered_talks(["A", "B", "C"], room_count: 2, slot_count: 3)
+    meeting = entered(["A", "B", "C"], room_count: 2, slot_count: 3)
     for (speaker, slot) in [("A", 3), ("B", 1), ("C", 2), ("C", 3)] {
-      rule_out(cast[speaker], slot)
+      meeting.rule_out(speaker, slot)
     }
 
-    build_and_publish(admin)
-    expect titles_by_slot(admin).map(here => here.join(" ")) == ["C", "A", "B"]
+    expect built(meeting) == ["C", "A", "B"]
   })
 }
 
@@ -213,10 +202,9 @@ test "with too many talks, second talks and then late ones are left out, however
 // Builds a meeting that has one room, with these talks pinned in its first slots. Returns each
 // slot's talk.
 fn built_around(pinned: [Str], titles: [Str], slot_count: Int) -> List<Text> {
-  (admin, _) = lettered_talks(titles, room_count: 1, slot_count: slot_count)
-  for i, title in pinned { pin(admin, title, slot: i + 1) }
-  build_and_publish(admin)
-  titles_by_slot(admin).map(here => here.join(" "))
+  meeting = entered(titles, room_count: 1, slot_count: slot_count)
+  for i, title in pinned { meeting.pin(title, slot: i + 1) }
+  built(meeting)
 }
 
 test "pinning a speaker's second talk doesn't cost another speaker their only one" {

@@ -22,6 +22,12 @@ pub data Pictured { admin: TestClient, speakers: Map<Text, TestClient> }
 
 const room_names: [Str] = ["Hall", "Annex", "Loft"]
 
+// The talks are entered in the order given, and have no places. Wish lists are open.
+pub fn entered(titles: [Str], room_count: Int, slot_count: Int) -> Pictured {
+  admin = open_meeting(room_names[..room_count], slot_count: slot_count)
+  with_talks(admin, titles, geometry: [])
+}
+
 // The talks are entered in alphabetical order, and aren't pinned. They're all algebra, except those
 // in `geometry`.
 pub fn planned(picture: Str, unplaced: [Str] = [], geometry: [Str] = []) -> Pictured {
@@ -46,22 +52,27 @@ fn rows_of(picture: Str) -> List<List<Str>> {
   picture.split('|').list().map(row => row.trim().split(' ').list())
 }
 
-fn filled(admin: TestClient, rows: [List<Str>], unplaced: [Str], geometry: [Str]) -> Pictured {
-  titles = rows.flat_map(row => row.filter(title => title != "–")) + unplaced
+fn with_talks(admin: TestClient, titles: [Str], geometry: [Str]) -> Pictured {
   var speakers = Map<Text, TestClient>()
-  for title in titles.sorted() {
+  for title in titles {
     letter = title.first_bytes(1)
     if not speakers.has(letter) { speakers[letter] = joined(letter.lower_ascii()) }
     subject = if geometry.has(title) { Subject.geometry } else { Subject.algebra }
     speakers[letter].send(Server.talks.enter(TalkDetails { title, subject }))
   }
 
+  go_to(admin, :wishes)
+  Pictured { admin, speakers }
+}
+
+fn filled(admin: TestClient, rows: [List<Str>], unplaced: [Str], geometry: [Str]) -> Pictured {
+  titles = rows.flat_map(row => row.filter(title => title != "–")) + unplaced
+  meeting = with_talks(admin, titles.sorted(), geometry)
   go_to(admin, :planning)
-  meeting = Pictured { admin, speakers }
-  for slot, row in rows {
+  for i, row in rows {
     for room, title in row {
       if title == "–" { continue }
-      meeting.move(title, room_names[room], slot + 1)
+      meeting.move(title, room_names[room], slot: i + 1)
       meeting.set_pinned(title, false)
     }
   }
@@ -87,6 +98,12 @@ pub fn Pictured.move(self, title: Str, room: Str, slot: Int) {
   choices = @admin.send(Server.arranging.choices(find_talk(@admin, title).id))
   choice = choices.first_where(it => it.move.to == to) else panic("no such place")
   @admin.send(Server.arranging.move(Seen.of(choice.move)))
+}
+
+// Closes the wish lists, and pins a talk in the Hall.
+pub fn Pictured.pin(self, title: Str, slot: Int) {
+  go_to(@admin, :planning)
+  @move(title, "Hall", slot)
 }
 
 pub fn Pictured.sighting(self, title: Str) -> Seen<Sighting> {
