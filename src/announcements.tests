@@ -13,7 +13,7 @@ import ./wishes { wish_for }
 import ./rooms
 import ./slots
 import ./availability
-import ./timetable
+import ./timetable { places_seen_by }
 import ./drafts
 import ./repairs
 import ./building
@@ -152,19 +152,6 @@ test "if two organizers announce while a talk drops out, each change is told onc
     told = read_by(meeting.admin) else panic("it's published")
     expect told + meeting.waiting() == ["A: Hall 1 to Hall 2", "B: Annex 1 to no place"]
   })
-}
-
-// Each placed talk's day, times and room name, by its id, as a member sees them.
-pub fn places_seen_by(reader: TestClient) -> Map<Text, Whereabouts> {
-  shown = reader.send(Server.timetable.published()) else panic("it's published")
-  var places = Map<Text, Whereabouts>()
-  for entry in shown.entries {
-    slot = shown.all_slots.first_where(it => it.id == entry.place?.slot_id) else continue
-    room = shown.all_rooms.first_where(it => it.id == entry.place?.room_id) else continue
-    places[entry.talk.id] = Whereabouts { span: slot.span, room: room.name }
-  }
-
-  places
 }
 
 // Does one thing that may change the timetable or what's announced, or may be refused.

@@ -3,11 +3,11 @@ import test_tabs { css }
 import server/scenarios { TestClient, wait }
 import ./account { joined }
 import ./availability { rule_out }
-import ./building { Cast, build_and_publish, four_talks, listing }
+import ./building { Cast, build_and_publish, four_talks }
 import ./main { play }
 import ./organizing { go_to, open_meeting }
 import ./talks { enter_talk, find_talk }
-import ./timetable { grid_titles }
+import ./timetable { grid_titles, listing }
 import ./wishes { wish_for }
 import ./rooms
 

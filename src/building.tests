@@ -14,7 +14,7 @@ import ./organizing { go_to, open_meeting }
 import ./people { invited }
 import ./pictures { Pictured, entered }
 import ./talks { TalkDetails, enter_talk, find_talk }
-import ./timetable
+import ./timetable { listing }
 import ./wishes { wish_for }
 import ./rooms
 import ./itinerary
@@ -39,17 +39,6 @@ pub fn build_and_publish(admin: TestClient) {
   go_to(admin, :planning)
   admin.send(Server.building.build())
   go_to(admin, :published)
-}
-
-// Each published talk, in the order of entry, as in "Primes 09:00–09:25 Hall".
-pub fn listing(reader: TestClient) -> List<Text> {
-  shown = reader.send(Server.timetable.published()) else panic("it isn't published")
-  shown.entries.map(entry => {
-    place = entry.place else return "{entry.talk.details.title} unplaced"
-    slot = shown.all_slots.first_where(it => it.id == place.slot_id) else panic("no such slot")
-    room = shown.all_rooms.first_where(it => it.id == place.room_id) else panic("no such room")
-    "{entry.talk.details.title} {slot.span.hours()} {room.name}"
-  })
 }
 
 // Each published slot's talks, in the order of entry.

@@ -4,11 +4,12 @@ import test_tabs { css }
 import server/scenarios {
   Checkpoint, OutgoingCall, Reply, checkpoint, day, kill, last_as_reply, set_peer, start, wait,
 }
-import ./announcements { places_seen_by, take_drawn_step, with_a_moved_and_b_withdrawn }
+import ./announcements { take_drawn_step, with_a_moved_and_b_withdrawn }
 import ./main { play }
 import ./organizing { go_to }
 import ./people { invited }
 import ./pictures { planned, published, two_days }
+import ./timetable { places_seen_by }
 import ./changes
 import ./arranging
 import ./talks

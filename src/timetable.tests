@@ -2,6 +2,7 @@ import calls { Edit }
 import random
 import test_tabs { BrowserTab, css }
 import server/scenarios { TestClient, becomes_true }
+import ../share/whereabouts { Whereabouts }
 import ./account { joined, signed_in }
 import ./availability { rule_out }
 import ./building { Cast, build_and_publish, four_talks }
@@ -13,6 +14,39 @@ import ./talks { enter_talk }
 import ./wishes { wish_for }
 
 with scenarios, test_tabs
+
+// Each published talk and its place, if it has one, in the order of entry.
+fn published_places(reader: TestClient) -> List<(Talk, Whereabouts?)> {
+  shown = reader.send(Server.timetable.published()) else panic("it isn't published")
+  shown.entries.map(
+    entry => (
+      entry.talk,
+      entry.place.map(at => {
+        slot = shown.all_slots.first_where(it => it.id == at.slot_id) else panic("no such slot")
+        room = shown.all_rooms.first_where(it => it.id == at.room_id) else panic("no such room")
+        Whereabouts { span: slot.span, room: room.name }
+      }),
+    )
+  )
+}
+
+// Each published talk, as in "Primes 09:00–09:25 Hall".
+pub fn listing(reader: TestClient) -> List<Text> {
+  published_places(reader).map(((talk, found)) => {
+    place = found else return "{talk.details.title} unplaced"
+    "{talk.details.title} {place.span.hours()} {place.room}"
+  })
+}
+
+// The placed talks' places, by their ids.
+pub fn places_seen_by(reader: TestClient) -> Map<Text, Whereabouts> {
+  var places = Map<Text, Whereabouts>()
+  for (talk, found) in published_places(reader) {
+    if found is some(place) { places[talk.id] = place }
+  }
+
+  places
+}
 
 // The title in each place, a row at a time, or "" where there's no talk.
 pub fn grid_titles(tab: BrowserTab) -> List<Text> {
@@ -98,18 +132,14 @@ fn printed_talks(tab: BrowserTab, paper_width: Int) -> List<Text> {
 
 // The same, from what the server has.
 fn published_talks(reader: TestClient) -> List<Text> {
-  shown = reader.send(Server.timetable.published()) else panic("it's published")
-  shown.entries
-    .map(entry => {
-      talk: Text = "{entry.talk.details.title} {entry.talk.speaker}"
-      slot = shown.all_slots.first_where(it => it.id == entry.place?.slot_id)
-        else return Text("{talk}: unplaced")
-      room =
-        shown.all_rooms.first_where(it => it.id == entry.place?.room_id) else panic("it's real")
-      day = if slot.span.day.day == 8 { "Monday, Mar 8" } else { "Tuesday, Mar 9" }
-      Text("{talk}: {day}, {slot.span.hours()}, {room.name}")
-    })
-    .sorted()
+  lines = published_places(reader).map(((talk, found)) => {
+    name: Text = "{talk.details.title} {talk.speaker}"
+    place = found else return Text("{name}: unplaced")
+    day = if place.span.day.day == 8 { "Monday, Mar 8" } else { "Tuesday, Mar 9" }
+    Text("{name}: {day}, {place.span.hours()}, {place.room}")
+  })
+
+  lines.sorted()
 }
 
 test "a meeting of 6 or 12 rooms prints whole on A4, without the reader's points" {
