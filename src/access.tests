@@ -5,14 +5,15 @@ import server/two_worlds
 import ./account { joined, signed_in }
 import ./availability { rule_out, seen_stretch }
 import ./building { build_and_publish }
-import ./changes { rename_hall }
+import ./fixtures { open_meeting, rename_hall }
 import ./main { play }
-import ./organizing { go_to, open_meeting }
+import ./organizing { go_to }
 import ./people { invited }
 import ./privacy { try_hard_writes }
 import ./slots { remove_slot, session }
 import ./talks { enter_talk, find_talk, titled }
 import ./wishes { wish_for }
+import ./changes
 
 // This fails if a user can see or change what's another's, or use what's only for organizers. It
 // finds each export by itself, and lists the ones that are meant to be shared.

@@ -1,6 +1,7 @@
 import calls { Seen }
 import server/scenarios { checkpoint, kill, set_peer, start, wait }
-import ./building { Cast, build_and_publish, four_talks }
+import ./building { build_and_publish }
+import ./fixtures { Cast, four_talks }
 import ./mailing { last_mail, mailed }
 import ./main { play }
 import ./organizing { go_to }

@@ -3,9 +3,9 @@ import random
 import tasks
 import test_tabs { css }
 import server/scenarios { TestClient, becomes_true, move_clock }
-import ../share/whereabouts { Whereabouts }
 import ./account { joined }
 import ./changes { table_rows }
+import ./fixtures { take_drawn_step, with_a_moved_and_b_withdrawn }
 import ./main { play }
 import ./organizing { go_to }
 import ./pictures { Pictured, in_brief, published }
@@ -14,9 +14,6 @@ import ./rooms
 import ./slots
 import ./availability
 import ./timetable { places_seen_by }
-import ./drafts
-import ./repairs
-import ./building
 
 with scenarios
 
@@ -32,21 +29,6 @@ fn read_by(reader: TestClient) -> List<Text>? {
 
     lines.join(", ")
   })
-}
-
-// The ticket's case 6, up to where the organizer announces.
-pub fn with_a_moved_and_b_withdrawn() -> Pictured {
-  meeting = published("A B | C D | E –")
-  meeting.move("E", "Annex", 3)
-  meeting.move("E", "Hall", 3)
-  meeting.retitle("C", "C, revised")
-  expect meeting.waiting().is_empty()
-  expect meeting.announce() fails e and e.message == "No changes are waiting."
-
-  meeting.move("A", "Annex", 3)
-  meeting.withdraw("B")
-  expect meeting.waiting() == ["A: Hall 1 to Annex 3", "B: Annex 1 to withdrawn"]
-  meeting
 }
 
 test "announced changes stop waiting, and are marked for their speakers and fans alone" {
@@ -152,36 +134,6 @@ test "if two organizers announce while a talk drops out, each change is told onc
     told = read_by(meeting.admin) else panic("it's published")
     expect told + meeting.waiting() == ["A: Hall 1 to Hall 2", "B: Annex 1 to no place"]
   })
-}
-
-// Does one thing that may change the timetable or what's announced, or may be refused.
-pub fn take_drawn_step(meeting: Pictured, edit rng: random.Rng) {
-  admin = copy meeting.admin
-  shown = admin.send(Server.drafts.current()).timetable
-  talk = shown.entries.get(rng.below(max(shown.entries.size, 1)))?.talk else return
-  (title, slot) = (talk.details.title, 1 + rng.below(shown.all_slots.size))
-  room = copy shown.all_rooms[rng.below(shown.all_rooms.size)]
-  match rng.below(15) {
-    0 | 1 => meeting.move(title, room.name, slot)
-    2 => meeting.rule_out(title, slot)
-    3 => meeting.withdraw(title)
-    4 => meeting.rename_room(room.name, ["Hall", "Annex", "Loft"][rng.below(3)])
-    5 => if shown.all_rooms.size > 1 { admin.send(Server.rooms.remove(Seen.of(room))) }
-    6 => if shown.all_slots.size > 1 { meeting.remove_slot(slot) }
-    7 => admin.send(Server.slots.add(slots.session(8, 9 + rng.below(3), 1)))
-    8 => {
-      ticked = shown.entries.map(entry => entry.talk.id)
-      repair = admin.send(Server.repairs.preview(ticked, meeting.slot_id(slot)))
-      admin.send(Server.repairs.accept(Seen.of(repair)))
-    }
-    9 => {
-      go_to(admin, :planning)
-      admin.send(Server.building.build())
-      go_to(admin, :published)
-    }
-    10 | 11 => meeting.shift(slot, [-30, -5, 5, 30][rng.below(4)])
-    else => meeting.announce()
-  }
 }
 
 test "the first timetable, with every change applied in turn, is the one that stands" (seed: u32) {

@@ -3,13 +3,13 @@ import test_tabs { css }
 import server/scenarios { TestClient, wait }
 import ./account { joined }
 import ./availability { rule_out }
-import ./building { Cast, build_and_publish, four_talks }
+import ./building { build_and_publish }
+import ./fixtures { Cast, four_talks, open_meeting }
 import ./main { play }
-import ./organizing { go_to, open_meeting }
+import ./organizing { go_to }
 import ./talks { enter_talk, find_talk }
 import ./timetable { grid_titles, listing }
 import ./wishes { wish_for }
-import ./rooms
 
 with scenarios
 

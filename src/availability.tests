@@ -4,9 +4,10 @@ import test_tabs { BrowserTab, css }
 import time
 import server/scenarios { TestClient, checkpoint, kill, start, stored_rows, wait }
 import ./account { joined }
+import ./fixtures { open_meeting }
 import ./mailing { mailed }
 import ./main { play }
-import ./organizing { go_to, open_meeting }
+import ./organizing { go_to }
 import ./pictures { two_days }
 import ./slots { Session, nth_slot, remove_slot, session }
 import ./talks { enter_talk, find_talk }

@@ -1,16 +1,14 @@
 import calls { Seen }
 import random
-import time
 import server/backend
 import server/scenarios { TestClient }
 import server/store
-import ../share/span { Span }
-import ../share/subject { Subject }
 import ./state { Speaker, Talk }
 import ./account { joined }
 import ./availability { rule_out }
+import ./fixtures { Cast, drawn_meeting, four_talks, open_meeting }
 import ./main { play }
-import ./organizing { go_to, open_meeting }
+import ./organizing { go_to }
 import ./people { invited }
 import ./pictures { Pictured, entered }
 import ./talks { TalkDetails, enter_talk, find_talk }
@@ -20,20 +18,6 @@ import ./rooms
 import ./itinerary
 
 with scenarios
-
-pub data Cast { admin: TestClient, ann: TestClient, bo: TestClient, cy: TestClient }
-
-// There are two slots and two rooms. Ann speaks on primes, Bo on waves, Cy on graphs and the
-// organizer on knots. With no wishes, primes and graphs would be at 09:00. Wish lists are open.
-pub fn four_talks() -> Cast {
-  cast = Cast { admin: open_meeting(), ann: joined("ann"), bo: joined("bo"), cy: joined("cy") }
-  _ = enter_talk(cast.ann, "Primes")
-  _ = enter_talk(cast.bo, "Waves")
-  _ = enter_talk(cast.cy, "Graphs")
-  _ = enter_talk(cast.admin, "Knots")
-  go_to(cast.admin, :wishes)
-  cast
-}
 
 pub fn build_and_publish(admin: TestClient) {
   go_to(admin, :planning)
@@ -297,41 +281,6 @@ test "a build is saved whole or not at all, even if the server crashes" {
     _ = simulate(() => admin.post_call(Server.building.build()))
     expect admin.send(Server.organizing.progress()).placed.size is 0 | 4
   })
-}
-
-// A small, crowded meeting, in which some talks are pinned. Returns everyone's id.
-pub fn drawn_meeting(edit db: State, edit rng: random.Rng) -> List<Text> {
-  people = List.filled_by(8, number => Text("person{number}"))
-  for room in 0..1 + rng.below(3) { db.rooms.insert("room{room}", "Room {room}") }
-  for slot in 0..1 + rng.below(4) {
-    starts = (12 - slot) * 60  // so that their ids aren't in order of time
-    db.slots.insert("slot{slot}", Span {
-      day: time.date(Moment.epoch()),
-      starts,
-      ends: starts + 30,
-    })
-  }
-
-  for talk in 0..rng.below(10) {
-    speaker_id = people[rng.below(5)]
-    db.talks.insert("talk{talk}", Talk {
-      speaker_id,
-      title: "A talk",
-      subject: Subject.all[rng.below(3)],
-    })
-
-    if not db.speakers.has(speaker_id) {
-      db.speakers.insert(speaker_id, Speaker {
-        away: db.slots.all().values().filter(_ => rng.chance(0.3)),
-      })
-    }
-
-    at = Place { slot_id: "slot{rng.below(4)}", room_id: "room{rng.below(3)}" }
-    placing.place(edit db, "talk{talk}", at, is_pinned: rng.chance(0.5)) catch _ { continue }
-  }
-
-  db.stage = :published
-  people
 }
 
 fn give_drawn_points(edit db: State, people: [Text], edit rng: random.Rng) {

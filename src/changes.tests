@@ -9,19 +9,12 @@ import ./pictures { planned, published }
 import ./slots { session }
 import ./building
 import ./placing
-import ./rooms
 
 with scenarios
 
 // Each row of the tables in `within`, with its cells joined by " / ".
 pub fn table_rows(tab: BrowserTab, within: Str = "main") -> List<Text> {
   tab.texts(css("{within} .changes tbody tr > *")).chunks(4).map(cells => cells.join(" / "))
-}
-
-// Once it's been published, this leaves a change waiting for each talk in the first room.
-pub fn rename_hall(admin: TestClient) {
-  hall = copy admin.send(Server.rooms.list())[0]
-  _ = admin.send(Server.rooms.rename(hall.id, Edit.of(hall.name, "{hall.name}+")))
 }
 
 test "nothing waits before the timetable is first published, or just after" {

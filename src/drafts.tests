@@ -2,7 +2,7 @@ import test_tabs { css }
 import server/scenarios
 import ./account { joined }
 import ./availability { rule_out }
-import ./building { Cast, four_talks }
+import ./fixtures { Cast, four_talks }
 import ./main { play }
 import ./organizing { go_to }
 import ./people { invited }

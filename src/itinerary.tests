@@ -2,18 +2,12 @@ import test_tabs { css, open_blank_tab }
 import server/scenarios { becomes_true, wait }
 import ./account { joined, sign_in_by_form }
 import ./availability { rule_out }
-import ./building { Cast, build_and_publish, four_talks }
+import ./building { build_and_publish }
+import ./fixtures { Cast, fixed_four }
 import ./main { play }
 import ./wishes { wish_for }
 
 with scenarios
-
-// Primes and Graphs are at 09:00, and Waves and Knots at 09:30, whatever anyone wishes.
-pub fn fixed_four() -> Cast {
-  cast = four_talks()
-  for speaker in [copy cast.ann, copy cast.cy] { rule_out(speaker, 2) }
-  cast
-}
 
 test "a route takes the most wanted talk in each slot, and names what it misses" with test_tabs {
   play(() => {

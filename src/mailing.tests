@@ -4,7 +4,7 @@ import test_tabs { css }
 import server/scenarios {
   Checkpoint, OutgoingCall, Reply, checkpoint, day, kill, last_as_reply, set_peer, start, wait,
 }
-import ./announcements { take_drawn_step, with_a_moved_and_b_withdrawn }
+import ./fixtures { take_drawn_step, with_a_moved_and_b_withdrawn }
 import ./main { play }
 import ./organizing { go_to }
 import ./people { invited }
@@ -13,6 +13,7 @@ import ./timetable { places_seen_by }
 import ./changes
 import ./arranging
 import ./talks
+import ./announcements
 
 with scenarios
 

@@ -2,6 +2,7 @@ import test_tabs { css }
 import server/scenarios { TestClient, becomes_true, wait }
 import ./account { joined, signed_in }
 import ./availability { rule_out }
+import ./fixtures { open_meeting }
 import ./main { play }
 import ./people { invited }
 import ./rooms
@@ -10,16 +11,6 @@ import ./talks { enter_talk }
 import ./wishes { wish_for }
 
 with scenarios
-
-// Sets up a meeting on Monday, March 8, whose slots start at 09:00, 09:30 and so on, and opens its
-// call for talks. Returns the organizer.
-pub fn open_meeting(room_names: [Str] = ["Hall", "Annex"], slot_count: Int = 2) -> TestClient {
-  admin = signed_in("admin")
-  for name in room_names { admin.send(Server.rooms.add(name)) }
-  admin.send(Server.slots.add(session(8, 9, slot_count)))
-  go_to(admin, :talks)
-  admin
-}
 
 pub fn seen_progress(organizer: TestClient) -> Seen<Progress> {
   Seen.of(organizer.send(Server.organizing.progress()))

@@ -10,7 +10,8 @@ import ./arranging { Sighting }
 import ./availability
 import ./changes { Change }
 import ./drafts
-import ./organizing { go_to, open_meeting }
+import ./fixtures { open_meeting }
+import ./organizing { go_to }
 import ./placing
 import ./rooms
 import ./shifts { Direction, Request, Shift }

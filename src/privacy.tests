@@ -7,9 +7,8 @@ import server/two_worlds
 import ./account { joined, mailed_code }
 import ./arranging { Sighting }
 import ./availability { rule_out }
-import ./building { Cast, build_and_publish, four_talks }
-import ./changes { rename_hall }
-import ./itinerary { fixed_four }
+import ./building { build_and_publish }
+import ./fixtures { Cast, fixed_four, four_talks, rename_hall }
 import ./main { play }
 import ./organizing { go_to }
 import ./people { invited }

@@ -4,8 +4,8 @@ import tasks
 import test_tabs { css }
 import server/scenarios { checkpoint, power_loss, start }
 import ./account { joined }
-import ./building { drawn_meeting }
 import ./changes { table_rows }
+import ./fixtures { drawn_meeting }
 import ./mailing { mailed }
 import ./main { play }
 import ./organizing { go_to }

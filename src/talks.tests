@@ -1,8 +1,9 @@
 import test_tabs { css }
 import server/scenarios { TestClient, anonymous, kill, start, wait }
 import ./account { joined }
+import ./fixtures { open_meeting }
 import ./main { play }
-import ./organizing { go_to, open_meeting }
+import ./organizing { go_to }
 
 with scenarios
 

@@ -5,9 +5,10 @@ import server/scenarios { TestClient, becomes_true }
 import ../share/whereabouts { Whereabouts }
 import ./account { joined, signed_in }
 import ./availability { rule_out }
-import ./building { Cast, build_and_publish, four_talks }
+import ./building { build_and_publish }
+import ./fixtures { Cast, four_talks, open_meeting }
 import ./main { play }
-import ./organizing { go_to, open_meeting }
+import ./organizing { go_to }
 import ./pictures { published }
 import ./slots { session }
 import ./talks { enter_talk }

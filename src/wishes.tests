@@ -2,8 +2,9 @@ import tasks
 import test_tabs { css }
 import server/scenarios { TestClient, becomes_true, wait }
 import ./account { joined }
+import ./fixtures { open_meeting }
 import ./main { play }
-import ./organizing { go_to, open_meeting }
+import ./organizing { go_to }
 import ./talks { TalkDetails, enter_talk, find_talk }
 
 with scenarios
