@@ -1,12 +1,12 @@
 import calls { Seen }
-import server/scenarios { checkpoint, kill, set_peer, start, wait }
+import server/scenarios { Checkpoint, checkpoint, kill, set_peer, start, wait }
 import ./building { build_and_publish }
 import ./fixtures { Cast, four_talks }
 import ./mailing { last_mail, mailed }
 import ./main { play }
 import ./organizing { go_to }
 import ./people { invited }
-import ./pictures { published }
+import ./pictures { published, two_days }
 import ./talks { find_talk }
 import ./arranging
 import ./rooms
@@ -31,6 +31,24 @@ test "each organizer gets one mail when a speaker rules out their talk's slot" {
       "",
       "The timetable is at https://app.example/organize/timetable",
     ]
+  })
+}
+
+fn subjects(since: Checkpoint) -> List<Text> {
+  since.outgoing_calls("MAIL").map(letter => Text(letter.header("Subject")))
+}
+
+test "an alert takes no number from the announcement that follows it" {
+  play(() => {
+    (meeting, before_alert) = (two_days(), checkpoint())
+    meeting.rule_out("E", 3)
+    expect mailed(before_alert) == ["admin"]
+    expect subjects(before_alert) == ["A talk has left the timetable"]
+
+    after_alert = checkpoint()
+    meeting.announce()
+    expect mailed(after_alert) == ["a", "admin", "b", "c", "d", "e", "f", "g"]
+    expect subjects(after_alert).all(it => it == "Announcement 1: changes to the timetable")
   })
 }
 

@@ -9,7 +9,7 @@ import ./mailing { mailed }
 import ./main { play }
 import ./organizing { go_to }
 import ./pictures { two_days }
-import ./slots { Session, nth_slot, remove_slot, session }
+import ./slots { Session, add_one_slot, nth_slot, remove_slot, session }
 import ./talks { enter_talk, find_talk }
 import ./building
 import ./repairs
@@ -193,8 +193,7 @@ test "a stretch is shown to someone with no talk, and isn't freed once it has ch
     (tab, seen) = (g.open_tab("/speaking"), seen_stretch(g))
     expect stretches_shown(tab) == ["Monday, Mar 8, 14:00–14:25"]
 
-    starts = time.TimeOfDay.of(14, 10, 0) else panic("it's a time")
-    meeting.admin.send(Server.slots.add(Session { ..session(8, 14, 1), starts }))
+    add_one_slot(meeting.admin, 8, "14:10", minutes: 25)
     expect g.send(Server.availability.free_stretch(seen)) fails e and e.code == "changed_elsewhere"
     wait(5s)
     tab.click("Free Monday, Mar 8, 14:00–14:10")
@@ -227,6 +226,36 @@ test "stretches that touch are one, they're earliest first, and only their speak
     a.send(freeing)
     expect stretch_hours(a) == listed[1..] and meeting.picture() == "A B"
     expect mailed(since).is_empty()
+  })
+}
+
+test "stretches that touch at midnight are listed and freed separately" with test_tabs {
+  play(() => {
+    meeting = two_days()
+    add_one_slot(meeting.admin, 8, "23:30", minutes: 30)
+    add_one_slot(meeting.admin, 9, "00:00", minutes: 30)
+    for slot in [5, 6] { meeting.rule_out("G", slot) }
+    for slot in [6, 5] { meeting.remove_slot(slot) }
+    tab = meeting.speakers["G"].open_tab("/speaking")
+    expect stretches_shown(tab) == ["Monday, Mar 8, 23:30–24:00", "Tuesday, Mar 9, 00:00–00:30"]
+    tab.click("Free Monday, Mar 8, 23:30–24:00")
+    expect stretches_shown(tab) == ["Tuesday, Mar 9, 00:00–00:30"]
+  })
+}
+
+test "freeing a slot in the middle of a stretch leaves two, even once the slot is removed" {
+  play(() => {
+    meeting = two_days()
+    g = copy meeting.speakers["G"]
+    meeting.rule_out("G", 4)
+    meeting.remove_slot(4)
+    add_one_slot(meeting.admin, 8, "14:10", minutes: 5)
+    either_side: List<Text> = ["14:00–14:10", "14:15–14:25"]
+    expect hours_ruled_out(g) == ["14:10–14:15"] and stretch_hours(g) == either_side
+
+    rule_out(g, 4, is_away: false)
+    meeting.remove_slot(4)
+    expect hours_ruled_out(g).is_empty() and stretch_hours(g) == either_side
   })
 }
 

@@ -5,6 +5,8 @@ import ./availability { rule_out }
 import ./building { build_and_publish }
 import ./fixtures { Cast, fixed_four }
 import ./main { play }
+import ./pictures { two_days }
+import ./slots { add_one_slot }
 import ./wishes { wish_for }
 
 with scenarios
@@ -106,6 +108,18 @@ test "a route is downloaded as a calendar, with just the talks that it goes to" 
         "END:VCALENDAR",
         "",
       ]
+  })
+}
+
+test "in a calendar, a talk that ends at 24:00 ends at the start of the next day" with test_tabs {
+  play(() => {
+    meeting = two_days()
+    add_one_slot(meeting.admin, 8, "23:30", minutes: 30)
+    meeting.move("G", "Hall", 5)
+    tab = meeting.speakers["G"].open_tab("/route")
+    tab.click("Add to calendar")
+    file = tab.downloads()[0].text()
+    expect file.contains("DTSTART:20270308T233000\r\nDTEND:20270309T000000\r\nSUMMARY:G\r\n")
   })
 }
 

@@ -5,6 +5,8 @@ import ./availability { rule_out }
 import ./fixtures { open_meeting }
 import ./main { play }
 import ./people { invited }
+import ./pictures { two_days }
+import ./drafts
 import ./rooms
 import ./slots { session }
 import ./talks { enter_talk }
@@ -66,6 +68,27 @@ test "when two organizers move the meeting on together, it goes only one stage" 
     expect seen_progress(olga).value.stage is :wishes
     expect joined("ann").send(Server.organizing.go_back(seen_progress(olga))) fails e
       and e.kind is :forbidden
+  })
+}
+
+test "the stages end both ways, and going back to the first and on again changes nothing" {
+  play(() => {
+    meeting = two_days()
+    admin = copy meeting.admin
+    meeting.rule_out("E", 3)
+    meeting.announce()
+    expect meeting.set_pinned("E", true) fails e and e.message == "That talk is unplaced."
+    expect admin.send(Server.organizing.move_on(seen_progress(admin))) fails e
+      and e.message == "The timetable is already published."
+
+    for _ in 0..4 { admin.send(Server.organizing.go_back(seen_progress(admin))) }
+    expect admin.send(Server.organizing.go_back(seen_progress(admin))) fails e
+      and e.message == "This is the first stage."
+
+    for _ in 0..4 { admin.send(Server.organizing.move_on(seen_progress(admin))) }
+    expect seen_progress(admin).value.stage is :published
+    expect meeting.picture() == "A B | C D | – – | F – | G –" and meeting.waiting().is_empty()
+    expect admin.send(Server.drafts.current()).pinned == [meeting.sighting("D").value.talk_id]
   })
 }
 

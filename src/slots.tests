@@ -18,6 +18,12 @@ pub fn session(day: Int, hour: Int, count: SlotCount) -> Session {
   }
 }
 
+// Adds one slot on this day of March. `starts` is as in "14:10".
+pub fn add_one_slot(organizer: TestClient, day: Int, starts: Str, minutes: TalkMinutes) {
+  at = time.TimeOfDay.parse(starts) else panic("no such time")
+  organizer.send(Server.slots.add(Session { ..session(day, 0, 1), starts: at, minutes }))
+}
+
 // Scenes count slots from 1, in order of time.
 pub fn nth_slot(member: TestClient, slot: Int) -> Slot {
   member.send(Server.availability.mine()).all_slots[slot - 1]

@@ -171,6 +171,25 @@ test "a meeting of 6 or 12 rooms prints whole on A4, without the reader's points
   })
 }
 
+test "a day prints in tables of up to four rooms, in the order that those were added" {
+  set_time_limit(3m)
+  play(() => {
+    (rooms_added, tables): (Str, List<Str>) = each(
+      ("D C B A", ["D C B A"]),
+      ("E D C B A", ["E D C", "B A"]),
+      ("I H G F E D C B A", ["I H G", "F E D", "C B A"]),
+      ("J I H G F E D C B A", ["J I H G", "F E D C", "B A"]),
+    )
+
+    admin = open_meeting(rooms_added.split(' ').list())
+    _ = enter_talk(admin, "Primes")
+    build_and_publish(admin)
+    tab = admin.open_tab("/timetable")
+    tab.set_printing(true)
+    expect tab.texts(css("thead tr")) == tables.map(rooms => Text("Monday, Mar 8 {rooms}"))
+  })
+}
+
 // It's short, or else as long as it may be, with or without anywhere to break it.
 fn drawn_text(start: Str, limit: Int, edit rng: random.Rng) -> Text {
   filler = ["", "W", " wide"][rng.below(3)]
