@@ -53,7 +53,7 @@ test "a talk is left out only if no timetable has it along with the earlier ones
   }
 }
 
-test "two talks shift along to make space for a third" {
+test "two talks move along to make space for a third" {
   talks: List<Request> = [
     Request { speaker: 0, may_use: [true, true, false] },
     Request { speaker: 1, may_use: [false, true, true] },

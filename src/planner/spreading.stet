@@ -1,10 +1,10 @@
 // Spreads the seated talks over the slots as evenly as they can be. It's never told anyone's
 // points, so how many rivals a talk has says nothing about how popular it was.
 //
-// Until the slots are as even as can be, some chain of talks can shift along so that one slot
+// Until the slots are as even as can be, some chain of talks can move along so that one slot
 // loses a talk, and another that has at least two fewer gains one.
 import ./board { Board, Problem }
-import ./seating
+import ./chains
 
 pub fn even_out(problem: Problem, seated: Board) -> Board {
   proved require seated.talks_in.size == problem.slot_count
@@ -21,47 +21,15 @@ pub fn even_out(problem: Problem, seated: Board) -> Board {
 }
 
 // Takes a talk from a slot that has `size` or more, and adds one to a slot with at most `size - 2`.
-// Returns false if no chain does that. It searches as seating.stet does, but starts from all of the
-// fuller slots' talks, which nothing pushes.
+// Returns false if no chain does that.
 fn relieve(edit board: Board, problem: Problem, size: Int) -> Bool {
   proved require board.talks_in.size == problem.slot_count
   claim board.places_same_talks(old board)
 
-  var pushed_by = Map<Size, Size?>(), waiting = Deque<Size>()
-  var is_searched = List.filled(problem.slot_count, false)
+  var crowded = List<Size>()
   for talk, at in board.slot_of {
-    if at is some(slot) and board.talks_in[slot].size >= size {
-      pushed_by[talk] = none
-      waiting.push_back(talk)
-    }
+    if at is some(slot) and board.talks_in[slot].size >= size { crowded.push(talk) }
   }
 
-  while waiting.pop_front() is some(talk) {
-    if seating.emptiest_open_slot(board, problem, talk) is some(slot)
-        and board.talks_in[slot].size <= size - 2 {
-      shift_along(edit board, pushed_by, talk, slot)
-      return true
-    }
-
-    for other in seating.in_the_way(board, problem, talk, edit is_searched) {
-      if pushed_by.has(other) { continue }
-      pushed_by[other] = talk
-      waiting.push_back(other)
-    }
-  }
-
-  false
-}
-
-// Moves the chain's last talk to the open slot, and each one before it to the slot that's freed.
-fn shift_along(edit board: Board, pushed_by: Map<Size, Size?>, last: Size, open_slot: Size) {
-  claim board.places_same_talks(old board)
-
-  var talk = last, slot = open_slot
-  loop {
-    freed = board.slot_of[talk] else panic("only placed talks are in a chain")
-    board.put(talk, slot)
-    talk = pushed_by[talk] else return
-    slot = freed
-  }
+  chains.move_shortest(edit board, problem, crowded, fewer_than: size - 1)
 }
