@@ -1,7 +1,6 @@
 // Organizers adjust the timetable by hand.
 import calls { Seen }
 import server/backend { Staff }
-import server/store
 import ./placing
 import ./placing { Place }
 import ./state { State }
@@ -16,11 +15,7 @@ pub data Sighting { talk_id: Text, place: Place? }
 
 // Tries the talk in every place, so that the page offers just the moves that would be allowed.
 export query choices(_: Staff, db: State, talk_id: Text) -> List<Choice> {
-  var bare = copy db
-
-  // allow(lost-edit): The trials need nobody's points, and privacy.stet's proof needs them gone.
-  bare.wish_lists = store.Table()
-  try_every_place(bare, talk_id)
+  try_every_place(db.without_wishes(), talk_id)
 }
 
 fn try_every_place(db: State, talk_id: Str) -> List<Choice> {

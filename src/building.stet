@@ -1,20 +1,21 @@
 // Builds the timetable. It reports no total or count of the wishes, since an organizer chooses
 // which talks are placed and where, and so could make any such figure be about one talk or one
 // person.
+part audience
 part laying_out
 part owners
-part planner_input
 
 import calls
 import server/backend { Staff }
 import server/private_rows
 import ./placing
 import ./placing { Place }
-import ./planner/board { Problem, Request }
 import ./planner/clashes { Attendee, Interest }
 import ./planner/planner
 import ./planner/seating
+import ./planner_input { problem_for }
 import ./priority
+import ./priority { Candidate, pin_of }
 import ./slots
 import ./state { State, WishList }
 
@@ -37,7 +38,7 @@ pub fn rebuild(edit db: State) {
   claim never uses private_rows.read_as except [saved_lists]
 
   // Points never decide who is left out. `seat` does, and it's given none.
-  spec queue = in_order_of_priority(old db)
+  spec queue = priority.in_order(old db, :pinned)
   spec seated = seating.seat(problem_for(old db, queue, slots.ids(old db))).slot_of
   claim if succeeds {
     every talk, candidate in queue {
@@ -72,7 +73,7 @@ pub fn rebuild(edit db: State) {
     every slot_id in slots.ids(old db) { has_given_rooms(db, queue, slot_id) }
   }
 
-  candidates = in_order_of_priority(db)
+  candidates = priority.in_order(db, :pinned)
   slot_ids = slots.ids(db)
   audience = audience_for(saved_lists(db), candidates)
   problem = problem_for(db, candidates, slot_ids)

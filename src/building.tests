@@ -435,7 +435,7 @@ test "the points that a build counts are those of routes of people who don't spe
     missed += route.stops.sum(stop => stop.others.sum(offer => offer.points))
   }
 
-  (candidates, slot_ids) = (in_order_of_priority(db), slots.ids(db))
+  (candidates, slot_ids) = (priority.in_order(db, :pinned), slots.ids(db))
   audience = audience_for(saved_lists(db), candidates)
   slot_of = candidates.map(it => {
     Size.of(try slot_ids.find_where(id => db.placements.get(it.id)?.slot_id == id))

@@ -13,11 +13,11 @@ pub fn owners_change_no_build(db: State, redealt: State) -> ProofOnly<Bool> {
   other.wish_lists = copy redealt.wish_lists
 
   // The planner is given the same problem and audience both times.
-  spec queue = in_order_of_priority(one)
+  spec queue = priority.in_order(one, :pinned)
   spec slot_ids = slots.ids(one)
   prove identical(saved_lists(other), saved_lists(redealt))
   prove identical(slots.ids(other), slot_ids)
-  prove identical(in_order_of_priority(other), queue)
+  prove identical(priority.in_order(other, :pinned), queue)
   prove identical(problem_for(one, queue, slot_ids), problem_for(other, queue, slot_ids))
   proof owners_are_hidden(saved_lists(one), saved_lists(other), queue)
 

@@ -15,6 +15,7 @@ import ./slots { session }
 import ./talks { find_talk }
 import ./wishes { wish_for }
 import ./drafts
+import ./rooms
 
 with scenarios
 
@@ -303,8 +304,9 @@ test "a repair saves just what it showed, and spares pinned talks and earlier sl
   before = copy db
   ticked = db.talks.all().keys().filter(_ => rng.chance(0.8))
   first = copy slots.all(db)[rng.below(db.slots.size())]
-  Plan { shown, places } = plan(db, ticked, first.id)
-  placing.move_unpinned(edit db, places, first.id)
+  outcomes = plan(db, ticked, first.id)
+  shown = to_show(db, outcomes, first.id)
+  placing.move_unpinned(edit db, new_places(outcomes), first.id)
 
   for id in db.talks.all().keys() {
     (was, now) = (before.placements.get(id), db.placements.get(id))

@@ -203,6 +203,13 @@ pub fn State.whereabouts(self, talk_id: Str) -> Whereabouts? {
   Whereabouts { span: try @slots.get(placed.slot_id), room: try @rooms.get(placed.room_id) }
 }
 
+// Code that works on this copy can't go by points, and the privacy proofs can see as much.
+pub fn State.without_wishes(self) -> State {
+  var bare = copy self
+  bare.wish_lists = store.Table()
+  bare
+}
+
 // Whether any talk's id and placement match.
 pub fn State.has_placed(self, is_match: fn(Text, Placement) -> Bool) -> Bool {
   claim result == any id: Text { @placements.row(id) is some(placed) and is_match(id, placed) }
