@@ -21,7 +21,7 @@ export query mine(user: User, db: State) -> Availability {
   claim if succeeds {
     every day: time.Date {
       every minute: Int {
-        if is_away_at(db, user.id, day, minute) {
+        if is_away_by_clock_at(db, user.id, day, minute) {
           away.covers(result.stretches, day, minute) or any slot in result.all_slots {
             away.has(slot.span, day, minute) and result.ruled_out.has(slot.id)
           }
@@ -32,7 +32,7 @@ export query mine(user: User, db: State) -> Availability {
 
   Availability {
     all_slots: slots.all(db),
-    ruled_out: ruled_out(db, user.id),
+    ruled_out: away_slot_ids(db, user.id),
     stretches: stretches_of(db, user.id),
   }
 }
@@ -53,17 +53,17 @@ spec fn lists_stretches(db: State, speaker_id: Str, stretches: [Span]) -> Bool {
       }
 
       away.covers(stretches, day, minute)
-        == (is_away_at(db, speaker_id, day, minute) and not is_in_slot)
+        == (is_away_by_clock_at(db, speaker_id, day, minute) and not is_in_slot)
     }
   }
 }
 
-spec fn is_away_at(db: State, speaker_id: Str, day: time.Date, minute: Int) -> Bool {
+spec fn is_away_by_clock_at(db: State, speaker_id: Str, day: time.Date, minute: Int) -> Bool {
   db.speakers.row(speaker_id) is some(speaker) and away.covers(speaker.away, day, minute)
 }
 
-// The ids of the slots that someone has ruled out.
-pub fn ruled_out(db: State, speaker_id: Str) -> List<Text> {
+// The slots that `State.is_away` is true of.
+pub fn away_slot_ids(db: State, speaker_id: Str) -> List<Text> {
   claim every slot_id: Text {
     if db.is_away(speaker_id, slot_id) { result.has(slot_id) }
   }
@@ -82,22 +82,13 @@ export mutation set_away(
   is_away: Bool,
 ) {
   claim succeeds == ((old db).speakers.has(user.id) and (old db).slots.row(slot_id) == seen.value)
-
-  // It saves their answer for this slot, and leaves alone each slot at another time.
-  claim if succeeds { db.is_away(user.id, slot_id) == is_away }
-  claim if succeeds and db.slots.row(slot_id) is some(span) {
-    every id: Text {
-      if db.slots.row(id) is some(other) and not other.overlaps(span) {
-        db.is_away(user.id, id) == (old db).is_away(user.id, id)
-      }
-    }
-  }
+  claim identical(db.slots, (old db).slots)
 
   // Their answer is for the slot itself, and so it holds wherever that's shifted.
   claim if succeeds {
     every id: Text {
-      has_answered(db, user.id, id)
-        == if id == slot_id { is_away } else { has_answered(old db, user.id, id) }
+      is_away_by_answer(db, user.id, id)
+        == if id == slot_id { is_away } else { is_away_by_answer(old db, user.id, id) }
     }
   }
 
@@ -105,11 +96,11 @@ export mutation set_away(
   claim if succeeds {
     every day: time.Date {
       every minute: Int {
-        is_away_at(db, user.id, day, minute)
+        is_away_by_clock_at(db, user.id, day, minute)
           == if away.has(seen.value, day, minute) {
             is_away
           } else {
-            is_away_at(old db, user.id, day, minute)
+            is_away_by_clock_at(old db, user.id, day, minute)
           }
       }
     }
@@ -139,14 +130,14 @@ export mutation set_away(
   }
 
   // Their word outweighs the timetable, even one that's been published.
-  missed = ruled_out(db, user.id)
+  missed = away_slot_ids(db, user.id)
   placing.unplace_where(
     edit db,
     placed => placed.speaker_id == user.id and missed.has(placed.slot_id),
   )
 }
 
-spec fn has_answered(db: State, speaker_id: Str, slot_id: Str) -> Bool {
+spec fn is_away_by_answer(db: State, speaker_id: Str, slot_id: Str) -> Bool {
   db.speakers.row(speaker_id) is some(speaker) and speaker.slot_ids.has(slot_id)
 }
 
@@ -156,8 +147,9 @@ export mutation free_stretch(user: User, edit db: State, seen: Seen<Span>) {
   claim if succeeds {
     every day: time.Date {
       every minute: Int {
-        is_away_at(db, user.id, day, minute)
-          == (is_away_at(old db, user.id, day, minute) and not away.has(seen.value, day, minute))
+        is_away_by_clock_at(db, user.id, day, minute)
+          == (is_away_by_clock_at(old db, user.id, day, minute)
+            and not away.has(seen.value, day, minute))
       }
     }
   }

@@ -156,9 +156,9 @@ test "each slot that an older version had as ruled out stays so, wherever it's s
   }
 
   upgrade_speakers(edit db)  // as at the next start
-  expect ruled_out(db, "ann") == ["a", "b", "c", "d"]
+  expect away_slot_ids(db, "ann") == ["a", "b", "c", "d"]
   db.slots.put("b", half_hour_from(200))
-  expect ruled_out(db, "ann") == ["a", "c", "d"]
+  expect away_slot_ids(db, "ann") == ["a", "c", "d"]
 }
 
 test "a time that's left behind by a shift is listed, and blocks a shift until it's freed"

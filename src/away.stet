@@ -3,18 +3,18 @@
 import time
 import ../share/span { Span }
 
-pub fn rules_out(away: [Span], slot: Span) -> Bool { away.any(span => span.overlaps(slot)) }
-
 // Frees the time that `slot` takes up, and no other.
 pub fn without(away: [Span], slot: Span) -> List<Span> {
-  claim not rules_out(result, slot)
-  claim every other: Span {
-    if not other.overlaps(slot) { rules_out(result, other) == rules_out(away, other) }
-  }
-
   claim every day: time.Date {
     every minute: Int {
       covers(result, day, minute) == (covers(away, day, minute) and not has(slot, day, minute))
+    }
+  }
+
+  // That implies this, but the proof that `free_stretch` frees no slot needs it spelled out.
+  claim every other: Span {
+    if not other.overlaps(slot) {
+      result.any(span => span.overlaps(other)) == away.any(span => span.overlaps(other))
     }
   }
 

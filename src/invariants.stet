@@ -39,6 +39,8 @@ fn speakers_can_come(before: State, after: State) -> Bool {
   placed_in_free_time and none_left_behind and shifted_to_free_time
 }
 
+// Plain `is_away` couldn't be proved here. A proof starts from any rows at all, where a talk may
+// already be in a slot that's ruled out. None really is, since a start tests every placement.
 fn is_newly_away(before: State, after: State, placed: Placement) -> Bool {
   after.is_away(placed.speaker_id, placed.slot_id)
     and not before.is_away(placed.speaker_id, placed.slot_id)

@@ -40,7 +40,7 @@ pub data Submission { talk: Talk, free_slots: Int }
 export query submissions(staff: Staff, db: State) -> List<Submission> {
   db.talks.all().to_list().map(((id, saved)) => Submission {
     talk: talks.shown(db, staff.id, id, saved),
-    free_slots: db.slots.size() - availability.ruled_out(db, saved.speaker_id).size,
+    free_slots: db.slots.size() - availability.away_slot_ids(db, saved.speaker_id).size,
   })
 }
 

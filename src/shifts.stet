@@ -3,7 +3,6 @@ import calls { Seen }
 import server/backend { Staff }
 import server/store
 import ../share/span { Minute, Span }
-import ./away
 import ./slots
 import ./slots { Slot }
 import ./state { State }
@@ -80,7 +79,7 @@ fn plan(db: State, request: Request) -> Shift {
   }
 
   check_comes_after(earlier, picked)
-  check_speakers_can_come(db, moves)
+  check_nobody_is_away_by_clock(db, moves)
   Shift { request, moves }
 }
 
@@ -118,8 +117,10 @@ fn check_comes_after(earlier: [Slot], move: SlotMove) {
   fail calls.invalid("{move.to.hours()} would {clash} the slot at {other.hours()}.")
 }
 
-// A ruled-out time doesn't move with the slots, and only its speaker may free it.
-fn check_speakers_can_come(db: State, moves: [SlotMove]) {
+// A ruled-out time doesn't move with the slots, and only its speaker may free it. `State.is_away`
+// won't do here, since it goes by a slot's old times. Nor are the speakers' answers needed: a talk
+// stays in its slot, which its speaker can't have ruled out.
+fn check_nobody_is_away_by_clock(db: State, moves: [SlotMove]) {
   claim succeeds == every talk_id: Text {
     if db.placements.row(talk_id) is some(placed)
         and db.speakers.row(placed.speaker_id) is some(speaker) {
@@ -133,7 +134,7 @@ fn check_speakers_can_come(db: State, moves: [SlotMove]) {
 
   blocked = db.placements.all().to_list().filter(((_, placed)) => {
     db.speakers.get(placed.speaker_id) is some(speaker)
-      and moves.any(it => it.slot_id == placed.slot_id and away.rules_out(speaker.away, it.to))
+      and moves.any(it => it.slot_id == placed.slot_id and speaker.is_away_by_clock(it.to))
   })
 
   if blocked.is_empty() { return }

@@ -13,7 +13,6 @@ import ../share/span { Span }
 import ../share/stage { Stage }
 import ../share/subject { Subject }
 import ../share/whereabouts { Fate, Whereabouts }
-import ./away
 import ./roles { Role }
 
 // A form shows the message that follows each `where`.
@@ -58,12 +57,15 @@ pub TalkIndexes is store.Indexes<Text, Talk> {
 
 // Someone who has entered a talk. They stay a speaker even if it's withdrawn.
 //
-// `slot_ids` are the slots that they ruled out themselves, which may since have been shifted or
-// removed. `away` has the times that those had then, which stay where they are by the clock.
+// They can be away in two ways. By answer: `slot_ids` are the slots that they ruled out themselves,
+// which may since have been shifted or removed. By the clock: `away` has the times that those had
+// then, which stay where they are. A name that says neither, such as `is_away`, goes by both.
 pub data Speaker { away: List<Span> = [], slot_ids: List<Text> = [] }
 
-pub fn Speaker.rules_out(self, slot_id: Str, span: Span) -> Bool {
-  @slot_ids.has(slot_id) or away.rules_out(@away, span)
+pub fn Speaker.is_away_by_clock(self, span: Span) -> Bool { @away.any(it => it.overlaps(span)) }
+
+fn Speaker.is_away(self, slot_id: Str, span: Span) -> Bool {
+  @slot_ids.has(slot_id) or @is_away_by_clock(span)
 }
 
 // An older version saved only times. Each slot that those rule out counts as the speaker's answer.
@@ -71,10 +73,10 @@ pub fn Speaker.upgraded(self, slots: store.Table<Text, Span>) -> Speaker {
   // The rules and the code both call this, so only these claims would notice a mistake in it.
   claim result.away == @away
   claim every id: Text {
-    result.slot_ids.has(id) == (slots.row(id) is some(span) and @rules_out(id, span))
+    result.slot_ids.has(id) == (slots.row(id) is some(span) and @is_away(id, span))
   }
 
-  slot_ids = slots.all().keys().filter(id => slots.get(id) is some(span) and @rules_out(id, span))
+  slot_ids = slots.all().keys().filter(id => slots.get(id) is some(span) and @is_away(id, span))
   Speaker { ..self, slot_ids }
 }
 
@@ -167,7 +169,7 @@ pub const store_options: saved_state.Options = saved_state.Options {
   },
 }
 
-// Whether a speaker has ruled out a slot, or any part of its time.
+// Whether a speaker has ruled out a slot, either by their answer for it or by the clock.
 pub fn State.is_away(self, speaker_id: Str, slot_id: Str) -> Bool {
   // The rules and the code both call this, so only this claim would notice a mistake in it.
   claim result
@@ -177,7 +179,7 @@ pub fn State.is_away(self, speaker_id: Str, slot_id: Str) -> Bool {
 
   speaker = @speakers.get(speaker_id) else return false
   span = @slots.get(slot_id) else return false
-  speaker.rules_out(slot_id, span)
+  speaker.is_away(slot_id, span)
 }
 
 pub fn State.may_be_wished_by(self, attendee_id: Str, talk_id: Str) -> Bool {
