@@ -176,22 +176,3 @@ export mutation free_stretch(user: User, edit db: State, seen: Seen<Span>) {
   speaker.away = away.without(speaker.away, stretch)
   db.speakers.put(user.id, speaker)
 }
-
-// `main` calls this at every start, and only the first does anything.
-pub fn upgrade_speakers(edit db: State) {
-  claim every id: Text {
-    was = (old db).speakers.row(id)
-    db.speakers.row(id)
-      == if (old db).are_speakers_upgraded { was } else { was?.upgraded(db.slots) }
-  }
-
-  claim every id: Text {
-    every slot_id: Text { db.is_away(id, slot_id) == (old db).is_away(id, slot_id) }
-  }
-
-  if db.are_speakers_upgraded { return }
-  db.are_speakers_upgraded = true
-  for (id, speaker) in db.speakers.all().to_list() {
-    db.speakers.put(id, speaker.upgraded(db.slots))
-  }
-}

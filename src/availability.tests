@@ -133,34 +133,6 @@ test "another slot is ruled out only while it overlaps the time, even after a re
   })
 }
 
-test "the server has upgraded its speakers before it takes a call" {
-  play(() => {
-    expect stored_rows("are_speakers_upgraded").map(row => row.value) == ["true"]
-  })
-}
-
-fn half_hour_from(starts: Int) -> Span {
-  Span { day: time.date(Moment.epoch()), starts, ends: starts + 30 }
-}
-
-test "each slot that an older version had as ruled out stays so, wherever it's shifted" {
-  var db = State {}
-  for (id, starts) in [("a", 0), ("b", 30), ("c", 60), ("d", 90)] {
-    db.slots.put(id, half_hour_from(starts))
-  }
-
-  db.speakers.put("ann", state.Speaker { away: [half_hour_from(0), half_hour_from(75)] })
-  upgrade_speakers(edit db)
-  for (id, starts) in [("a", 45), ("b", 75), ("c", 105), ("d", 135)] {
-    db.slots.put(id, half_hour_from(starts))
-  }
-
-  upgrade_speakers(edit db)  // as at the next start
-  expect away_slot_ids(db, "ann") == ["a", "b", "c", "d"]
-  db.slots.put("b", half_hour_from(200))
-  expect away_slot_ids(db, "ann") == ["a", "c", "d"]
-}
-
 test "a time that's left behind by a shift is listed, and blocks a shift until it's freed"
     with test_tabs {
   play(() => {

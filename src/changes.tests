@@ -17,6 +17,9 @@ pub fn table_rows(tab: BrowserTab, within: Str = "main") -> List<Text> {
   tab.texts(css("{within} .changes tbody tr > *")).chunks(4).map(cells => cells.join(" / "))
 }
 
+// For a test that has no server.
+pub fn waiting_in(db: State) -> List<state.Change> { unannounced(db) }
+
 test "nothing waits before the timetable is first published, or just after" {
   play(() => {
     meeting = planned("A B | C –")
@@ -95,20 +98,4 @@ test "an organizer reads the waiting changes, in the talks' order of entry" with
       "D / d / Monday, Mar 8, 09:00–09:25, Hall / no place",
     ]
   })
-}
-
-test "a meeting that an older version published counts as announced as it stands" {
-  var db = State {}
-  db.stage = :published
-  span = Span { day: time.date(Moment.epoch()), starts: 0, ends: 30 }
-  db.rooms.insert("hall", "Hall")
-  db.slots.insert("first", span)
-  db.talks.insert("a", state.Talk { speaker_id: "ann", title: "A", subject: :other })
-  placing.place(edit db, "a", placing.Place { slot_id: "first", room_id: "hall" }, is_pinned: false)
-  start_if_published(edit db)
-  expect unannounced(db).is_empty()
-
-  placing.unplace(edit db, "a")
-  start_if_published(edit db)  // as at the next start
-  expect unannounced(db).map(change => change.from) == [some(Whereabouts { span, room: "Hall" })]
 }

@@ -11,16 +11,14 @@ import server/config
 import server/earlier_pages
 import server/http
 import server/private_rows
-import server/rules
 import server/saved_state
 import ./access
-import ./availability
 import ./building
-import ./changes
 import ./people
 import ./privacy  // so that its proofs are checked
 import ./routes
 import ./state { database }
+import ./upgrades
 
 // Only these functions can look inside a wish list.
 claim never uses private_rows.read_as except [
@@ -42,10 +40,7 @@ fn main() {
     // After a deploy, a returning visitor then downloads only what has changed in the scripts.
     earlier_pages.remember(edit page, database.upload_folder().path)
     people.add_first_admin()
-
-    // These are for a meeting that an older version saved.
-    database.change(rules.no_caller(), (db, _) => changes.start_if_published(edit db))
-    database.change(rules.no_caller(), (db, _) => availability.upgrade_speakers(edit db))
+    upgrades.run()
 
     // Up to four cores serve requests. They share what's provided above, and each has its own
     // copy of anything that's created inside this call (stet doc SERVICE.cores).

@@ -19,7 +19,7 @@ pub State is saved_state.Stored {
       talks,
       speakers,
       wish_lists,
-      are_speakers_upgraded,
+      are_speakers_upgraded: _,
       placements,
       was_published,
       announced,
@@ -55,15 +55,13 @@ pub State is saved_state.Stored {
     )
     proved require kept_talks
 
-    // A second upgrade would take a slot that only overlaps a ruled-out time for an answer.
-    upgrades_once = are_speakers_upgraded or not before.are_speakers_upgraded
+    upgrades_once = upgrades.speakers_stay_upgraded(before, after)
     kept_upgrade = tx.keeps_rule("speakers are upgraded only once", upgrades_once)
     proved require kept_upgrade
 
-    is_upgrade = are_speakers_upgraded and not before.are_speakers_upgraded
     only_own_times = speakers.all_changes(before.speakers, (id, was, speaker) => {
       speaker is not none
-        and (id == tx.user_id or (is_upgrade and speaker == was?.upgraded(before.slots)))
+        and (id == tx.user_id or upgrades.is_speaker_upgrade(before, after, was, speaker))
     })
 
     kept_times =
@@ -94,13 +92,8 @@ pub State is saved_state.Stored {
       tx.keeps_rule("only an organizer can arrange talks", only_unplaces_own or is_organizer)
     proved require kept_arranging
 
-    // An older version may have published it, and then `main` catches up.
-    starts_once = if was_published {
-      before.was_published or stage is :published
-    } else {
-      not before.was_published and (before.stage is :published or stage is not :published)
-    }
-
+    starts_once = was_published == (before.was_published or stage is :published)
+      or upgrades.has_yet_to_count_changes(before, after)
     kept_start = tx.keeps_rule("changes count from the first publishing", starts_once)
     proved require kept_start
 

@@ -14,6 +14,7 @@ import ../share/stage { Stage }
 import ../share/subject { Subject }
 import ../share/whereabouts { Fate, Whereabouts }
 import ./roles { Role }
+import ./upgrades
 
 // A form shows the message that follows each `where`.
 pub type UserName = Text
@@ -64,20 +65,8 @@ pub data Speaker { away: List<Span> = [], slot_ids: List<Text> = [] }
 
 pub fn Speaker.is_away_by_clock(self, span: Span) -> Bool { @away.any(it => it.overlaps(span)) }
 
-fn Speaker.is_away(self, slot_id: Str, span: Span) -> Bool {
+pub fn Speaker.is_away(self, slot_id: Str, span: Span) -> Bool {
   @slot_ids.has(slot_id) or @is_away_by_clock(span)
-}
-
-// An older version saved only times. Each slot that those rule out counts as the speaker's answer.
-pub fn Speaker.upgraded(self, slots: store.Table<Text, Span>) -> Speaker {
-  // The rules and the code both call this, so only these claims would notice a mistake in it.
-  claim result.away == @away
-  claim every id: Text {
-    result.slot_ids.has(id) == (slots.row(id) is some(span) and @is_away(id, span))
-  }
-
-  slot_ids = slots.all().keys().filter(id => slots.get(id) is some(span) and @is_away(id, span))
-  Speaker { ..self, slot_ids }
 }
 
 pub type Points = Int where 1 <= it <= point_budget
@@ -138,7 +127,7 @@ pub type State {
   pub speakers: store.Table<Text, Speaker> = store.Table(),              // by user id
   pub wish_lists: store.Table<Text, Private<WishList>> = store.Table(),  // by user id
 
-  // This is false until `main` has upgraded the speakers that an older version saved, if any.
+  // This is false until upgrades.stet has brought the speakers up to date.
   pub are_speakers_upgraded: Bool = false,
 
   // By talk id, so a talk can't be placed twice. One that has no row here is unplaced.
@@ -156,6 +145,7 @@ pub type State {
   pub outbox: Outbox = store.Table(),
 }
 
+// An older version saved a `report` of each build, which is dropped as its data is opened.
 pub State is store.Tables { removed = ["report"] }
 
 pub const database = saved_state.Database<State>.new()
