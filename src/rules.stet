@@ -1,5 +1,6 @@
 // The rules that every change has to follow, whichever mutation makes it. A change that breaks one
 // saves nothing. Each `proved require` has `stet prove` show that no mutation ever tries to.
+// The tests themselves are in permissions.stet and invariants.stet.
 part of state
 
 pub State is saved_state.Stored {
@@ -11,47 +12,34 @@ pub State is saved_state.Stored {
   fn rules(before: State, after: State, edit tx: saved_state.Tx) {
     // A new table won't compile until it's listed here.
     State {
-      meeting,
-      stage,
-      names,
-      rooms,
-      slots,
-      talks,
-      speakers,
-      wish_lists,
+      meeting: _,
+      stage: _,
+      names: _,
+      rooms: _,
+      slots: _,
+      talks: _,
+      speakers: _,
+      wish_lists: _,
       are_speakers_upgraded: _,
-      placements,
-      was_published,
-      announced,
-      announcements,
+      placements: _,
+      was_published: _,
+      announced: _,
+      announcements: _,
       outbox: _,
     } = after
 
-    is_organizer = tx.role >= Role.organizer.rank()
+    (user_id, is_organizer) = (copy tx.user_id, tx.role >= Role.organizer.rank())
 
-    only_own_name = names.all_changes(before.names, (member_id, _, _) => member_id == tx.user_id)
-    tx.guard_rule("only an organizer can set someone else's name", only_own_name or is_organizer)
+    may_name = is_organizer or sets_only_own_name(before, after, user_id)
+    tx.guard_rule("only an organizer can set someone else's name", may_name)
 
-    same_setup = meeting == before.meeting
-      and stage == before.stage
-      and rooms.all_changes(before.rooms, (_, _, _) => false)
-      and slots.all_changes(before.slots, (_, _, _) => false)
-    kept_setup =
-      tx.keeps_rule("only an organizer can set up the meeting", same_setup or is_organizer)
+    may_set_up = is_organizer or leaves_setup_alone(before, after)
+    kept_setup = tx.keeps_rule("only an organizer can set up the meeting", may_set_up)
     proved require kept_setup
-
-    only_own_talks = talks.all_changes(before.talks, (_, old_talk, new_talk) => {
-      was_theirs = old_talk is none or old_talk?.speaker_id == tx.user_id
-      if new_talk is some(talk) {
-        was_theirs and talk.speaker_id == tx.user_id
-      } else {
-        was_theirs or is_organizer
-      }
-    })
 
     kept_talks = tx.keeps_rule(
       "only its speaker can write a talk, and only they or an organizer can withdraw it",
-      only_own_talks,
+      writes_only_own_talks(before, after, user_id, is_organizer),
     )
     proved require kept_talks
 
@@ -59,73 +47,39 @@ pub State is saved_state.Stored {
     kept_upgrade = tx.keeps_rule("speakers are upgraded only once", upgrades_once)
     proved require kept_upgrade
 
-    only_own_times = speakers.all_changes(before.speakers, (id, was, speaker) => {
-      speaker is not none
-        and (id == tx.user_id or upgrades.is_speaker_upgrade(before, after, was, speaker))
-    })
-
+    own_times = changes_only_own_times(before, after, user_id)
     kept_times =
-      tx.keeps_rule("a speaker stays one, and only they can rule out their time", only_own_times)
+      tx.keeps_rule("a speaker stays one, and only they can rule out their time", own_times)
     proved require kept_times
 
-    only_own_list = wish_lists.all_changes(before.wish_lists, (id, _, stored) => {
-      id == tx.user_id and stored?.owner == id
-    })
-
-    kept_lists = tx.keeps_rule("only its owner can change a wish list", only_own_list)
+    own_list = changes_only_own_list(before, after, user_id)
+    kept_lists = tx.keeps_rule("only its owner can change a wish list", own_list)
     proved require kept_lists
 
-    only_for_others = wish_lists.all_changes(before.wish_lists, (id, _, stored) => {
-      list = stored?.read(private_rows.read_as(id)) else return true
-      list.points.all((talk_id, _) => after.may_be_wished_by(id, talk_id))
-    })
-
-    kept_for_others = tx.keeps_rule("points only go to other people's talks", only_for_others)
+    for_others = points_go_to_others(before, after)
+    kept_for_others = tx.keeps_rule("points only go to other people's talks", for_others)
     proved require kept_for_others
 
-    // A speaker unplaces their own talk by withdrawing it, or by ruling out its slot.
-    only_unplaces_own = placements.all_changes(before.placements, (id, old_place, new_place) => {
-      new_place is none and (old_place?.speaker_id == tx.user_id or not talks.has(id))
-    })
-
-    kept_arranging =
-      tx.keeps_rule("only an organizer can arrange talks", only_unplaces_own or is_organizer)
+    may_arrange = is_organizer or only_unplaces_own_talks(before, after, user_id)
+    kept_arranging = tx.keeps_rule("only an organizer can arrange talks", may_arrange)
     proved require kept_arranging
 
-    starts_once = was_published == (before.was_published or stage is :published)
-      or upgrades.has_yet_to_count_changes(before, after)
+    starts_once = counts_from_first_publishing(before, after)
     kept_start = tx.keeps_rule("changes count from the first publishing", starts_once)
     proved require kept_start
 
-    only_added = announcements.all_changes(before.announcements, (number, was, _) => {
-      was is none and number == before.announcements.size() and is_organizer and stage is :published
-    })
-
     kept_announcements = tx.keeps_rule(
       "only an organizer announces, while it's published, and announcements never change",
-      only_added,
+      only_adds_announcement(before, after, is_organizer),
     )
     proved require kept_announcements
 
     told = newly_told(before, after)
-    all_true = told.all(change => {
-      (from, to) = (before.announced.get(change.talk_id)?.place, change.to.place())
-      change.from == from
-        and from != to
-        and to == after.whereabouts(change.talk_id)
-        and to == announced.get(change.talk_id)?.place
-    })
-
+    all_true = told_changes_were_waiting(before, after, told)
     kept_true = tx.keeps_rule("an announced change was waiting, and then isn't", all_true)
     proved require kept_true
 
-    is_start = was_published and not before.was_published
-    all_told = announced.all_changes(before.announced, (id, was, now) => {
-      was?.place == now?.place
-        or told.any(change => change.talk_id == id)
-        or (is_start and now?.place == after.whereabouts(id))
-    })
-
+    all_told = changes_wait_until_told(before, after, told)
     kept_told = tx.keeps_rule("a change doesn't stop waiting until it's announced", all_told)
     proved require kept_told
   }
@@ -175,11 +129,4 @@ pub State is saved_state.Stored {
       after.records_every_speaker()
     }
   }
-}
-
-// The changes in the announcement that this change adds, if it adds one.
-fn newly_told(before: State, after: State) -> List<Change> {
-  number = before.announcements.size()
-  if before.announcements.has(number) { return [] }
-  after.announcements.get(number)?.changes else []
 }
