@@ -3,6 +3,7 @@ import fields
 import extra/data_table
 import ../../src/changes { Change }
 import ./days { whereabouts_name }
+import ./every_row { EveryRow }
 
 data ChangeRow { id: Text, title: Text, speaker: Text, from: Text, to: Text }
 
@@ -21,20 +22,17 @@ pub view ChangeTable(changes: List<Change>, label: Str, mark: view(Text) = view(
   live table = data_table.table(@rows, row => row.id, columns, is_paged: false)
 
   <data_table.Table table={@table} label={label} class="changes">
-    // This draws every row, and not only those in view, so that they can be searched and printed.
     view body() {
-      for index, row in @table.page key row.id {
-        <data_table.TableRow table={@table} index={index} row={row}>
-          view cell(change, field) {
-            if field == "title" {
-              "{change.title} "
-              mark(change.id)
-            } else {
-              {@table.cell_text(change, field)}
-            }
+      <EveryRow table={@table}>
+        view cell(change, field) {
+          if field == "title" {
+            "{change.title} "
+            mark(change.id)
+          } else {
+            {@table.cell_text(change, field)}
           }
-        </data_table.TableRow>
-      }
+        }
+      </EveryRow>
     }
   </data_table.Table>
 }

@@ -6,6 +6,7 @@ import ../../src/rooms { Room }
 import ../../src/talks { Talk }
 import ../../src/timetable { Timetable }
 import ./days { Day, by_day, day_name }
+import ./every_row { EveryRow }
 
 pub data SlotRow { id: Text, hours: Text }
 
@@ -67,19 +68,16 @@ view DayTable(day: Day, shown_rooms: List<Room>, is_for_paper: Bool, contents: v
     cards={not is_for_paper}
     class={if is_for_paper { "timetable paper-only" } else { "timetable pin-first screen-only" }}
   >
-    // Passing `cell` to the Table itself doesn't build, since `contents` would be used twice.
     view body() {
-      for index, row in @table.page key row.id {
-        <data_table.TableRow table={@table} index={index} row={row}>
-          view cell(slot, field) {
-            if field == "hours" {
-              {slot.hours}
-            } else {
-              contents(Place { slot_id: slot.id, room_id: field })
-            }
+      <EveryRow table={@table}>
+        view cell(slot, field) {
+          if field == "hours" {
+            {slot.hours}
+          } else {
+            contents(Place { slot_id: slot.id, room_id: field })
           }
-        </data_table.TableRow>
-      }
+        }
+      </EveryRow>
     }
   </data_table.Table>
 }

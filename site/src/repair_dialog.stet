@@ -9,6 +9,7 @@ import ../../src/repairs { Repair }
 import ../../src/timetable { Timetable }
 import ./change_table { ChangeTable }
 import ./days { slot_name, whereabouts_name }
+import ./every_row { EveryRow }
 
 data UnplacedRow { id: Text, title: Text, speaker: Text, announced: Text }
 
@@ -51,11 +52,7 @@ pub view RepairDialog(shown: Timetable, waiting: List<Change>, on.close) {
           </p>
         </hgroup>
         <data_table.Table table={@table} label="Unplaced talks" empty="Every talk has a place.">
-          view body() {
-            for index, row in @table.page key row.id {
-              <data_table.TableRow table={@table} index={index} row={row}/>
-            }
-          }
+          view body() { <EveryRow table={@table}/> }
         </data_table.Table>
         <label>
           "First slot that it may touch"

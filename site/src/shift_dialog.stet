@@ -7,6 +7,7 @@ import widgets/toasts
 import ../../src/shifts { Request, Shift }
 import ../../src/slots { Slot }
 import ./days { day_name, slot_name }
+import ./every_row { EveryRow }
 import ./layout { Field }
 
 data MoveRow { id: Text, from: Text, to: Text }
@@ -89,11 +90,7 @@ view Offer(shift: Shift, on.back, on.close) {
       <p>"Nothing has been saved yet."</p>
     </hgroup>
     <data_table.Table table={@table} label="Shifted slots" cards={false}>
-      view body() {
-        for index, row in @table.page key row.id {
-          <data_table.TableRow table={@table} index={index} row={row}/>
-        }
-      }
+      view body() { <EveryRow table={@table}/> }
     </data_table.Table>
     <footer>
       <button type="button" autofocus on.click={on.back()}>"Back"</button>
