@@ -3,13 +3,13 @@ import calls
 import fields
 import extra/data_table
 import widgets/dialog
-import widgets/toasts
 import ../../src/changes { Change }
 import ../../src/repairs { Repair }
 import ../../src/timetable { Timetable }
 import ./change_table { ChangeTable }
 import ./days { slot_name, whereabouts_name }
 import ./every_row { EveryRow }
+import ./preview_form { PreviewForm }
 
 data UnplacedRow { id: Text, title: Text, speaker: Text, announced: Text }
 
@@ -38,13 +38,13 @@ pub view RepairDialog(shown: Timetable, waiting: List<Change>, on.close) {
   var first_slot_id: Text = shown.all_slots.first()?.id else ""
 
   // It doesn't follow later changes, so what's accepted is what was read.
-  var offer: Repair? = none
+  var previewed: Repair? = none
 
   <dialog.Dialog class="repair-dialog" aria-label="Repair the timetable" on.close={on.close()}>
-    if @offer is some(repair) {
-      <Offer repair={repair} on.back={@offer = none} on.close={on.close()}/>
+    if @previewed is some(repair) {
+      <RepairPreview repair={repair} on.back={@previewed = none} on.close={on.close()}/>
     } else {
-      <form on.submit={@offer = await Server.repairs.preview(@ticked, @first_slot_id)}>
+      <form on.submit={@previewed = await Server.repairs.preview(@ticked, @first_slot_id)}>
         <hgroup>
           <h2>"Repair the timetable"</h2>
           <p>
@@ -71,20 +71,17 @@ pub view RepairDialog(shown: Timetable, waiting: List<Change>, on.close) {
   </dialog.Dialog>
 }
 
-view Offer(repair: Repair, on.back, on.close) {
+view RepairPreview(repair: Repair, on.back, on.close) {
   live decision = calls.deciding_on(repair)
 
-  <form
-    on.submit={
-      await Server.repairs.accept(@decision.seen)
-      toasts.show("The timetable has been repaired.", kind: :success)
-      await on.close()
-    }
+  <PreviewForm
+    heading="This repair makes {repair.moves.size.with_noun("move", "moves")}"
+    done="The timetable has been repaired."
+    can_accept={not repair.moves.is_empty()}
+    on.accept={await Server.repairs.accept(@decision.seen)}
+    on.back={on.back()}
+    on.close={on.close()}
   >
-    <hgroup>
-      <h2>"This repair makes {repair.moves.size.with_noun("move", "moves")}"</h2>
-      <p>"Nothing has been saved yet."</p>
-    </hgroup>
     if not repair.moves.is_empty() { <ChangeTable changes={repair.moves} label="Moves"/> }
     if not repair.wont_fit.is_empty() {
       <div class="alert warning wont-fit">
@@ -93,10 +90,5 @@ view Offer(repair: Repair, on.back, on.close) {
         </ul>
       </div>
     }
-    <footer>
-      <button type="button" autofocus on.click={on.back()}>"Back"</button>
-      <button type="button" on.click={on.close()}>"Cancel"</button>
-      if not repair.moves.is_empty() { <button class="primary">"Accept"</button> }
-    </footer>
-  </form>
+  </PreviewForm>
 }

@@ -3,12 +3,12 @@ import calls
 import fields
 import extra/data_table
 import widgets/dialog
-import widgets/toasts
 import ../../src/shifts { Request, Shift }
 import ../../src/slots { Slot }
 import ./days { day_name, slot_name }
 import ./every_row { EveryRow }
 import ./layout { Field }
+import ./preview_form { PreviewForm }
 
 data MoveRow { id: Text, from: Text, to: Text }
 
@@ -24,16 +24,16 @@ pub view ShiftDialog(all_slots: [Slot], on.close) {
   var asked = Request { slot_id: all_slots.first()?.id else "", minutes: 15, direction: :later }
 
   // It doesn't follow later changes, so what's accepted is what was read.
-  var offer: Shift? = none
+  var previewed: Shift? = none
 
   fn preview(request: Request) {
-    @offer = await Server.shifts.preview(request)
+    @previewed = await Server.shifts.preview(request)
     @asked = request
   }
 
   <dialog.Dialog class="shift-dialog" aria-label="Shift the rest of a day" on.close={on.close()}>
-    if @offer is some(shift) {
-      <Offer shift={shift} on.back={@offer = none} on.close={on.close()}/>
+    if @previewed is some(shift) {
+      <ShiftPreview shift={shift} on.back={@previewed = none} on.close={on.close()}/>
     } else {
       <form on.submit={await preview(form)}>
         <hgroup>
@@ -67,35 +67,24 @@ pub view ShiftDialog(all_slots: [Slot], on.close) {
   </dialog.Dialog>
 }
 
-view Offer(shift: Shift, on.back, on.close) {
+view ShiftPreview(shift: Shift, on.back, on.close) {
   live decision = calls.deciding_on(shift)
   live rows = shift.moves.map(it => {
     MoveRow { id: it.slot_id, from: it.from.hours(), to: it.to.hours() }
   })
 
   live table = data_table.table(@rows, row => row.id, columns, is_paged: false)
+  live minutes = shift.request.minutes.with_noun("minute", "minutes")
 
-  <form
-    on.submit={
-      await Server.shifts.accept(@decision.seen)
-      toasts.show("The slots have been shifted.", kind: :success)
-      await on.close()
-    }
+  <PreviewForm
+    heading="{@minutes} {shift.request.direction.name} on {day_name(shift.moves[0].from.day)}"
+    done="The slots have been shifted."
+    on.accept={await Server.shifts.accept(@decision.seen)}
+    on.back={on.back()}
+    on.close={on.close()}
   >
-    <hgroup>
-      <h2>
-        "{shift.request.minutes.with_noun("minute", "minutes")} {shift.request.direction.name} "
-        "on {day_name(shift.moves[0].from.day)}"
-      </h2>
-      <p>"Nothing has been saved yet."</p>
-    </hgroup>
     <data_table.Table table={@table} label="Shifted slots" cards={false}>
       view body() { <EveryRow table={@table}/> }
     </data_table.Table>
-    <footer>
-      <button type="button" autofocus on.click={on.back()}>"Back"</button>
-      <button type="button" on.click={on.close()}>"Cancel"</button>
-      <button class="primary">"Accept"</button>
-    </footer>
-  </form>
+  </PreviewForm>
 }
