@@ -11,3 +11,12 @@ pub fn Fate.place(self) -> Whereabouts? {
 
   if self is :placed(place) { place } else { none }
 }
+
+// How the page and the mail word the two ends of a change. Each has its own way to name a place.
+pub fn in_words(place: Whereabouts?, name: fn(Whereabouts) -> Text) -> Text {
+  place.map(it => name(it)) else "no place"
+}
+
+pub fn Fate.in_words(self, name: fn(Whereabouts) -> Text) -> Text {
+  if self is :withdrawn { "withdrawn" } else { in_words(@place(), name) }
+}

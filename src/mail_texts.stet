@@ -1,11 +1,11 @@
 // What the mail about the timetable says.
 import zone
-import ../share/whereabouts { Whereabouts }
+import ../share/whereabouts { Whereabouts, in_words }
 import ./state { Change }
 
 // `news` says what has become of the talk.
 pub fn departure(title: Str, news: Str, old_place: Whereabouts) -> Text {
-  "“{one_line(title)}” {news}.\n\nIts place was {place_name(old_place)}."
+  "“{one_line(title)}” {news}.\n\nIts place was {whereabouts_name(old_place)}."
 }
 
 pub fn alert(departed: Str, site_url: Href) -> Text {
@@ -23,18 +23,13 @@ pub fn announcement(reader_id: Str, number: Int, changes: [Change], site_url: Hr
 }
 
 fn paragraph(change: Change) -> Text {
-  from = change.from.map(place_name) else "no place"
-  to: Text = match change.to {
-    :placed(place) => place_name(place)
-    :unplaced => "no place"
-    :withdrawn => "withdrawn"
-  }
-
+  from = in_words(change.from, whereabouts_name)
+  to = change.to.in_words(whereabouts_name)
   "“{one_line(change.title)}” by {one_line(change.speaker)}\n  From: {from}\n  To: {to}\n\n"
 }
 
 // As in "Monday, Mar 8, 09:00–09:30, Noether Hall".
-fn place_name(place: Whereabouts) -> Text {
+fn whereabouts_name(place: Whereabouts) -> Text {
   day = zone.format("%A, %b %-d", place.span.day.start_of_day())
   "{day}, {place.span.hours()}, {one_line(place.room)}"
 }

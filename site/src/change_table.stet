@@ -1,6 +1,7 @@
 // A table of talks that have changed places.
 import fields
 import extra/data_table
+import ../../share/whereabouts { in_words }
 import ../../src/changes { Change }
 import ./days { whereabouts_name }
 import ./every_row { EveryRow }
@@ -42,11 +43,7 @@ fn row_for(change: Change) -> ChangeRow {
     id: change.talk_id,
     title: change.title,
     speaker: change.speaker,
-    from: change.from.map(whereabouts_name) else "no place",
-    to: match change.to {
-      :placed(place) => whereabouts_name(place)
-      :unplaced => "no place"
-      :withdrawn => "withdrawn"
-    },
+    from: in_words(change.from, whereabouts_name),
+    to: change.to.in_words(whereabouts_name),
   }
 }

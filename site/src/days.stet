@@ -27,6 +27,7 @@ pub fn slot_name(span: Span) -> Text { "{day_name(span.day)}, {span.hours()}" }
 // As in "Monday, Mar 8, 09:00–09:30, Noether Hall".
 pub fn whereabouts_name(place: Whereabouts) -> Text { "{slot_name(place.span)}, {place.room}" }
 
+// The same for a Place, which has only ids, or else "Unplaced".
 pub fn place_name(shown: Timetable, place: Place?) -> Text {
   slot = shown.all_slots.first_where(it => it.id == place?.slot_id) else return "Unplaced"
   room = shown.all_rooms.first_where(it => it.id == place?.room_id) else return "Unplaced"

@@ -3,6 +3,7 @@ import calls
 import fields
 import extra/data_table
 import widgets/dialog
+import ../../share/whereabouts { in_words }
 import ../../src/changes { Change }
 import ../../src/repairs { Repair }
 import ../../src/timetable { Timetable }
@@ -29,7 +30,7 @@ pub view RepairDialog(shown: Timetable, waiting: List<Change>, on.close) {
       id: it.talk.id,
       title: it.talk.details.title,
       speaker: it.talk.speaker,
-      announced: announced.map(whereabouts_name) else "no place",
+      announced: in_words(announced, whereabouts_name),
     }
   })
 
