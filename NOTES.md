@@ -6,6 +6,7 @@ There are none.
 ## Rules that always hold
 Who may see and do what:
 - A visitor sees only the forms to sign in and join. Anyone who has joined may read the talks, enter their own, keep a wish list, and see their own route.
+- Admins give the roles, and can demote or disable each other.
 - Only its speaker can enter or edit a talk. The speaker or an organizer can withdraw it.
 - A speaker can see and free all of their ruled-out time. Nobody else can change it, and only the organizers see it too.
 - Only an organizer can describe the meeting, set or shift its slots, set its rooms, change its stage, build, repair or rearrange the timetable, and announce changes.
@@ -70,9 +71,8 @@ Shifts:
 
 Building:
 - In each slot an attendee is taken to hear the talk that they gave most, and the points for the others are lost.
-- Every list counts in full, as that of someone who doesn't speak and is never away. So a talk that a speaker wants may fall while they speak or are away.
 - If the talks don't all fit, pinned ones come first, then first talks, second talks and third talks, each in order of entry. A speaker's pinned talks count as their earliest.
-- A build spreads the talks that this places as evenly as pins, ruled-out slots and speakers with several talks allow. The fullest slot has as few as it can, then the next fullest, and so on, counting pinned talks.
+- A build then spreads those that it places as evenly as pins, ruled-out slots and speakers with several talks allow. The fullest slot has as few as it can, then the next fullest, and so on, counting pinned talks.
 - A slot's talks fill the rooms in order of subject.
 - A talk that's moved by hand is pinned. The one that it displaces gets its old place, unpinned, or is unplaced if it had none.
 
@@ -95,7 +95,6 @@ Mail:
 - Its subject is like "Announcement 2: changes to the timetable". Its text has the number too, and says that where two announcements disagree, the higher number holds.
 - When a speaker takes their talk out of the published timetable, by ruling out its slot or withdrawing it, each organizer and admin is mailed its title and old place. That alert has no number. There's none when an organizer removes a room or a slot, unplaces a talk or withdraws someone else's.
 - Disabled accounts, and invited people who haven't accepted, get neither mail. One that's still to be sent is dropped if its reader has been disabled, and so is an alert if they're no longer an organizer.
-- If the relay is down, the change is still saved, and its mail is tried until it goes, even after a restart.
 
 Printing:
 - A printed timetable has each talk's whole title and speaker, upright or landscape, and its type isn't shrunk to fit.
