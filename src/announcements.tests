@@ -8,7 +8,7 @@ import ./changes { table_rows }
 import ./fixtures { take_drawn_step, with_a_moved_and_b_withdrawn }
 import ./main { play }
 import ./organizing { go_to }
-import ./pictures { Pictured, in_brief, published }
+import ./pictures { in_brief, published }
 import ./wishes { wish_for }
 import ./rooms
 import ./slots

@@ -1,6 +1,6 @@
 import tasks
 import test_tabs { css }
-import server/scenarios { TestClient, wait }
+import server/scenarios { TestClient }
 import ./account { joined }
 import ./availability { rule_out }
 import ./building { build_and_publish }

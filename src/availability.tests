@@ -1,8 +1,7 @@
 import calls { Seen }
 import tasks
 import test_tabs { BrowserTab, css }
-import time
-import server/scenarios { TestClient, checkpoint, kill, start, stored_rows, wait }
+import server/scenarios { TestClient, checkpoint, kill, start, wait }
 import ./account { joined }
 import ./fixtures { open_meeting }
 import ./mailing { mailed }

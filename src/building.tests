@@ -3,7 +3,7 @@ import random
 import server/backend
 import server/scenarios { TestClient }
 import server/store
-import ./state { Speaker, Talk }
+import ./state { Talk }
 import ./account { joined }
 import ./availability { rule_out }
 import ./fixtures { Cast, drawn_meeting, four_talks, open_meeting }

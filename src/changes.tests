@@ -1,14 +1,11 @@
-import calls { Edit }
+import calls
 import test_tabs { BrowserTab, css }
-import time
-import server/scenarios { TestClient, becomes_true }
-import ../share/span { Span }
+import server/scenarios { becomes_true }
 import ./main { play }
 import ./organizing { go_to }
 import ./pictures { planned, published }
 import ./slots { session }
 import ./building
-import ./placing
 
 with scenarios
 
